@@ -1,0 +1,70 @@
+// What one jay believes. A mind knows nothing of where the acorns really are, so it can be wrong.
+import ./acorns { AcornId, JayId, Spot }
+
+pub const capacity = 6
+
+// "I saw `hider` bury that acorn at that spot." A jay that hid it itself also remembers any
+// `spectator` that it noticed. Times are in seconds since the world began.
+pub data Belief {
+  spot: Spot,
+  acorn: AcornId,
+  hider: JayId,
+  spectator: JayId? = none,
+  since: Int,
+  until: Int,
+}
+
+pub type Mind { pub readonly beliefs: List<Belief> = [] }
+  claim @beliefs.size <= capacity
+
+pub fn Mind.new() -> Mind { Mind {} }
+
+pub fn Mind.knows(self, spot: Spot) -> Bool { @beliefs.any(belief => belief.spot == spot) }
+
+pub fn Mind.belief_about(self, spot: Spot) -> Belief? {
+  @beliefs.first_where(belief => belief.spot == spot)
+}
+
+// A new belief replaces any other about the same spot. In a full mind, it pushes out the one that
+// would have faded first.
+pub fn Mind.remember(edit self, news: Belief) {
+  claim @beliefs.has(news)
+  claim every belief in @beliefs { belief == news or (old @beliefs).has(belief) }
+  claim @beliefs.size >= old @beliefs.size
+  claim if old @beliefs.size < capacity {
+    every belief in old @beliefs { belief.spot == news.spot or @beliefs.has(belief) }
+  }
+
+  if @beliefs.find_where(belief => belief.spot == news.spot) is some(outdated) {
+    @beliefs[outdated] = news
+  } else if @beliefs.size < capacity {
+    @beliefs.push(news)
+  } else {
+    @beliefs[faintest(@beliefs)] = news
+  }
+}
+
+fn faintest(beliefs: [Belief]) -> Int {
+  require not beliefs.is_empty()
+  claim 0 <= result < beliefs.size
+  claim every belief in beliefs { beliefs[result].until <= belief.until }
+
+  var found = 0
+  for index, belief in beliefs {
+    if belief.until < beliefs[found].until { found = index }
+  }
+
+  found
+}
+
+pub fn Mind.cross_off(edit self, spot: Spot) {
+  claim @beliefs == (old @beliefs).filter(belief => belief.spot != spot)
+
+  @beliefs.retain(belief => belief.spot != spot)
+}
+
+pub fn Mind.fade(edit self, now: Int) {
+  claim @beliefs == (old @beliefs).filter(belief => belief.until > now)
+
+  @beliefs.retain(belief => belief.until > now)
+}
