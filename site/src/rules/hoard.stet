@@ -1,0 +1,186 @@
+// The acorns and the jays' minds together. Other modules can change them only through these
+// methods, so the rules here hold however the jays behave.
+import ./acorns { Acorns, JayId, Place, Spot, Twig, jay_count }
+import ./mind { Belief, Mind }
+
+// A jay remembers its own work for longer than another's, and longest if it was watched.
+const seconds_for_others = 70
+const seconds_for_own = 110
+const seconds_for_watched = 140
+
+// `onlookers` are all those who saw it, whether or not the hider noticed them.
+pub data Burial { hider: JayId, spot: Spot, onlookers: List<JayId> = [], noticed: JayId? = none }
+
+pub type Dig = found | empty | refused
+
+// `history` has every burial that ever happened. It's only for the proofs, and takes no memory.
+pub type Hoard {
+  pub readonly acorns: Acorns,
+  pub readonly minds: List<Mind>,
+  pub readonly now: Int = 0,
+  history: ProofOnly<List<Burial>> = proof_only([]),
+} where minds.size == jay_count
+  // A jay believes only in hiding places that it saw being used.
+  claim every jay in 0..jay_count {
+    every belief in @minds[jay].beliefs { saw_used(@history, jay, belief.spot) }
+  }
+
+spec fn saw_used(history: [Burial], jay: JayId, spot: Spot) -> Bool {
+  any burial in history {
+    burial.spot == spot and (burial.hider == jay or burial.onlookers.has(jay))
+  }
+}
+
+// Every buried acorn is still where it was, and no other has been buried.
+spec fn is_undisturbed(before: Acorns, after: Acorns) -> Bool {
+  every spot: Spot {
+    after.held.get(:buried(spot)) == before.held.get(:buried(spot))
+  }
+}
+
+pub fn Hoard.new() -> Hoard {
+  Hoard { acorns: Acorns(), minds: List.filled(jay_count, Mind()) }
+}
+
+pub fn Hoard.is_carrying(self, jay: JayId) -> Bool { @acorns.has(:carried(jay)) }
+
+pub fn Hoard.is_remembered(self, spot: Spot) -> Bool { @minds.any(mind => mind.knows(spot)) }
+
+// ## Above the ground
+
+pub fn Hoard.grow(edit self, twig: Twig) {
+  claim @minds == old @minds and is_undisturbed(old @acorns, @acorns)
+
+  @acorns.grow(twig)
+}
+
+pub fn Hoard.drop(edit self, twig: Twig, spot: Spot) -> Bool {
+  claim @minds == old @minds and is_undisturbed(old @acorns, @acorns)
+
+  @acorns.move(:hanging(twig), :fallen(spot))
+}
+
+pub fn Hoard.pick_up(edit self, jay: JayId, spot: Spot) -> Bool {
+  claim @minds == old @minds and is_undisturbed(old @acorns, @acorns)
+
+  @acorns.move(:fallen(spot), :carried(jay))
+}
+
+pub fn Hoard.eat(edit self, jay: JayId) -> Bool {
+  claim @minds == old @minds and is_undisturbed(old @acorns, @acorns)
+
+  @acorns.use_up(:carried(jay), :eaten)
+}
+
+// ## Below the ground
+
+// Returns false if the hider has no acorn, or the spot already has one.
+pub fn Hoard.bury(edit self, burial: Burial) -> Bool {
+  spec hole = Place.buried(burial.spot)
+
+  claim result == (old @is_carrying(burial.hider) and not (old @acorns).has(hole))
+  claim if result {
+    @acorns.held.get(hole) == (old @acorns).held.get(:carried(burial.hider))
+  }
+
+  claim every spot: Spot {
+    if (old @acorns).held.get(:buried(spot)) is some(acorn) {
+      @acorns.held.get(:buried(spot)) == acorn
+    }
+  }
+
+  // Those who were there now know the place, and nobody else learns anything.
+  claim every jay in 0..jay_count {
+    if result and (jay == burial.hider or burial.onlookers.has(jay)) {
+      @minds[jay].knows(burial.spot)
+    } else {
+      @minds[jay] == (old @minds)[jay]
+    }
+  }
+
+  Burial { hider, spot, onlookers, noticed } = burial
+  acorn = @acorns.held.get(:carried(hider)) else return false
+  if not @acorns.move(:carried(hider), :buried(spot)) { return false }
+
+  @history = proof_only(@history + [burial])
+  seen = Belief { spot, acorn, hider, since: @now, until: @now + seconds_for_others }
+  own_seconds = if noticed is none { seconds_for_own } else { seconds_for_watched }
+  for jay in 0..jay_count {
+    if jay == hider {
+      @minds[jay].remember(Belief { ..seen, spectator: noticed, until: @now + own_seconds })
+    } else if onlookers.has(jay) {
+      @minds[jay].remember(seen)
+    }
+  }
+
+  true
+}
+
+// This is the only way for a jay to get a buried acorn, whether it's the owner or a thief.
+pub fn Hoard.dig(edit self, digger: JayId, spot: Spot, onlookers: [JayId]) -> Dig {
+  spec hole = Place.buried(spot)
+
+  // A jay digs only at a hiding place that it remembers, and so at one that it saw being used.
+  claim (result != :refused) == (old @minds[digger].knows(spot) and not old @is_carrying(digger))
+  claim if result != :refused { saw_used(old @history, digger, spot) }
+
+  // It gets what's really there, whatever it expected.
+  claim (result == :found) == (result != :refused and (old @acorns).has(hole))
+  claim if result == :found {
+    @acorns.held.get(:carried(digger)) == (old @acorns).held.get(hole) and not @acorns.has(hole)
+  } else {
+    identical(@acorns, old @acorns)
+  }
+
+  claim every other: Spot {
+    other == spot or @acorns.held.get(:buried(other)) == (old @acorns).held.get(:buried(other))
+  }
+
+  // A jay learns that the place is empty by looking for itself, or by watching the acorn being
+  // taken. Every other jay goes on believing what it did.
+  claim every jay in 0..jay_count {
+    if (jay == digger and result != :refused) or (onlookers.has(jay) and result == :found) {
+      @minds[jay].beliefs == (old @minds)[jay].beliefs.filter(belief => belief.spot != spot)
+    } else {
+      @minds[jay] == (old @minds)[jay]
+    }
+  }
+
+  if not @minds[digger].knows(spot) or @is_carrying(digger) { return :refused }
+  is_found = @acorns.move(:buried(spot), :carried(digger))
+  for jay in 0..jay_count {
+    if jay == digger or (is_found and onlookers.has(jay)) { @minds[jay].cross_off(spot) }
+  }
+
+  if is_found { :found } else { :empty }
+}
+
+// An acorn can sprout only once every jay has forgotten its hiding place.
+pub fn Hoard.sprout(edit self, spot: Spot) -> Bool {
+  spec is_forgotten = every mind in old @minds {
+    every belief in mind.beliefs { belief.spot != spot }
+  }
+
+  claim result == (is_forgotten and old @acorns.has(:buried(spot)))
+  claim if result { not @acorns.has(:buried(spot)) }
+  claim every other: Spot {
+    (result and other == spot)
+      or @acorns.held.get(:buried(other)) == (old @acorns).held.get(:buried(other))
+  }
+
+  claim @minds == old @minds
+
+  if @is_remembered(spot) { return false }
+  @acorns.use_up(:buried(spot), :sprouted)
+}
+
+// A second passes. What a jay forgets depends on the time alone, and not on where the acorns are.
+pub fn Hoard.tick(edit self) {
+  claim @now == old @now + 1 and identical(@acorns, old @acorns)
+  claim every jay in 0..jay_count {
+    @minds[jay].beliefs == (old @minds)[jay].beliefs.filter(belief => belief.until > @now)
+  }
+
+  @now += 1
+  for jay in 0..jay_count { @minds[jay].fade(@now) }
+}

@@ -1,0 +1,64 @@
+const owner: JayId = 0
+const thief: JayId = 1
+const bystander: JayId = 2
+const stranger: JayId = 3
+const cache = Spot { x: 10, y: 10 }
+
+fn give_acorn(edit hoard: Hoard, jay: JayId) {
+  (twig, below) = (Twig { oak: 0, number: 0 }, Spot { x: 0, y: 0 })
+  hoard.grow(twig)
+  expect hoard.drop(twig, below)
+  expect hoard.pick_up(jay, below)
+}
+
+// The owner has buried acorn 0 in front of the thief and the bystander.
+fn watched_hoard() -> Hoard {
+  var hoard = Hoard()
+  give_acorn(edit hoard, owner)
+  expect hoard.bury(Burial { hider: owner, spot: cache, onlookers: [thief, bystander] })
+  hoard
+}
+
+fn believers(hoard: Hoard) -> List<Int> {
+  List.filled_by(jay_count, jay => jay).filter(jay => hoard.minds[jay].knows(cache))
+}
+
+test "a jay that didn't see the burial can't raid it" {
+  var hoard = watched_hoard()
+  expect hoard.dig(stranger, cache, []) == :refused
+  expect hoard.dig(thief, cache, []) == :found
+  expect hoard.acorns.place_of(0) == Place.carried(thief)
+}
+
+test "an owner who missed the theft believes in its acorn until it looks" {
+  var hoard = watched_hoard()
+  expect hoard.dig(thief, cache, [bystander]) == :found
+  expect believers(hoard) == [owner]
+  expect hoard.dig(owner, cache, []) == :empty
+  expect believers(hoard) == []
+}
+
+test "watching another jay find nothing teaches nothing" {
+  var hoard = watched_hoard()
+  expect hoard.dig(thief, cache, []) == :found
+  expect hoard.dig(owner, cache, [bystander]) == :empty
+  expect believers(hoard) == [bystander]
+}
+
+test "a jay that happens on a used spot neither buries there nor learns of it" {
+  var hoard = watched_hoard()
+  give_acorn(edit hoard, stranger)
+  expect not hoard.bury(Burial { hider: stranger, spot: cache })
+  expect believers(hoard) == [owner, thief, bystander]
+  expect hoard.is_carrying(stranger)
+}
+
+test "an acorn sprouts only when the last jay has forgotten it" {
+  var hoard = watched_hoard()
+  for _ in 0..109 { hoard.tick() }
+  expect believers(hoard) == [owner]
+  expect not hoard.sprout(cache)
+  hoard.tick()
+  expect hoard.sprout(cache)
+  expect not hoard.sprout(cache)
+}
