@@ -1,0 +1,9 @@
+test "the spot near any place is on dry land" {
+  for x in -20..400 {
+    for y in -20..200 {
+      expect is_dry_land(center_of(spot_near(vec2(F32(x), F32(y)) / 2)))
+    }
+  }
+}
+
+expect spot_near(vec2(10.4, 20.6)) == Spot { x: 10, y: 21 }

@@ -1,0 +1,24 @@
+// The page's state: the world, and how the viewer is looking at it.
+import shading { Vec2 }
+import ../life/world { World, step_seconds }
+import ./camera { Camera }
+
+// A hidden tab gets no frames, and the world shouldn't leap ahead when it comes back.
+const longest_frame = 0.3
+
+pub var world = World()
+pub var camera = Camera()
+
+// Starting part of a step ahead keeps a screen of 60 frames a second at one step for each frame.
+var unspent_seconds = step_seconds / 4.0
+
+pub fn resize(window: Vec2) { @camera.resize(window) }
+
+// Moves the world on by the time that a frame took.
+pub fn advance(frame_seconds: F64) {
+  @unspent_seconds += min(frame_seconds, longest_frame)
+  while @unspent_seconds >= step_seconds {
+    @world.step()
+    @unspent_seconds -= step_seconds
+  }
+}
