@@ -1,5 +1,6 @@
 import test_tabs { TestColor, open_tab, wait }
 import ./life/meadow
+import ./life/world { World }
 import ./viewer { color_at, develop, open_meadow }
 
 with test_tabs
@@ -9,6 +10,10 @@ const open_grass = vec2(95, 60)
 fn is_blue(color: TestColor) -> Bool { color.b > color.r + 30 }
 
 fn is_green(color: TestColor) -> Bool { color.g > color.r + 15 and color.g > color.b + 15 }
+
+fn is_brown(color: TestColor) -> Bool { 170 > color.r > color.g > color.b }
+
+fn is_golden(color: TestColor) -> Bool { color.r > color.g + 20 and color.r > color.b + 70 }
 
 fn is_white(color: TestColor) -> Bool { color.r > 190 and color.g > 190 and color.b > 190 }
 
@@ -31,4 +36,13 @@ test "the meadow has a sky and a pond, is white in winter and is green in spring
   wait(30s)
   develop(tab)
   expect is_green(color_at(tab, open_grass))
+}
+
+test "an oak has a brown trunk and a golden crown, and shades the grass" {
+  set_time_limit(120s)
+  (tab, oak) = (open_meadow(), World().wood.oaks[0])
+  develop(tab)
+  expect is_brown(color_at(tab, oak.root - vec2(0, 3)))
+  expect is_golden(color_at(tab, oak.crown()))
+  expect color_at(tab, oak.root + vec2(5, 2)).g + 15 < color_at(tab, oak.root + vec2(5, 13)).g
 }

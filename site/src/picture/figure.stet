@@ -1,0 +1,25 @@
+// The things that stand on the ground or fly over it. They're drawn together, from far to near.
+import shading { Quad, Rgba, Vec2 }
+import ./trees { Foliage, Limb }
+import ./weather { Weather }
+
+pub type Shape = limb(Limb) | foliage(Foliage)
+
+// `depth` is the y of the ground beneath it.
+pub data Figure { depth: F32, shape: Shape }
+
+pub fn Figure.quad(self) -> Quad {
+  match @shape {
+    :limb(limb) => limb.quad()
+    :foliage(foliage) => foliage.quad()
+  }
+}
+
+pub fn Figure.color_at(self, at: Vec2, pixel: F32, weather: Weather) -> Rgba? {
+  color = match @shape {
+    :limb(limb) => limb.color_at(at, pixel, weather)
+    :foliage(foliage) => foliage.color_at(at, pixel, weather)
+  }
+
+  if color.a > 0 { color * weather.light(shading.vec2(at.x, @depth)).opaque() } else { none }
+}
