@@ -3,6 +3,7 @@ import browser
 import gpu
 import graphics
 import shading { vec2 }
+import ./page/hand
 import ./page/session
 import ./picture/scene
 
@@ -43,6 +44,10 @@ view Page() {
       role="img"
       aria-label="A meadow where jays hide acorns, spy on one another and plant oaks by accident."
       on.mount={@screen = element}
+      on.pointerdown={hand.press(event)}
+      on.pointermove={hand.move(event)}
+      on.pointerup={hand.lift(event)}
+      on.pointercancel={hand.cancel(event)}
     ></canvas>
     if @has_gpu == false {
       <p class="paper no-gpu" role="alert">"This page needs WebGPU."</p>

@@ -1,28 +1,64 @@
 // Helpers for the tests that open the page and look at it.
-import shading { Vec2, vec2 }
+import shading { Vec2 }
 import test_tabs { BrowserTab, TestColor, css, open_blank_tab, wait }
+import ./life/trials { run_for }
+import ./life/world { World }
 import ./page/camera { Camera }
 
-// Drawing is slow without a real GPU, so it's off until a test calls `develop`.
-pub fn open_meadow() -> BrowserTab {
+pub const frame_time = 250ms
+
+// The world is the same on every run, so `twin` keeps in step with the page's and tells a test
+// where to look. A test that touches the page has to do the same to the twin.
+pub data Viewer { tab: BrowserTab, twin: World, camera: Camera = Camera() }
+
+// Drawing is slow without a real GPU, so it's off except during `look`.
+pub fn Viewer.new() -> Viewer {
   tab = open_blank_tab()
   tab.add_gpu()
   tab.resize(960, 600)
   tab.set_frame_rate(4)
   tab.visit("/")
   tab.set_gpu_drawing(false)
-  tab
+
+  // From here on, each wait ends just after a frame.
+  wait(10ms)
+  Viewer { tab, twin: World() }
 }
 
-// Lets two frames be drawn, which takes half a second of the world's time.
-pub fn develop(tab: BrowserTab) {
-  tab.set_gpu_drawing(true)
-  wait(500ms)
-  tab.set_gpu_drawing(false)
+pub fn Viewer.pass(edit self, time: Duration) {
+  wait(time)
+  run_for(edit @twin, time)
 }
 
-// The color that the picture has at a place in the meadow.
-pub fn color_at(tab: BrowserTab, at: Vec2) -> TestColor {
-  pixel = Camera().to_window(at).to_f64()
-  tab.color_at(css("canvas"), pixel.x, pixel.y)
+// Lets one frame be drawn.
+pub fn Viewer.look(edit self) {
+  @tab.set_gpu_drawing(true)
+  @pass(frame_time)
+  @tab.set_gpu_drawing(false)
 }
+
+pub fn Viewer.color_at(self, at: Vec2) -> TestColor {
+  pixel = @camera.to_window(at).to_f64()
+  @tab.color_at(css("canvas"), pixel.x, pixel.y)
+}
+
+pub fn Viewer.point_at(self, at: Vec2) {
+  pixel = @camera.to_window(at).to_f64()
+  @tab.point_at(css("canvas"), pixel.x, pixel.y)
+}
+
+pub fn Viewer.click_at(self, at: Vec2) {
+  @point_at(at)
+  @tab.pointer_down()
+  @tab.pointer_up()
+}
+
+pub fn is_blue(color: TestColor) -> Bool { color.b > color.r + 30 }
+
+pub fn is_green(color: TestColor) -> Bool { color.g > color.r + 15 and color.g > color.b + 15 }
+
+pub fn is_brown(color: TestColor) -> Bool { 170 > color.r > color.g > color.b }
+
+pub fn is_golden(color: TestColor) -> Bool { color.r > color.g + 20 and color.r > color.b + 70 }
+
+pub fn is_white(color: TestColor) -> Bool { color.r > 190 and color.g > 190 and color.b > 190 }

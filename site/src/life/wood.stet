@@ -1,5 +1,5 @@
 // All of the oaks.
-import shading { vec2 }
+import shading { Vec2, vec2 }
 import ./oak { Oak }
 
 pub type Wood { pub readonly oaks: List<Oak> }
@@ -15,6 +15,25 @@ pub fn Wood.new() -> Wood {
   }
 }
 
-pub fn Wood.step(edit self, seconds: F32) {
-  for edit oak in @oaks { oak.sway(seconds) }
+pub fn Wood.find(self, id: Int) -> Oak? { @oaks.first_where(oak => oak.id == id) }
+
+// The id of the foremost oak at this place in the picture.
+pub fn Wood.oak_under(self, at: Vec2) -> Int? {
+  @oaks.filter(oak => oak.covers(at)).max_by(oak => oak.root.y)?.id
+}
+
+pub fn Wood.push(edit self, id: Int, force: F32) {
+  for edit oak in @oaks {
+    if oak.id == id { oak.push(force) }
+  }
+}
+
+// Returns the oaks that have shaken an acorn loose.
+pub fn Wood.sway(edit self, seconds: F32) -> List<Oak> {
+  var shaken = List<Oak>()
+  for edit oak in @oaks {
+    if oak.sway(seconds) { shaken.push(oak) }
+  }
+
+  shaken
 }

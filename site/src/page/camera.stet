@@ -21,3 +21,7 @@ pub fn Camera.visible(self) -> Camera2d {
 pub fn Camera.to_window(self, at: Vec2) -> Vec2 {
   (at - @visible().top_left) / @visible().size * @window
 }
+
+pub fn Camera.to_meadow(self, pixel: Vec2) -> Vec2 {
+  @visible().top_left + pixel / @window * @visible().size
+}

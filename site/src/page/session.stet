@@ -14,6 +14,8 @@ var unspent_seconds = step_seconds / 4.0
 
 pub fn resize(window: Vec2) { @camera.resize(window) }
 
+pub fn shake(oak: Int, force: F32) { @world.shake(oak, force) }
+
 // Moves the world on by the time that a frame took.
 pub fn advance(frame_seconds: F64) {
   @unspent_seconds += min(frame_seconds, longest_frame)

@@ -1,9 +1,10 @@
 // The things that stand on the ground or fly over it. They're drawn together, from far to near.
 import shading { Quad, Rgba, Vec2 }
+import ./nuts { Nut }
 import ./trees { Foliage, Limb }
 import ./weather { Weather }
 
-pub type Shape = limb(Limb) | foliage(Foliage)
+pub type Shape = limb(Limb) | foliage(Foliage) | nut(Nut)
 
 // `depth` is the y of the ground beneath it.
 pub data Figure { depth: F32, shape: Shape }
@@ -12,6 +13,7 @@ pub fn Figure.quad(self) -> Quad {
   match @shape {
     :limb(limb) => limb.quad()
     :foliage(foliage) => foliage.quad()
+    :nut(nut) => nut.quad()
   }
 }
 
@@ -19,6 +21,7 @@ pub fn Figure.color_at(self, at: Vec2, pixel: F32, weather: Weather) -> Rgba? {
   color = match @shape {
     :limb(limb) => limb.color_at(at, pixel, weather)
     :foliage(foliage) => foliage.color_at(at, pixel, weather)
+    :nut(nut) => nut.color_at(at, pixel)
   }
 
   if color.a > 0 { color * weather.light(shading.vec2(at.x, @depth)).opaque() } else { none }

@@ -7,6 +7,7 @@ import ../life/world { World }
 import ./cover { Patch }
 import ./figure { Figure }
 import ./ground
+import ./nuts
 import ./trees
 import ./weather { Weather }
 
@@ -45,6 +46,7 @@ fn draw_cover(edit frame: Frame, camera: Camera2d, patches: [Patch]) -> Texture 
 fn figures(world: World, weather: Weather) -> List<Figure> {
   var found = List<Figure>()
   for oak in world.wood.oaks { trees.add_oak(edit found, oak, weather) }
+  nuts.add_acorns(edit found, world, weather)
 
   // The sort is stable, so the parts of each tree stay in order.
   found.sort_by(figure => figure.depth)

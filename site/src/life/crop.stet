@@ -1,0 +1,57 @@
+// The acorns on the oaks: how they ripen, and how they're shaken down.
+import random { Rng }
+import shading { Vec2, vec2 }
+import ../rules/acorns { Spot, Twig }
+import ../rules/hoard { Hoard }
+import ./chance { between }
+import ./meadow
+import ./oak { Oak, bough_count }
+
+// The oaks rest while there are this many acorns, so that endless shaking can't bury the meadow.
+const glut = 500
+const ripening_chance = 0.5
+pub const fall_seconds: F32 = 1.1
+
+// In the hoard, an acorn is on the ground as soon as it comes loose. This is its way there from a
+// place in the picture.
+pub data Fall { from: Vec2, to: Spot, age: F32 = 0 }
+
+pub type Crop { pub readonly falls: List<Fall> = [] }
+
+pub fn Crop.new() -> Crop { Crop {} }
+
+pub fn twigs(oak: Oak) -> List<Twig> {
+  List.filled_by(bough_count, number => Twig { oak: oak.id, number })
+}
+
+pub fn laden_twigs(oak: Oak, hoard: Hoard) -> List<Twig> {
+  twigs(oak).filter(twig => hoard.acorns.has(:hanging(twig)))
+}
+
+// Call this once a second, while the oak is in fruit.
+pub fn ripen(oak: Oak, edit hoard: Hoard, edit rng: Rng) {
+  if hoard.acorns.held.size < glut and rng.chance(ripening_chance) {
+    hoard.grow(Twig { oak: oak.id, number: rng.below(bough_count) })
+  }
+}
+
+// The acorn stays on its twig if it would land on another.
+pub fn Crop.drop_one(edit self, oak: Oak, edit hoard: Hoard, edit rng: Rng) {
+  twig = rng.choice(laden_twigs(oak, hoard)) else return
+  from = oak.bough(twig.number)
+  bounce = vec2(between(edit rng, -7, 7), between(edit rng, 1, 12))
+  to = meadow.spot_near(vec2(from.x, oak.root.y) + bounce)
+  if hoard.drop(twig, to) { @falls.push(Fall { from, to }) }
+}
+
+pub fn Crop.is_falling_to(self, spot: Spot) -> Bool { @falls.any(fall => fall.to == spot) }
+
+pub fn Crop.step(edit self, seconds: F32) {
+  for edit fall in @falls { fall.age += seconds }
+  @falls.retain(fall => fall.age < fall_seconds)
+}
+
+// The spots where acorns lie in the open.
+pub fn windfalls(hoard: Hoard) -> List<Spot> {
+  hoard.acorns.held.keys().filter_map(place => if place is :fallen(spot) { spot } else { none })
+}

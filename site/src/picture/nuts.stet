@@ -1,0 +1,84 @@
+// Acorns. Each is drawn where the hoard says that it is.
+import math { pi }
+import shading { Quad, Rgb, Rgba, Vec2, abs, direction, random, sin, smoothstep, srgb, vec2, white }
+import ../life/crop { Fall, fall_seconds }
+import ../life/meadow { center_of }
+import ../life/world { World }
+import ../rules/acorns { Spot, Twig }
+import ./figure { Figure }
+import ./paint { Paint, oval, stroke }
+import ./weather { Weather }
+
+pub const ripe = srgb(0xc9802f)
+const unripe = srgb(0xc4d468)
+const cup_color = srgb(0x6b4a2c)
+const outline_color = srgb(0x38220f)
+
+pub data Nut { center: Vec2, radius: F32, tilt: F32, color: Rgb }
+
+pub fn add_acorns(edit figures: List<Figure>, world: World, weather: Weather) {
+  for place, acorn in world.hoard.acorns.held {
+    match place {
+      :hanging(twig) => figures.push(hanging(twig, random(acorn), world, weather))
+      :fallen(spot) => figures.push(fallen(spot, random(acorn), world))
+      :carried(_) | :buried(_) => continue
+    }
+  }
+}
+
+fn hanging(twig: Twig, luck: F32, world: World, weather: Weather) -> Figure {
+  oak = world.wood.find(twig.oak) else panic("an acorn has outlived its oak")
+  tilt = (luck - 0.5) * 0.8 + oak.lean_speed * 0.5 - weather.wind(oak.root) * 0.3
+  color = unripe.mix(ripe, weather.gold)
+  Figure {
+    depth: oak.root.y,
+    shape: :nut(Nut { center: oak.bough(twig.number), radius: 0.85, tilt, color }),
+  }
+}
+
+fn fallen(spot: Spot, luck: F32, world: World) -> Figure {
+  var nut = Nut { center: center_of(spot), radius: 1, tilt: luck * 2 - 1, color: ripe }
+  if world.crop.falls.first_where(fall => fall.to == spot) is some(fall) {
+    nut.center = on_the_way(fall)
+    nut.tilt += (fall_seconds - fall.age) * 6
+  }
+
+  Figure { depth: F32(spot.y), shape: :nut(nut) }
+}
+
+// An acorn drops, and then bounces once.
+fn on_the_way(fall: Fall) -> Vec2 {
+  (progress, end) = (fall.age / fall_seconds, center_of(fall.to))
+  height = if progress < 0.65 {
+    (end.y - fall.from.y) * (1 - (progress / 0.65).powi(2))
+  } else {
+    sin((progress - 0.65) / 0.35 * pi) * 1.8
+  }
+
+  vec2(fall.from.mix(end, progress).x, end.y - height)
+}
+
+pub fn Nut.quad(self) -> Quad { Quad.square(@center, @radius * 1.4) }
+
+pub fn Nut.color_at(self, at: Vec2, pixel: F32) -> Rgba {
+  var paint = Paint { pixel }
+  paint_acorn(edit paint, (at - @center).rotate(direction(-@tilt)), @radius, @color)
+  paint.color
+}
+
+// Paints an acorn whose cup is uppermost. `offset` reaches from its middle to the pixel.
+pub fn paint_acorn(edit paint: Paint, offset: Vec2, radius: F32, color: Rgb) {
+  at = offset / radius
+  nut = min(
+    oval(at, vec2(0, 0.12), vec2(0.52, 0.74)),
+    stroke(at, vec2(0, 0.6), vec2(0, 0.94), 0.2, 0.03),
+  )
+  stalk = stroke(at, vec2(0, -0.6), vec2(0.12, -0.98), 0.08, 0.05)
+  cup = min(max(oval(at, vec2(0, -0.22), vec2(0.64, 0.5)), at.y + 0.1), stalk)
+  scales = abs(sin((at.x + at.y) * 9) * sin((at.x - at.y) * 9))
+
+  paint.coat((min(nut, cup) - 0.11) * radius, outline_color)
+  paint.coat(nut * radius, color * (0.65 + smoothstep(0.5, -0.3, at.x) * 0.55))
+  paint.coat(oval(at, vec2(-0.2, 0.22), vec2(0.09, 0.24)) * radius, white, 0.5)
+  paint.coat(cup * radius, cup_color * (0.8 + scales * 0.6))
+}
