@@ -3,6 +3,7 @@ import random { Rng }
 import ../rules/hoard { Hoard }
 import ./calendar { Date }
 import ./crop { Crop }
+import ./flock { Flock, Habitat }
 import ./wood { Wood }
 
 pub const steps_per_second = 60
@@ -14,13 +15,16 @@ const gusts_per_second = 0.22
 pub type World {
   pub readonly hoard: Hoard,
   pub readonly wood: Wood,
+  pub readonly flock: Flock,
   pub readonly crop: Crop = Crop(),
   steps: Int = 0,
   rng: Rng,
 }
 
 pub fn World.new(seed: Int = 1) -> World {
-  var world = World { hoard: Hoard(), wood: Wood(), rng: random.new(seed) }
+  var rng = random.new(seed)
+  flock = Flock(edit rng)
+  var world = World { hoard: Hoard(), wood: Wood(), flock, rng }
   for twig in world.wood.oaks.flat_map(crop.twigs) { world.hoard.grow(twig) }
   world
 }
@@ -41,6 +45,8 @@ pub fn World.step(edit self) {
   @steps += 1
   for oak in @wood.sway(seconds) { @crop.drop_one(oak, edit @hoard, edit @rng) }
   @crop.step(seconds)
+  habitat = Habitat { season: @date().season, oaks: @wood.oaks }
+  @flock.step(seconds, habitat, edit @hoard, edit @rng)
   if @steps % steps_per_second == 0 { @pass_second() }
 }
 
@@ -51,5 +57,7 @@ fn World.pass_second(edit self) {
     for oak in @wood.oaks { crop.ripen(oak, edit @hoard, edit @rng) }
   }
 
-  if @rng.chance(gusts_per_second) and @rng.choice(@wood.oaks) is some(oak) { @shake(oak.id, 0.3) }
+  // Winter is still, so that the jays have to live on what they hid.
+  is_gusting = season != :winter and @rng.chance(gusts_per_second)
+  if is_gusting and @rng.choice(@wood.oaks) is some(oak) { @shake(oak.id, 0.3) }
 }

@@ -23,3 +23,27 @@ test "an oak that's been stripped grows more acorns in the autumn" {
   run_for(edit world, 30s)
   expect world.hoard.acorns.grown > grown + 8
 }
+
+test "a crowd of jays carries off the acorns of a shaken oak, and buries them" {
+  var world = World()
+  for _ in 0..2 {
+    world.shake(0, 1)
+    run_for(edit world, 2s)
+  }
+
+  run_for(edit world, 6s)
+  minds = world.hoard.minds
+  expect world.flock.jays.count(jay => minds[jay.id].beliefs.any(belief => belief.hider == jay.id))
+    >= 10
+  expect world.hoard.acorns.hiding_places().size >= 10
+}
+
+test "jays live on their hoard in the winter" {
+  var world = World()
+  for oak in 0..4 { world.shake(oak, 1) }
+  run_for(edit world, 70s)
+  (buried, eaten) = (world.hoard.acorns.hiding_places(), world.hoard.acorns.eaten)
+  run_for(edit world, 28s)
+  expect world.hoard.acorns.eaten >= eaten + 12
+  expect buried.count(spot => not world.hoard.acorns.has(:buried(spot))) >= 6
+}

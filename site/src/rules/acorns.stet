@@ -34,6 +34,10 @@ pub fn Acorns.new() -> Acorns { Acorns {} }
 
 pub fn Acorns.has(self, place: Place) -> Bool { @held.has(place) }
 
+pub fn Acorns.hiding_places(self) -> List<Spot> {
+  @held.keys().filter_map(place => if place is :buried(spot) { spot } else { none })
+}
+
 // Returns none once the acorn has been eaten or has sprouted.
 pub fn Acorns.place_of(self, acorn: AcornId) -> Place? {
   claim every place, other in @held { (other == acorn) == (result == place) }

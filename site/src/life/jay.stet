@@ -1,0 +1,60 @@
+// One jay: how it gets about, and what it's in the middle of. Its beliefs are in the hoard.
+import shading { Vec2, Vec3, clamp, sign, vec2 }
+import ../rules/acorns { JayId, Spot, jay_count }
+
+pub const names: [Str; jay_count] = [
+  "Bramble", "Moss", "Pip", "Sorrel", "Tansy", "Juniper", "Fennel", "Hazel", "Burdock", "Clover",
+  "Teasel", "Yarrow",
+]
+
+const flying_speed: F32 = 24
+const flying_height: F32 = 6
+
+pub type Errand = rest | fetch(Spot) | hide(Spot) | recover(Spot) | eat
+
+// A jay flies to `goal`, spends `seconds` there, and has then done its errand.
+pub data Plan { errand: Errand, goal: Vec3, seconds: F32 }
+
+// `facing` is 1 for right and -1 for left. A jay wants a meal once its `hunger` reaches 1.
+pub data Jay {
+  id: JayId,
+  at: Vec3,
+  velocity: Vec2 = Vec2.zero(),
+  facing: F32 = 1,
+  plan: Plan,
+  seconds_there: F32 = 0,
+  hunger: F32 = 0,
+}
+
+pub fn Jay.name(self) -> Str { names[@id] }
+
+pub fn Jay.ground(self) -> Vec2 { @at.xy() }
+
+// The middle of its body, as a place in the picture.
+pub fn Jay.body(self) -> Vec2 { vec2(@at.x, @at.y - @at.z - 1.9) }
+
+pub fn Jay.has_landed(self) -> Bool { @at == @plan.goal }
+
+pub fn Jay.is_digging(self) -> Bool { @has_landed() and @plan.errand is :hide(_) | :recover(_) }
+
+pub fn Jay.is_done(self) -> Bool { @has_landed() and @seconds_there >= @plan.seconds }
+
+pub fn Jay.is_hungry(self) -> Bool { @hunger >= 1 }
+
+pub fn Jay.begin(edit self, plan: Plan) { (@plan, @seconds_there) = (plan, 0) }
+
+pub fn Jay.step(edit self, seconds: F32) {
+  if @has_landed() { @seconds_there += seconds } else { @fly(seconds) }
+}
+
+// A jay climbs while its goal is far away, and slows down as it glides in.
+fn Jay.fly(edit self, seconds: F32) {
+  ahead = @plan.goal.xy() - @ground()
+  wanted = ahead.normalize_or_zero() * min(flying_speed, ahead.length() * 4)
+  @velocity = @velocity.mix(wanted, seconds * 11)
+  height = @plan.goal.z + min(ahead.length() * 0.35, flying_height)
+  @at += Vec3.of(@velocity, clamp((height - @at.z) * 9, -20, 14)) * seconds
+
+  if @velocity.x.abs() > 3 { @facing = sign(@velocity.x) }
+  if (@plan.goal - @at).length() < 0.25 { (@at, @velocity) = (@plan.goal, Vec2.zero()) }
+}
