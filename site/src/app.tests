@@ -1,5 +1,4 @@
 import test_tabs { open_tab }
-import ./life/crop
 import ./life/meadow { center_of }
 import ./viewer { Viewer, is_blue, is_brown, is_golden, is_green, is_white }
 
@@ -39,12 +38,31 @@ test "an oak has a trunk, a crown and a shadow, and a click brings its acorns do
 
   viewer.click_at(oak.root - vec2(0, 3))
   viewer.twin.shake(oak.id, 1)
-  viewer.pass(1.5s)
+  viewer.pass(1.25s)
   viewer.look()
-  landed =
-    crop.windfalls(viewer.twin.hoard).filter(spot => not viewer.twin.crop.is_falling_to(spot))
-  expect landed.size >= 5
-  for spot in landed {
+  landed = viewer.twin.crop.landed(viewer.twin.hoard)
+  in_view = landed.filter(spot => viewer.is_in_the_open(center_of(spot)))
+  expect landed.size >= 5 and not in_view.is_empty()
+  for spot in in_view {
     expect is_golden(viewer.color_at(center_of(spot) + vec2(0, 0.2)))
   }
+}
+
+test "each jay is drawn where it is, and leaves a mound where it buries an acorn" {
+  set_time_limit(120s)
+  var viewer = Viewer()
+  viewer.look()
+  on_the_grass =
+    viewer.twin.flock.jays.filter(jay => viewer.twin.wood.oak_under(jay.body()) is none)
+  expect on_the_grass.size >= 8
+  for jay in on_the_grass { expect viewer.finds(jay.body(), 0.4, is_blue) }
+
+  viewer.click_at(viewer.twin.wood.oaks[0].crown())
+  viewer.twin.shake(0, 1)
+  viewer.pass(12s)
+  viewer.look()
+  mounds =
+    viewer.twin.hoard.acorns.hiding_places().map(center_of).filter(at => viewer.is_in_the_open(at))
+  expect mounds.size >= 3
+  for at in mounds { expect is_brown(viewer.color_at(at)) }
 }

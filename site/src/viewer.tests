@@ -1,5 +1,5 @@
 // Helpers for the tests that open the page and look at it.
-import shading { Vec2 }
+import shading { Vec2, vec2 }
 import test_tabs { BrowserTab, TestColor, css, open_blank_tab, wait }
 import ./life/trials { run_for }
 import ./life/world { World }
@@ -40,6 +40,25 @@ pub fn Viewer.look(edit self) {
 pub fn Viewer.color_at(self, at: Vec2) -> TestColor {
   pixel = @camera.to_window(at).to_f64()
   @tab.color_at(css("canvas"), pixel.x, pixel.y)
+}
+
+// Whether any of nine points, at and around this place, has such a color.
+pub fn Viewer.finds(self, at: Vec2, reach: F32, is_wanted: fn(TestColor) -> Bool) -> Bool {
+  for y in [F32(0), -1, 1] {
+    for x in [F32(0), -1, 1] {
+      if is_wanted(@color_at(at + vec2(x, y) * reach)) { return true }
+    }
+  }
+
+  false
+}
+
+// Whether this place in the picture is well clear of anything that could be drawn over it.
+pub fn Viewer.is_in_the_open(self, at: Vec2) -> Bool {
+  @twin.flock.jays.all(jay => (jay.body() - at).length() > 4)
+    and @twin.wood.oaks.all(
+      oak => at.y > oak.root.y + 1 or (oak.crown() - at).length() > oak.radius() * 1.6
+    )
 }
 
 pub fn Viewer.point_at(self, at: Vec2) {

@@ -44,8 +44,6 @@ pub fn Crop.drop_one(edit self, oak: Oak, edit hoard: Hoard, edit rng: Rng) {
   if hoard.drop(twig, to) { @falls.push(Fall { from, to }) }
 }
 
-pub fn Crop.is_falling_to(self, spot: Spot) -> Bool { @falls.any(fall => fall.to == spot) }
-
 pub fn Crop.step(edit self, seconds: F32) {
   for edit fall in @falls { fall.age += seconds }
   @falls.retain(fall => fall.age < fall_seconds)
@@ -54,4 +52,9 @@ pub fn Crop.step(edit self, seconds: F32) {
 // The spots where acorns lie in the open.
 pub fn windfalls(hoard: Hoard) -> List<Spot> {
   hoard.acorns.held.keys().filter_map(place => if place is :fallen(spot) { spot } else { none })
+}
+
+// The windfalls that have come to rest, where a jay can pick them up.
+pub fn Crop.landed(self, hoard: Hoard) -> List<Spot> {
+  windfalls(hoard).filter(spot => @falls.all(fall => fall.to != spot))
 }

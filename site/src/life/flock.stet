@@ -5,7 +5,7 @@ import ../rules/acorns { JayId, Spot, jay_count }
 import ../rules/hoard { Burial, Hoard }
 import ./calendar { Season }
 import ./chance { between }
-import ./crop
+import ./crop { Crop }
 import ./jay { Jay, Plan }
 import ./meadow
 import ./oak { Oak }
@@ -14,7 +14,7 @@ import ./plans { Outlook }
 pub type Flock { pub readonly jays: List<Jay> }
 
 // The parts of the world that jays go by, and don't change.
-pub data Habitat { season: Season, oaks: [Oak] }
+pub data Habitat { season: Season, oaks: [Oak], crop: read Crop }
 
 // The jays begin in a loose ring around the middle of the meadow.
 pub fn Flock.new(edit rng: Rng) -> Flock {
@@ -37,7 +37,7 @@ pub fn Flock.step(edit self, seconds: F32, habitat: Habitat, edit hoard: Hoard, 
     @jays[id].hunger += seconds / seconds_between_meals
     if @jays[id].is_done() {
       @finish(id, edit hoard)
-    } else if not @is_distracted(id, hoard, edit rng) {
+    } else if not @is_distracted(id, habitat, hoard, edit rng) {
       continue
     }
 
@@ -47,13 +47,13 @@ pub fn Flock.step(edit self, seconds: F32, habitat: Habitat, edit hoard: Hoard, 
 }
 
 // An idle jay hears an acorn fall from anywhere in the meadow, though it takes a moment to react.
-fn Flock.is_distracted(self, id: JayId, hoard: Hoard, edit rng: Rng) -> Bool {
-  @jays[id].plan.errand == :rest and rng.chance(0.04) and not @unclaimed(hoard).is_empty()
+fn Flock.is_distracted(self, id: JayId, habitat: Habitat, hoard: Hoard, edit rng: Rng) -> Bool {
+  @jays[id].plan.errand == :rest and rng.chance(0.04) and not @unclaimed(habitat, hoard).is_empty()
 }
 
 // The fallen acorns that no jay is on its way to.
-fn Flock.unclaimed(self, hoard: Hoard) -> List<Spot> {
-  crop.windfalls(hoard).filter(spot => @jays.all(jay => jay.plan.errand != :fetch(spot)))
+fn Flock.unclaimed(self, habitat: Habitat, hoard: Hoard) -> List<Spot> {
+  habitat.crop.landed(hoard).filter(spot => @jays.all(jay => jay.plan.errand != :fetch(spot)))
 }
 
 fn Flock.outlook(self, id: JayId, habitat: Habitat, hoard: Hoard) -> Outlook {
@@ -61,7 +61,7 @@ fn Flock.outlook(self, id: JayId, habitat: Habitat, hoard: Hoard) -> Outlook {
     me: @jays[id],
     is_carrying: hoard.is_carrying(id),
     beliefs: hoard.minds[id].beliefs,
-    windfalls: @unclaimed(hoard),
+    windfalls: @unclaimed(habitat, hoard),
     oaks: habitat.oaks,
   }
 }

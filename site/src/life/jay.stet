@@ -12,8 +12,8 @@ const flying_height: F32 = 6
 
 pub type Errand = rest | fetch(Spot) | hide(Spot) | recover(Spot) | eat
 
-// A jay flies to `goal`, spends `seconds` there, and has then done its errand.
-pub data Plan { errand: Errand, goal: Vec3, seconds: F32 }
+// A jay flies to `goal`, turns to `facing`, spends `seconds` there, and has then done its errand.
+pub data Plan { errand: Errand, goal: Vec3, seconds: F32, facing: F32? = none }
 
 // `facing` is 1 for right and -1 for left. A jay wants a meal once its `hunger` reaches 1.
 pub data Jay {
@@ -44,7 +44,12 @@ pub fn Jay.is_hungry(self) -> Bool { @hunger >= 1 }
 pub fn Jay.begin(edit self, plan: Plan) { (@plan, @seconds_there) = (plan, 0) }
 
 pub fn Jay.step(edit self, seconds: F32) {
-  if @has_landed() { @seconds_there += seconds } else { @fly(seconds) }
+  if @has_landed() {
+    @seconds_there += seconds
+    @facing = @plan.facing else @facing
+  } else {
+    @fly(seconds)
+  }
 }
 
 // A jay climbs while its goal is far away, and slows down as it glides in.

@@ -1,6 +1,6 @@
 // How a jay decides what to do next.
 import random { Rng }
-import shading { Vec3, vec3 }
+import shading { vec3 }
 import ../rules/acorns { Spot }
 import ../rules/mind { Belief }
 import ./chance { around, between }
@@ -25,8 +25,11 @@ pub fn Outlook.choose(self, edit rng: Rng) -> Plan {
   @fetch() else @recover() else @rest(edit rng)
 }
 
-fn visit(spot: Spot, errand: Errand, seconds: F32) -> Plan {
-  Plan { errand, goal: Vec3.of(center_of(spot), 0), seconds }
+// A jay lands a little short of a spot, so that its beak reaches it.
+fn Outlook.visit(self, spot: Spot, errand: Errand, seconds: F32) -> Plan {
+  at = center_of(spot)
+  facing: F32 = if at.x < @me.at.x { -1 } else { 1 }
+  Plan { errand, goal: vec3(at.x - facing * 2.2, at.y, 0), seconds, facing }
 }
 
 fn Outlook.distance_to(self, spot: Spot) -> F32 { distance(@me.ground(), center_of(spot)) }
@@ -38,19 +41,19 @@ fn Outlook.eat(self) -> Plan? {
 
 fn Outlook.hide(self, edit rng: Rng) -> Plan {
   spot = spot_near(around(edit rng, @me.ground(), 18, 62))
-  visit(spot, :hide(spot), digging_seconds)
+  @visit(spot, :hide(spot), digging_seconds)
 }
 
 fn Outlook.fetch(self) -> Plan? {
   spot = try @windfalls.min_by(spot => @distance_to(spot))
-  visit(spot, :fetch(spot), 0.7)
+  @visit(spot, :fetch(spot), 0.7)
 }
 
 fn Outlook.recover(self) -> Plan? {
   if not @me.is_hungry() { return none }
   own = @beliefs.filter(belief => belief.hider == @me.id)
   nearest = try own.min_by(belief => @distance_to(belief.spot))
-  visit(nearest.spot, :recover(nearest.spot), digging_seconds)
+  @visit(nearest.spot, :recover(nearest.spot), digging_seconds)
 }
 
 // An idle jay perches in an oak nearby, or potters about on the grass.
@@ -62,5 +65,5 @@ fn Outlook.rest(self, edit rng: Rng) -> Plan {
     return Plan { errand: :rest, goal: vec3(bough.x, oak.root.y, oak.root.y - bough.y), seconds }
   }
 
-  visit(spot_near(around(edit rng, @me.ground(), 4, 14)), :rest, seconds)
+  @visit(spot_near(around(edit rng, @me.ground(), 4, 14)), :rest, seconds)
 }

@@ -45,7 +45,7 @@ pub fn World.step(edit self) {
   @steps += 1
   for oak in @wood.sway(seconds) { @crop.drop_one(oak, edit @hoard, edit @rng) }
   @crop.step(seconds)
-  habitat = Habitat { season: @date().season, oaks: @wood.oaks }
+  habitat = Habitat { season: @date().season, oaks: @wood.oaks, crop: @crop }
   @flock.step(seconds, habitat, edit @hoard, edit @rng)
   if @steps % steps_per_second == 0 { @pass_second() }
 }

@@ -1,10 +1,11 @@
 // The things that stand on the ground or fly over it. They're drawn together, from far to near.
 import shading { Quad, Rgba, Vec2 }
-import ./nuts { Nut }
+import ./birds { Bird }
+import ./nuts { Mound, Nut }
 import ./trees { Foliage, Limb }
 import ./weather { Weather }
 
-pub type Shape = limb(Limb) | foliage(Foliage) | nut(Nut)
+pub type Shape = limb(Limb) | foliage(Foliage) | nut(Nut) | mound(Mound) | bird(Bird)
 
 // `depth` is the y of the ground beneath it.
 pub data Figure { depth: F32, shape: Shape }
@@ -14,6 +15,8 @@ pub fn Figure.quad(self) -> Quad {
     :limb(limb) => limb.quad()
     :foliage(foliage) => foliage.quad()
     :nut(nut) => nut.quad()
+    :mound(mound) => mound.quad()
+    :bird(bird) => bird.quad()
   }
 }
 
@@ -22,6 +25,8 @@ pub fn Figure.color_at(self, at: Vec2, pixel: F32, weather: Weather) -> Rgba? {
     :limb(limb) => limb.color_at(at, pixel, weather)
     :foliage(foliage) => foliage.color_at(at, pixel, weather)
     :nut(nut) => nut.color_at(at, pixel)
+    :mound(mound) => mound.color_at(at, pixel, weather)
+    :bird(bird) => bird.color_at(at, pixel)
   }
 
   if color.a > 0 { color * weather.light(shading.vec2(at.x, @depth)).opaque() } else { none }

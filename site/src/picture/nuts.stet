@@ -1,6 +1,8 @@
 // Acorns. Each is drawn where the hoard says that it is.
 import math { pi }
-import shading { Quad, Rgb, Rgba, Vec2, abs, direction, random, sin, smoothstep, srgb, vec2, white }
+import shading {
+  Quad, Rgb, Rgba, Vec2, abs, direction, noise, random, sin, smoothstep, srgb, vec2, white,
+}
 import ../life/crop { Fall, fall_seconds }
 import ../life/meadow { center_of }
 import ../life/world { World }
@@ -12,16 +14,21 @@ import ./weather { Weather }
 pub const ripe = srgb(0xc9802f)
 const unripe = srgb(0xc4d468)
 const cup_color = srgb(0x6b4a2c)
+const earth = srgb(0x7d5836)
 const outline_color = srgb(0x38220f)
 
 pub data Nut { center: Vec2, radius: F32, tilt: F32, color: Rgb }
+
+// The viewer can see the earth over a buried acorn, though it means nothing to a jay.
+pub data Mound { center: Vec2 }
 
 pub fn add_acorns(edit figures: List<Figure>, world: World, weather: Weather) {
   for place, acorn in world.hoard.acorns.held {
     match place {
       :hanging(twig) => figures.push(hanging(twig, random(acorn), world, weather))
       :fallen(spot) => figures.push(fallen(spot, random(acorn), world))
-      :carried(_) | :buried(_) => continue
+      :buried(spot) => figures.push(buried(spot))
+      :carried(_) => continue  // It's painted as part of the bird.
     }
   }
 }
@@ -46,6 +53,10 @@ fn fallen(spot: Spot, luck: F32, world: World) -> Figure {
   Figure { depth: F32(spot.y), shape: :nut(nut) }
 }
 
+fn buried(spot: Spot) -> Figure {
+  Figure { depth: F32(spot.y) - 0.5, shape: :mound(Mound { center: center_of(spot) }) }
+}
+
 // An acorn drops, and then bounces once.
 fn on_the_way(fall: Fall) -> Vec2 {
   (progress, end) = (fall.age / fall_seconds, center_of(fall.to))
@@ -63,6 +74,21 @@ pub fn Nut.quad(self) -> Quad { Quad.square(@center, @radius * 1.4) }
 pub fn Nut.color_at(self, at: Vec2, pixel: F32) -> Rgba {
   var paint = Paint { pixel }
   paint_acorn(edit paint, (at - @center).rotate(direction(-@tilt)), @radius, @color)
+  paint.color
+}
+
+pub fn Mound.quad(self) -> Quad { Quad.square(@center, 1.8) }
+
+pub fn Mound.color_at(self, at: Vec2, pixel: F32, weather: Weather) -> Rgba {
+  offset = at - @center
+  heap = max(
+    oval(offset, vec2(0, 0.25), vec2(1.05, 0.8)),
+    oval(offset, vec2(0, -0.5), vec2(1.9, 1)),
+  ) + (noise(at * 3) - 0.5) * 0.16
+
+  var paint = Paint { pixel }
+  paint.coat(heap, earth * (0.75 - offset.y * 0.6 - offset.x * 0.2 + noise(at * 5) * 0.4))
+  paint.coat(max(heap - 0.05, offset.y + 0.1), white, weather.snow)
   paint.color
 }
 

@@ -1,9 +1,11 @@
 // Draws the world, from the ground up.
 import browser
 import gpu
-import graphics { Frame, Texture }
+import graphics { Frame, RenderPass, Texture }
 import shading { Camera2d, black, transparent }
+import ../life/jay { Jay }
 import ../life/world { World }
+import ./birds { Bird }
 import ./cover { Patch }
 import ./figure { Figure }
 import ./ground
@@ -28,6 +30,7 @@ pub fn draw(canvas: HTMLCanvasElement, world: World, camera: Camera2d) {
       figure => figure.quad(),
       (pixel, figure) => figure.color_at(pixel.position_2d(), pixel_size, weather),
     )
+    draw_hidden_jays(edit pass, world, weather, pixel_size)
   })
 }
 
@@ -43,10 +46,27 @@ fn draw_cover(edit frame: Frame, camera: Camera2d, patches: [Patch]) -> Texture 
   })
 }
 
+fn bird_of(jay: Jay, world: World, weather: Weather) -> Bird {
+  Bird.of(jay, world.hoard.is_carrying(jay.id), weather.time)
+}
+
+// Drawing the jays again, faintly, lets them show through whatever is in front of them.
+fn draw_hidden_jays(edit pass: RenderPass, world: World, weather: Weather, pixel_size: F32) {
+  pass.draw_quads(
+    gpu.Buffer.of(world.flock.jays.map(jay => bird_of(jay, world, weather))),
+    :premultiplied,
+    bird => bird.quad(),
+    (pixel, bird) => bird.color_at(pixel.position_2d(), pixel_size) * 0.55,
+  )
+}
+
 fn figures(world: World, weather: Weather) -> List<Figure> {
   var found = List<Figure>()
   for oak in world.wood.oaks { trees.add_oak(edit found, oak, weather) }
   nuts.add_acorns(edit found, world, weather)
+  for jay in world.flock.jays {
+    found.push(Figure { depth: jay.at.y, shape: :bird(bird_of(jay, world, weather)) })
+  }
 
   // The sort is stable, so the parts of each tree stay in order.
   found.sort_by(figure => figure.depth)
