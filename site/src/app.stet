@@ -5,6 +5,7 @@ import graphics
 import shading { vec2 }
 import ./page/hand
 import ./page/session
+import ./page/toolbar { Toolbar }
 import ./picture/scene
 
 var screen: HTMLCanvasElement? = none
@@ -49,6 +50,7 @@ view Page() {
       on.pointerup={hand.lift(event)}
       on.pointercancel={hand.cancel(event)}
     ></canvas>
+    <Toolbar/>
     if @has_gpu == false {
       <p class="paper no-gpu" role="alert">"This page needs WebGPU."</p>
     }

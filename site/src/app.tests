@@ -1,6 +1,6 @@
 import test_tabs { open_tab }
 import ./life/meadow { center_of }
-import ./viewer { Viewer, is_blue, is_brown, is_golden, is_green, is_white }
+import ./viewer { Viewer, is_blue, is_brown, is_golden, is_green, is_holly, is_white }
 
 with test_tabs
 
@@ -65,4 +65,22 @@ test "each jay is drawn where it is, and leaves a mound where it buries an acorn
     viewer.twin.hoard.acorns.hiding_places().map(center_of).filter(at => viewer.is_in_the_open(at))
   expect mounds.size >= 3
   for at in mounds { expect is_brown(viewer.color_at(at)) }
+}
+
+test "a hedge grows where the pointer is dragged, and the shears cut a gap in it" {
+  set_time_limit(120s)
+  var viewer = Viewer()
+  (left, middle, right) = (vec2(80, 64), vec2(95, 64), vec2(110, 64))
+  viewer.tab.click("Hedge")
+  expect viewer.tab.is_visible("Drag to grow a hedge. No jay can see through it.")
+  viewer.drag(left, right)
+  viewer.pass(1s)
+  viewer.look()
+  expect [left, middle, right].all(at => viewer.finds(at, 0.6, is_holly))
+
+  viewer.tab.click("Shears")
+  viewer.click_at(middle)
+  viewer.pass(500ms)
+  viewer.look()
+  expect viewer.finds(left, 0.6, is_holly) and not viewer.finds(middle, 0.6, is_holly)
 }

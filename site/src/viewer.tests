@@ -72,6 +72,13 @@ pub fn Viewer.click_at(self, at: Vec2) {
   @tab.pointer_up()
 }
 
+pub fn Viewer.drag(self, from: Vec2, to: Vec2) {
+  @point_at(from)
+  @tab.pointer_down()
+  @point_at(to)
+  @tab.pointer_up()
+}
+
 pub fn is_blue(color: TestColor) -> Bool { color.b > color.r + 30 }
 
 pub fn is_green(color: TestColor) -> Bool { color.g > color.r + 15 and color.g > color.b + 15 }
@@ -81,3 +88,6 @@ pub fn is_brown(color: TestColor) -> Bool { 170 > color.r > color.g > color.b }
 pub fn is_golden(color: TestColor) -> Bool { color.r > color.g + 20 and color.r > color.b + 70 }
 
 pub fn is_white(color: TestColor) -> Bool { color.r > 190 and color.g > 190 and color.b > 190 }
+
+// Holly is a bluer green than any grass.
+pub fn is_holly(color: TestColor) -> Bool { color.g > color.r + 20 and color.b > color.r }

@@ -1,9 +1,11 @@
 // Everything that lives in the meadow, and how it moves on. Nothing here draws.
 import random { Rng }
+import shading { Vec2 }
 import ../rules/hoard { Hoard }
 import ./calendar { Date }
 import ./crop { Crop }
 import ./flock { Flock, Habitat }
+import ./hedges { Hedges }
 import ./wood { Wood }
 
 pub const steps_per_second = 60
@@ -17,6 +19,7 @@ pub type World {
   pub readonly wood: Wood,
   pub readonly flock: Flock,
   pub readonly crop: Crop = Crop(),
+  pub readonly hedges: Hedges = Hedges(),
   steps: Int = 0,
   rng: Rng,
 }
@@ -38,6 +41,10 @@ pub fn World.date(self) -> Date { calendar.date_at(@time()) }
 // A `force` of 1 is a good shove to the right.
 pub fn World.shake(edit self, oak: Int, force: F32) { @wood.push(oak, force) }
 
+pub fn World.plant_hedge(edit self, from: Vec2, to: Vec2) { @hedges.plant(from, to) }
+
+pub fn World.cut_hedge(edit self, from: Vec2, to: Vec2) { @hedges.cut(from, to) }
+
 // ## The passing of time
 
 pub fn World.step(edit self) {
@@ -45,6 +52,7 @@ pub fn World.step(edit self) {
   @steps += 1
   for oak in @wood.sway(seconds) { @crop.drop_one(oak, edit @hoard, edit @rng) }
   @crop.step(seconds)
+  @hedges.step(seconds)
   habitat = Habitat { season: @date().season, oaks: @wood.oaks, crop: @crop }
   @flock.step(seconds, habitat, edit @hoard, edit @rng)
   if @steps % steps_per_second == 0 { @pass_second() }

@@ -16,6 +16,10 @@ pub fn resize(window: Vec2) { @camera.resize(window) }
 
 pub fn shake(oak: Int, force: F32) { @world.shake(oak, force) }
 
+pub fn plant_hedge(from: Vec2, to: Vec2) { @world.plant_hedge(from, to) }
+
+pub fn cut_hedge(from: Vec2, to: Vec2) { @world.cut_hedge(from, to) }
+
 // Moves the world on by the time that a frame took.
 pub fn advance(frame_seconds: F64) {
   @unspent_seconds += min(frame_seconds, longest_frame)

@@ -16,6 +16,10 @@ pub fn patches(world: World, weather: Weather) -> List<Patch> {
     found.push(Patch { center: oak.root, radius: radius * 1.9, woodland: oak.growth })
   }
 
+  for bush in world.hedges.bushes {
+    found.push(Patch { center: bush.at + vec2(0.9, 0.6), radius: bush.radius() * 2, shadow: 0.9 })
+  }
+
   for jay in world.flock.jays {
     found.push(Patch { center: jay.ground(), radius: 2.6, shadow: smoothstep(16, 0, jay.at.z) })
   }

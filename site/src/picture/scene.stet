@@ -6,6 +6,7 @@ import shading { Camera2d, black, transparent }
 import ../life/jay { Jay }
 import ../life/world { World }
 import ./birds { Bird }
+import ./bushes
 import ./cover { Patch }
 import ./figure { Figure }
 import ./ground
@@ -63,6 +64,7 @@ fn draw_hidden_jays(edit pass: RenderPass, world: World, weather: Weather, pixel
 fn figures(world: World, weather: Weather) -> List<Figure> {
   var found = List<Figure>()
   for oak in world.wood.oaks { trees.add_oak(edit found, oak, weather) }
+  for bush in world.hedges.bushes { bushes.add_bush(edit found, bush) }
   nuts.add_acorns(edit found, world, weather)
   for jay in world.flock.jays {
     found.push(Figure { depth: jay.at.y, shape: :bird(bird_of(jay, world, weather)) })

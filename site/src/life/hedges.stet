@@ -1,0 +1,61 @@
+// The hedges that the viewer grows. Each is a row of round bushes, which no jay can see through.
+import shading { Vec2, saturate }
+import ./meadow { distance }
+
+const full_radius: F32 = 2.3
+
+// This is less than the radius, so that a grown hedge covers the whole line that was drawn.
+const spacing: F32 = 2.2
+const most_bushes = 300
+const growing_seconds: F32 = 1.2
+const shears_reach: F32 = 4
+
+// A bush that's been cut shrinks away.
+pub data Bush { at: Vec2, growth: F32 = 0, is_cut: Bool = false }
+
+pub fn Bush.radius(self) -> F32 { full_radius * @growth * (2 - @growth) }
+
+pub type Hedges { pub readonly bushes: List<Bush> = [] }
+
+pub fn Hedges.new() -> Hedges { Hedges {} }
+
+pub fn Hedges.plant(edit self, from: Vec2, to: Vec2) {
+  steps = (distance(from, to) * 4).to_int_clamped(1, 2000)
+  for step in 0..=steps { @plant_bush(from.mix(to, F32(step) / F32(steps))) }
+}
+
+// Once there are too many bushes, the oldest makes way for each new one.
+fn Hedges.plant_bush(edit self, at: Vec2) {
+  if not meadow.is_dry_land(at) or @is_within(spacing, at) { return }
+  if @bushes.size >= most_bushes { _ = @bushes.remove(0) }
+  @bushes.push(Bush { at })
+}
+
+pub fn Hedges.cut(edit self, from: Vec2, to: Vec2) {
+  for edit bush in @bushes {
+    if distance_to_line(bush.at, from, to) < shears_reach { bush.is_cut = true }
+  }
+}
+
+pub fn Hedges.step(edit self, seconds: F32) {
+  for edit bush in @bushes {
+    bush.growth =
+      saturate(bush.growth + seconds / growing_seconds * (if bush.is_cut { -4 } else { 1 }))
+  }
+
+  @bushes.retain(bush => bush.growth > 0)
+}
+
+// Whether any bush is rooted within `reach` of this place.
+pub fn Hedges.is_within(self, reach: F32, at: Vec2) -> Bool {
+  @bushes.any(bush => distance(bush.at, at) < reach)
+}
+
+pub fn Hedges.block(self, from: Vec2, to: Vec2) -> Bool {
+  @bushes.any(bush => distance_to_line(bush.at, from, to) < bush.radius())
+}
+
+fn distance_to_line(at: Vec2, from: Vec2, to: Vec2) -> F32 {
+  along = (at - from).dot(to - from) / max((to - from).length_squared(), 0.0001)
+  distance(at, from.mix(to, saturate(along)))
+}

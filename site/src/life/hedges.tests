@@ -1,0 +1,38 @@
+import shading { vec2 }
+
+fn grown_hedge(from: Vec2, to: Vec2) -> Hedges {
+  var hedges = Hedges()
+  hedges.plant(from, to)
+  hedges.step(2)
+  hedges
+}
+
+test "a hedge has no gaps, but can be seen around" {
+  hedges = grown_hedge(vec2(50, 10), vec2(50, 40))
+  for tenth in 100..=400 {
+    expect hedges.block(vec2(40, F32(tenth) / 10), vec2(60, F32(tenth) / 10))
+  }
+
+  expect not hedges.block(vec2(40, 45), vec2(60, 45))
+  expect not hedges.block(vec2(30, 20), vec2(46, 20))
+}
+
+test "cutting opens a gap, and leaves the rest" {
+  var hedges = grown_hedge(vec2(50, 10), vec2(50, 40))
+  hedges.cut(vec2(50, 25), vec2(50, 25))
+  hedges.step(1)
+  expect not hedges.block(vec2(40, 25), vec2(60, 25))
+  expect hedges.block(vec2(40, 35), vec2(60, 35))
+}
+
+test "nothing grows in the pond or the sky" {
+  expect grown_hedge(meadow.pond_center, meadow.pond_center + vec2(9, 0)).bushes.is_empty()
+  expect grown_hedge(vec2(0, -10), vec2(90, -10)).bushes.is_empty()
+}
+
+test "the oldest bushes make way when there are too many" {
+  var hedges = Hedges()
+  for row in 0..8 { hedges.plant(vec2(0, F32(row) * 5), vec2(180, F32(row) * 5)) }
+  expect hedges.bushes.size == 300
+  expect hedges.is_within(2, vec2(90, 35)) and not hedges.is_within(2, vec2(90, 0))
+}

@@ -1,0 +1,20 @@
+.toolbar {
+  position: fixed;
+  inset: auto 0.5rem 0.6rem;
+  display: grid;
+  gap: 0.35rem;
+  justify-items: center;
+  pointer-events: none;
+}
+
+.hint {
+  margin: 0;
+  padding: 0.1rem 0.8rem;
+  border-radius: 1rem;
+  color: white;
+  background: rgb(40 34 20 / 0.62);
+  text-align: center;
+}
+
+.buttons { display: flex; gap: 0.15rem; padding: 0.3rem; pointer-events: auto; }
+.buttons button[aria-pressed="true"] { color: white; background: var(--primary); }
