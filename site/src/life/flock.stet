@@ -5,16 +5,19 @@ import ../rules/acorns { JayId, Spot, jay_count }
 import ../rules/hoard { Burial, Hoard }
 import ./calendar { Season }
 import ./chance { between }
+import ./chronicle { Chronicle, Deed, Event }
 import ./crop { Crop }
+import ./hedges { Hedges }
 import ./jay { Jay, Plan }
 import ./meadow
 import ./oak { Oak }
-import ./plans { Outlook }
+import ./plans { Neighbor, Outlook }
+import ./sight
 
-pub type Flock { pub readonly jays: List<Jay> }
+pub type Flock { pub readonly jays: List<Jay>, pub readonly chronicle: Chronicle = Chronicle() }
 
 // The parts of the world that jays go by, and don't change.
-pub data Habitat { season: Season, oaks: [Oak], crop: read Crop }
+pub data Habitat { time: F64, season: Season, oaks: [Oak], crop: read Crop, hedges: read Hedges }
 
 // The jays begin in a loose ring around the middle of the meadow.
 pub fn Flock.new(edit rng: Rng) -> Flock {
@@ -31,12 +34,12 @@ pub fn Flock.new(edit rng: Rng) -> Flock {
 }
 
 pub fn Flock.step(edit self, seconds: F32, habitat: Habitat, edit hoard: Hoard, edit rng: Rng) {
-  seconds_between_meals: F32 = if habitat.season == :winter { 18 } else { 80 }
+  seconds_between_meals: F32 = if habitat.season == :winter { 11 } else { 80 }
   for id in 0..jay_count {
     @jays[id].step(seconds)
     @jays[id].hunger += seconds / seconds_between_meals
     if @jays[id].is_done() {
-      @finish(id, edit hoard)
+      @finish(id, habitat, edit hoard)
     } else if not @is_distracted(id, habitat, hoard, edit rng) {
       continue
     }
@@ -46,9 +49,14 @@ pub fn Flock.step(edit self, seconds: F32, habitat: Habitat, edit hoard: Hoard, 
   }
 }
 
-// An idle jay hears an acorn fall from anywhere in the meadow, though it takes a moment to react.
 fn Flock.is_distracted(self, id: JayId, habitat: Habitat, hoard: Hoard, edit rng: Rng) -> Bool {
-  @jays[id].plan.errand == :rest and rng.chance(0.04) and not @unclaimed(habitat, hoard).is_empty()
+  errand = @jays[id].plan.errand
+
+  // On its way to a hiding place, a jay may forget it, or see another get there first.
+  if errand.cache() is some(spot) { return not hoard.minds[id].knows(spot) }
+
+  // An idle jay hears an acorn fall from anywhere in the meadow, though it takes a moment to react.
+  errand == :rest and rng.chance(0.04) and not @unclaimed(habitat, hoard).is_empty()
 }
 
 // The fallen acorns that no jay is on its way to.
@@ -57,21 +65,57 @@ fn Flock.unclaimed(self, habitat: Habitat, hoard: Hoard) -> List<Spot> {
 }
 
 fn Flock.outlook(self, id: JayId, habitat: Habitat, hoard: Hoard) -> Outlook {
+  me = @jays[id]
+  seen = @jays.filter(
+    other => other.id != id and sight.is_clear(me.ground(), other.ground(), habitat.hedges)
+  )
   Outlook {
-    me: @jays[id],
+    me,
+    now: hoard.now,
     is_carrying: hoard.is_carrying(id),
     beliefs: hoard.minds[id].beliefs,
     windfalls: @unclaimed(habitat, hoard),
+    in_sight: seen.map(other => Neighbor { id: other.id, at: other.ground() }),
     oaks: habitat.oaks,
+    hedges: habitat.hedges,
   }
 }
 
-fn Flock.finish(edit self, id: JayId, edit hoard: Hoard) {
+fn Flock.finish(edit self, id: JayId, habitat: Habitat, edit hoard: Hoard) {
   match @jays[id].plan.errand {
     :rest => return
-    :fetch(spot) => _ = hoard.pick_up(id, spot)
-    :hide(spot) => _ = hoard.bury(Burial { hider: id, spot })
-    :recover(spot) => _ = hoard.dig(id, spot, [])
     :eat => if hoard.eat(id) { @jays[id].hunger = 0 }
+    :fetch(spot) => _ = hoard.pick_up(id, spot)
+    :hide(spot) | :rehide(spot, _) => @bury(id, spot, habitat, edit hoard)
+    :recover(spot) | :raid(spot) | :rescue(spot, _) => @dig(id, spot, habitat, edit hoard)
   }
 }
+
+fn Flock.bury(edit self, id: JayId, spot: Spot, habitat: Habitat, edit hoard: Hoard) {
+  onlookers = sight.onlookers(@jays[id], meadow.center_of(spot), @jays, habitat.hedges)
+  noticed = sight.noticed(@jays[id], onlookers, habitat.hedges)?.id
+  if not hoard.bury(Burial { hider: id, spot, onlookers: ids(onlookers), noticed }) { return }
+
+  deed: Deed = if @jays[id].plan.errand is :rehide(_, spectator) {
+    :moved(spectator)
+  } else {
+    :hid(noticed)
+  }
+
+  @chronicle.record(Event { jay: id, deed, spot, time: habitat.time })
+}
+
+fn Flock.dig(edit self, id: JayId, spot: Spot, habitat: Habitat, edit hoard: Hoard) {
+  hider = hoard.minds[id].belief_about(spot)?.hider else return
+  onlookers = sight.onlookers(@jays[id], meadow.center_of(spot), @jays, habitat.hedges)
+  deed: Deed = match hoard.dig(id, spot, ids(onlookers)) {
+    :found if hider == id => :dug_up_own
+    :found => :robbed(hider)
+    :empty => :found_nothing
+    :refused => return
+  }
+
+  @chronicle.record(Event { jay: id, deed, spot, time: habitat.time })
+}
+
+fn ids(jays: [Jay]) -> List<JayId> { jays.map(jay => jay.id) }

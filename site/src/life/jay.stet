@@ -10,7 +10,21 @@ pub const names: [Str; jay_count] = [
 const flying_speed: F32 = 24
 const flying_height: F32 = 6
 
-pub type Errand = rest | fetch(Spot) | hide(Spot) | recover(Spot) | eat
+// A jay recovers its own acorn to eat it. It rescues one that a spectator knows of, to rehide it.
+pub type Errand =
+  | rest
+  | eat
+  | fetch(Spot)
+  | hide(Spot)
+  | recover(Spot)
+  | raid(Spot)
+  | rescue(spot: Spot, spectator: JayId)
+  | rehide(spot: Spot, spectator: JayId)
+
+// The hiding place that the jay means to dig up.
+pub fn Errand.cache(self) -> Spot? {
+  if self is :recover(spot) | :raid(spot) | :rescue(spot, _) { spot } else { none }
+}
 
 // A jay flies to `goal`, turns to `facing`, spends `seconds` there, and has then done its errand.
 pub data Plan { errand: Errand, goal: Vec3, seconds: F32, facing: F32? = none }
@@ -35,7 +49,9 @@ pub fn Jay.body(self) -> Vec2 { vec2(@at.x, @at.y - @at.z - 1.9) }
 
 pub fn Jay.has_landed(self) -> Bool { @at == @plan.goal }
 
-pub fn Jay.is_digging(self) -> Bool { @has_landed() and @plan.errand is :hide(_) | :recover(_) }
+pub fn Jay.is_digging(self) -> Bool {
+  @has_landed() and (@plan.errand is :hide(_) | :rehide(_, _) or @plan.errand.cache() is not none)
+}
 
 pub fn Jay.is_done(self) -> Bool { @has_landed() and @seconds_there >= @plan.seconds }
 

@@ -1,28 +1,47 @@
 // How a jay decides what to do next.
 import random { Rng }
-import shading { vec3 }
-import ../rules/acorns { Spot }
+import shading { Vec2, vec3 }
+import ../rules/acorns { JayId, Spot }
 import ../rules/mind { Belief }
 import ./chance { around, between }
+import ./hedges { Hedges }
 import ./jay { Errand, Jay, Plan }
 import ./meadow { center_of, distance, spot_near }
 import ./oak { Oak, bough_count }
+import ./sight
 
 const digging_seconds: F32 = 1.8
+
+// Owner and thief both let a hiding place lie for this many seconds before they go back to it.
+const seconds_to_lie_low = 8
+
+// An owner waits for its spectator to go away, but for no longer than this.
+const seconds_of_patience = 25
+const spots_compared = 4
+
+// Another jay, as it looks from outside.
+pub data Neighbor { id: JayId, at: Vec2 }
 
 // All that a jay has to go on. It says nothing of what's really under the ground, or of what other
 // jays believe or intend, so no decision can rest on those.
 pub data Outlook {
   me: Jay,
+  now: Int,
   is_carrying: Bool,
   beliefs: List<Belief>,
   windfalls: List<Spot>,
-  oaks: List<Oak>,
+  in_sight: List<Neighbor>,
+  oaks: [Oak],
+  hedges: read Hedges,
 }
 
 pub fn Outlook.choose(self, edit rng: Rng) -> Plan {
-  if @is_carrying { return @eat() else @hide(edit rng) }
-  @fetch() else @recover() else @rest(edit rng)
+  if @is_carrying { return @rehide(edit rng) else @eat() else @hide(edit rng) }
+  if @me.is_hungry() {
+    return @fetch() else @raid() else @recover() else @rest(edit rng)
+  }
+
+  @rescue() else @fetch() else @make_mischief(edit rng) else @rest(edit rng)
 }
 
 // A jay lands a little short of a spot, so that its beak reaches it.
@@ -40,8 +59,36 @@ fn Outlook.eat(self) -> Plan? {
 }
 
 fn Outlook.hide(self, edit rng: Rng) -> Plan {
-  spot = spot_near(around(edit rng, @me.ground(), 18, 62))
+  spot = @private_spot(edit rng)
   @visit(spot, :hide(spot), digging_seconds)
+}
+
+// A jay also gets here after rehiding, if the spot that it chose turned out to be taken.
+fn Outlook.rehide(self, edit rng: Rng) -> Plan? {
+  if @me.plan.errand is :rescue(_, spectator) | :rehide(_, spectator) {
+    spot = @private_spot(edit rng)
+    return @visit(spot, :rehide(spot, spectator), digging_seconds)
+  }
+
+  none
+}
+
+// The best of a few spots, all well away from where the jay is.
+fn Outlook.private_spot(self, edit rng: Rng) -> Spot {
+  var places = List<Vec2>()
+  while places.size < spots_compared {
+    at = around(edit rng, @me.ground(), 18, 62)
+    if meadow.is_dry_land(at) { places.push(at) }
+  }
+
+  spot_near(places.sorted_by(at => @exposure(at))[0])
+}
+
+// A jay likes the side of a hedge, though not the thick of it, and dislikes being overlooked.
+fn Outlook.exposure(self, at: Vec2) -> Int {
+  watchers = @in_sight.count(other => sight.is_clear(other.at, at, @hedges))
+  shelter = if @hedges.is_within(3, at) { -9 } else if @hedges.is_within(9, at) { 1 } else { 0 }
+  watchers * 2 - shelter
 }
 
 fn Outlook.fetch(self) -> Plan? {
@@ -54,6 +101,35 @@ fn Outlook.recover(self) -> Plan? {
   own = @beliefs.filter(belief => belief.hider == @me.id)
   nearest = try own.min_by(belief => @distance_to(belief.spot))
   @visit(nearest.spot, :recover(nearest.spot), digging_seconds)
+}
+
+fn Outlook.sees(self, jay: JayId) -> Bool { @in_sight.any(other => other.id == jay) }
+
+fn Outlook.rescue(self) -> Plan? {
+  for belief in @beliefs {
+    spectator = belief.spectator else continue
+    delay = if @sees(spectator) { seconds_of_patience } else { seconds_to_lie_low }
+    if @now >= belief.since + delay {
+      return @visit(belief.spot, :rescue(belief.spot, spectator), digging_seconds)
+    }
+  }
+
+  none
+}
+
+fn Outlook.make_mischief(self, edit rng: Rng) -> Plan? {
+  if rng.chance(0.25) { @raid() } else { none }
+}
+
+// A thief waits until the owner has gone, unless it's too hungry to care.
+fn Outlook.raid(self) -> Plan? {
+  tempting = @beliefs.filter(belief => {
+    is_unguarded = @now >= belief.since + seconds_to_lie_low and not @sees(belief.hider)
+    belief.hider != @me.id and (is_unguarded or @me.is_hungry())
+  })
+
+  nearest = try tempting.min_by(belief => @distance_to(belief.spot))
+  @visit(nearest.spot, :raid(nearest.spot), digging_seconds)
 }
 
 // An idle jay perches in an oak nearby, or potters about on the grass.

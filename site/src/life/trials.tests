@@ -1,6 +1,15 @@
 // Helpers for the tests that run a world without drawing it.
+import shading { Vec2, Vec3 }
+import ../rules/acorns { JayId }
+import ./jay { Jay, Plan }
 import ./world { World, steps_per_second }
 
 pub fn run_for(edit world: World, time: Duration) {
   for _ in 0..time.ms() * steps_per_second / 1000 { world.step() }
+}
+
+// A jay that faces right, and means to stay where it is.
+pub fn standing(id: JayId, ground: Vec2) -> Jay {
+  at = Vec3.of(ground, 0)
+  Jay { id, at, plan: Plan { errand: :rest, goal: at, seconds: 9999 } }
 }

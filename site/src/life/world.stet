@@ -53,7 +53,14 @@ pub fn World.step(edit self) {
   for oak in @wood.sway(seconds) { @crop.drop_one(oak, edit @hoard, edit @rng) }
   @crop.step(seconds)
   @hedges.step(seconds)
-  habitat = Habitat { season: @date().season, oaks: @wood.oaks, crop: @crop }
+  habitat = Habitat {
+    time: @time(),
+    season: @date().season,
+    oaks: @wood.oaks,
+    crop: @crop,
+    hedges: @hedges,
+  }
+
   @flock.step(seconds, habitat, edit @hoard, edit @rng)
   if @steps % steps_per_second == 0 { @pass_second() }
 }

@@ -1,0 +1,30 @@
+// What has happened lately, and how often it has happened in all.
+import ../rules/acorns { JayId, Spot }
+
+const kept_events = 80
+
+// A deed names the other jay that it concerns: a spectator that was noticed, or a victim.
+pub type Deed =
+  | hid(spectator: JayId?)
+  | moved(spectator: JayId)
+  | robbed(victim: JayId)
+  | dug_up_own
+  | found_nothing
+
+pub data Event { jay: JayId, deed: Deed, spot: Spot, time: F64 }
+
+// The newest event is last.
+pub type Chronicle {
+  pub readonly events: List<Event> = [],
+  pub readonly thefts: Int = 0,
+  pub readonly moves: Int = 0,
+}
+
+pub fn Chronicle.new() -> Chronicle { Chronicle {} }
+
+pub fn Chronicle.record(edit self, event: Event) {
+  if event.deed is :robbed(_) { @thefts += 1 }
+  if event.deed is :moved(_) { @moves += 1 }
+  if @events.size >= kept_events { _ = @events.remove(0) }
+  @events.push(event)
+}

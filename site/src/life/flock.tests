@@ -1,0 +1,109 @@
+import shading { Vec2 }
+import ../rules/acorns { Twig }
+import ./trials { standing }
+
+const owner: JayId = 0
+const spectator: JayId = 1
+const cache = Spot { x: 52, y: 40 }
+const in_front = vec2(68, 40)
+const behind = vec2(35, 40)
+const far_corner = vec2(175, 5)
+
+// A bare meadow, where jays stand still until a test releases them.
+data Stage { flock: Flock, hoard: Hoard, hedges: Hedges = Hedges(), rng: Rng }
+
+// The owner has acorn 0, and is about to bury it. All but the spectator are far away.
+fn Stage.new(spectator_at: Vec2, seed: u8) -> Stage {
+  var jays = List<Jay>(), hoard = Hoard()
+  for id in 0..jay_count { jays.push(standing(id, far_corner)) }
+  jays[spectator] = standing(spectator, spectator_at)
+  jays[owner] = standing(owner, vec2(50, 40))
+
+  twig = Twig { oak: 0, number: 0 }
+  hoard.grow(twig)
+  expect hoard.drop(twig, cache)
+  expect hoard.pick_up(owner, cache)
+  Stage { flock: Flock { jays }, hoard, rng: random.new(seed) }
+}
+
+fn Stage.bury(edit self) {
+  @flock.jays[owner].plan.errand = :hide(cache)
+  @release(owner)
+  _ = @next_deed()
+  @hold(owner, vec2(50, 40))
+}
+
+fn Stage.hold(edit self, jay: JayId, at: Vec2) { @flock.jays[jay] = standing(jay, at) }
+
+fn Stage.release(edit self, jay: JayId, hunger: F32 = 0) {
+  @flock.jays[jay].plan.seconds = 0
+  @flock.jays[jay].hunger = hunger
+}
+
+// Gives up after a minute.
+fn Stage.next_deed(edit self) -> Deed? {
+  (before, crop) = (@flock.chronicle.events.size, Crop())
+  for step in 1..=3600 {
+    habitat = Habitat { time: 0, season: :autumn, oaks: [], crop, hedges: @hedges }
+    @flock.step(1.0 / 60.0, habitat, edit @hoard, edit @rng)
+    if step % 60 == 0 { @hoard.tick() }
+    if @flock.chronicle.events.get(before) is some(event) { return event.deed }
+  }
+
+  none
+}
+
+test "an owner that noticed a spectator comes back later, and moves the acorn" (seed: u8) {
+  var stage = Stage(in_front, seed)
+  stage.bury()
+  stage.hold(spectator, far_corner)
+  stage.release(owner)
+  expect stage.next_deed() == Deed.dug_up_own
+  expect stage.hoard.now >= 8
+  expect stage.next_deed() == Deed.moved(spectator)
+  expect stage.hoard.acorns.place_of(0) is some(:buried(spot)) and spot != cache
+
+  // The spectator missed that, so it goes to the old place.
+  stage.hold(owner, far_corner)
+  stage.release(spectator, hunger: 1)
+  expect stage.next_deed() == Deed.found_nothing
+  expect not stage.hoard.minds[spectator].knows(cache)
+}
+
+test "an owner that noticed nobody leaves the acorn where it is" (seed: u8) {
+  var stage = Stage(behind, seed)
+  stage.bury()
+  stage.release(owner)
+  expect stage.next_deed() is none
+}
+
+test "an owner that's robbed while it's away finds out only by digging" (seed: u8) {
+  var stage = Stage(behind, seed)
+  stage.bury()
+  stage.hold(owner, far_corner)
+  stage.release(spectator, hunger: 1)
+  expect stage.next_deed() == Deed.robbed(owner)
+  expect stage.hoard.minds[owner].knows(cache)
+
+  stage.release(owner, hunger: 1)
+  expect stage.next_deed() == Deed.found_nothing
+  expect not stage.hoard.minds[owner].knows(cache)
+}
+
+test "an owner that watches the theft doesn't go to look" (seed: u8) {
+  var stage = Stage(behind, seed)
+  stage.bury()
+  stage.release(spectator, hunger: 1)
+  expect stage.next_deed() == Deed.robbed(owner)
+  stage.release(owner, hunger: 1)
+  expect stage.next_deed() is none
+}
+
+test "a hedge keeps a hiding place from a hungry jay close by" (seed: u8) {
+  var stage = Stage(in_front, seed)
+  stage.hedges.plant(vec2(60, 35), vec2(60, 45))
+  stage.hedges.step(2)
+  stage.bury()
+  stage.release(spectator, hunger: 1)
+  expect stage.next_deed() is none
+}
