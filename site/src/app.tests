@@ -1,6 +1,9 @@
 import test_tabs { open_tab }
+import ./life/jay { Mood }
 import ./life/meadow { center_of }
-import ./viewer { Viewer, is_blue, is_brown, is_golden, is_green, is_holly, is_white }
+import ./life/world { World }
+import ./picture/bubbles { Bubble }
+import ./viewer { Viewer, is_blue, is_brown, is_golden, is_green, is_holly, is_red, is_white }
 
 with test_tabs
 
@@ -57,8 +60,7 @@ test "each jay is drawn where it is, and leaves a mound where it buries an acorn
   expect on_the_grass.size >= 8
   for jay in on_the_grass { expect viewer.finds(jay.body(), 0.4, is_blue) }
 
-  viewer.click_at(viewer.twin.wood.oaks[0].crown())
-  viewer.twin.shake(0, 1)
+  viewer.shake_oak()
   viewer.pass(12s)
   viewer.look()
   mounds =
@@ -83,4 +85,32 @@ test "a hedge grows where the pointer is dragged, and the shears cut a gap in it
   viewer.pass(500ms)
   viewer.look()
   expect viewer.finds(left, 0.6, is_holly) and not viewer.finds(middle, 0.6, is_holly)
+}
+
+test "a jay that notices a spectator has a red bubble, and the spectator has an eye" {
+  set_time_limit(120s)
+  var viewer = Viewer()
+  viewer.shake_oak()
+  viewer.look_when(
+    world => has_plain_bubble(world, :alarmed) and has_plain_bubble(world, :watchful)
+  )
+  for bubble in plain_bubbles(viewer.twin, :alarmed) {
+    expect is_red(viewer.color_at(bubble.center + vec2(1, 0)))
+  }
+
+  for bubble in plain_bubbles(viewer.twin, :watchful) {
+    expect viewer.finds(bubble.center, 0.45, is_blue)
+    expect is_white(viewer.color_at(bubble.center + vec2(0, 1.25)))
+  }
+}
+
+fn has_plain_bubble(world: World, mood: Mood) -> Bool { not plain_bubbles(world, mood).is_empty() }
+
+// The bubbles that are at their full size, and that no other overlaps.
+fn plain_bubbles(world: World, mood: Mood) -> List<Bubble> {
+  all = world.flock.jays.filter_map(Bubble.of)
+  all.filter(bubble => {
+    is_alone = all.count(other => (other.center - bubble.center).length() < 4) == 1
+    bubble.mood == mood and bubble.radius > 1.6 and is_alone
+  })
 }

@@ -37,6 +37,20 @@ pub fn Viewer.look(edit self) {
   @tab.set_gpu_drawing(false)
 }
 
+// Draws the first frame in which the world is as wanted.
+pub fn Viewer.look_when(edit self, is_wanted: fn(World) -> Bool) {
+  var future = copy @twin, delay = 0s
+  loop {
+    run_for(edit future, frame_time)
+    if is_wanted(future) { break }
+    delay += frame_time
+    expect delay < 3m
+  }
+
+  @pass(delay)
+  @look()
+}
+
 pub fn Viewer.color_at(self, at: Vec2) -> TestColor {
   pixel = @camera.to_window(at).to_f64()
   @tab.color_at(css("canvas"), pixel.x, pixel.y)
@@ -78,6 +92,13 @@ pub fn Viewer.drag(self, from: Vec2, to: Vec2) {
   @point_at(to)
   @tab.pointer_up()
 }
+
+pub fn Viewer.shake_oak(edit self) {
+  @click_at(@twin.wood.oaks[0].crown())
+  @twin.shake(0, 1)
+}
+
+pub fn is_red(color: TestColor) -> Bool { color.r > color.g + 100 and color.r > color.b + 100 }
 
 pub fn is_blue(color: TestColor) -> Bool { color.b > color.r + 30 }
 

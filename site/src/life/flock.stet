@@ -36,6 +36,7 @@ pub fn Flock.new(edit rng: Rng) -> Flock {
 pub fn Flock.step(edit self, seconds: F32, habitat: Habitat, edit hoard: Hoard, edit rng: Rng) {
   seconds_between_meals: F32 = if habitat.season == :winter { 11 } else { 80 }
   for id in 0..jay_count {
+    if @jays[id].plan.errand is :spy(mark) { @jays[id].tail(@jays[mark].ground()) }
     @jays[id].step(seconds)
     @jays[id].hunger += seconds / seconds_between_meals
     if @jays[id].is_done() {
@@ -54,6 +55,11 @@ fn Flock.is_distracted(self, id: JayId, habitat: Habitat, hoard: Hoard, edit rng
 
   // On its way to a hiding place, a jay may forget it, or see another get there first.
   if errand.cache() is some(spot) { return not hoard.minds[id].knows(spot) }
+
+  if errand is :spy(mark) {
+    return not (hoard.is_carrying(mark)
+      and sight.can_see(@jays[id], @jays[mark].ground(), habitat.hedges))
+  }
 
   // An idle jay hears an acorn fall from anywhere in the meadow, though it takes a moment to react.
   errand == :rest and rng.chance(0.04) and not @unclaimed(habitat, hoard).is_empty()
@@ -75,7 +81,11 @@ fn Flock.outlook(self, id: JayId, habitat: Habitat, hoard: Hoard) -> Outlook {
     is_carrying: hoard.is_carrying(id),
     beliefs: hoard.minds[id].beliefs,
     windfalls: @unclaimed(habitat, hoard),
-    in_sight: seen.map(other => Neighbor { id: other.id, at: other.ground() }),
+    in_sight: seen.map(other => Neighbor {
+      id: other.id,
+      at: other.ground(),
+      is_carrying: hoard.is_carrying(other.id),
+    }),
     oaks: habitat.oaks,
     hedges: habitat.hedges,
   }
@@ -83,7 +93,7 @@ fn Flock.outlook(self, id: JayId, habitat: Habitat, hoard: Hoard) -> Outlook {
 
 fn Flock.finish(edit self, id: JayId, habitat: Habitat, edit hoard: Hoard) {
   match @jays[id].plan.errand {
-    :rest => return
+    :rest | :ponder | :spy(_) => return
     :eat => if hoard.eat(id) { @jays[id].hunger = 0 }
     :fetch(spot) => _ = hoard.pick_up(id, spot)
     :hide(spot) | :rehide(spot, _) => @bury(id, spot, habitat, edit hoard)
@@ -95,6 +105,8 @@ fn Flock.bury(edit self, id: JayId, spot: Spot, habitat: Habitat, edit hoard: Ho
   onlookers = sight.onlookers(@jays[id], meadow.center_of(spot), @jays, habitat.hedges)
   noticed = sight.noticed(@jays[id], onlookers, habitat.hedges)?.id
   if not hoard.bury(Burial { hider: id, spot, onlookers: ids(onlookers), noticed }) { return }
+  for onlooker in onlookers { @jays[onlooker.id].feel(:watchful) }
+  if noticed is not none { @jays[id].feel(:alarmed) }
 
   deed: Deed = if @jays[id].plan.errand is :rehide(_, spectator) {
     :moved(spectator)
@@ -108,11 +120,18 @@ fn Flock.bury(edit self, id: JayId, spot: Spot, habitat: Habitat, edit hoard: Ho
 fn Flock.dig(edit self, id: JayId, spot: Spot, habitat: Habitat, edit hoard: Hoard) {
   hider = hoard.minds[id].belief_about(spot)?.hider else return
   onlookers = sight.onlookers(@jays[id], meadow.center_of(spot), @jays, habitat.hedges)
+  is_owner_watching = onlookers.any(jay => jay.id == hider) and hoard.minds[hider].knows(spot)
   deed: Deed = match hoard.dig(id, spot, ids(onlookers)) {
     :found if hider == id => :dug_up_own
     :found => :robbed(hider)
     :empty => :found_nothing
     :refused => return
+  }
+
+  if deed == :found_nothing { @jays[id].feel(:baffled) }
+  if deed is :robbed(_) {
+    @jays[id].feel(:gleeful)
+    if is_owner_watching { @jays[hider].feel(:alarmed) }
   }
 
   @chronicle.record(Event { jay: id, deed, spot, time: habitat.time })

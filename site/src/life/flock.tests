@@ -1,4 +1,4 @@
-import shading { Vec2 }
+import shading { Vec2, vec3 }
 import ../rules/acorns { Twig }
 import ./trials { standing }
 
@@ -30,7 +30,7 @@ fn Stage.bury(edit self) {
   @flock.jays[owner].plan.errand = :hide(cache)
   @release(owner)
   _ = @next_deed()
-  @hold(owner, vec2(50, 40))
+  @flock.jays[owner].begin(standing(owner, vec2(50, 40)).plan)
 }
 
 fn Stage.hold(edit self, jay: JayId, at: Vec2) { @flock.jays[jay] = standing(jay, at) }
@@ -56,6 +56,7 @@ fn Stage.next_deed(edit self) -> Deed? {
 test "an owner that noticed a spectator comes back later, and moves the acorn" (seed: u8) {
   var stage = Stage(in_front, seed)
   stage.bury()
+  expect stage.flock.jays[owner].mood is some(:alarmed)
   stage.hold(spectator, far_corner)
   stage.release(owner)
   expect stage.next_deed() == Deed.dug_up_own
@@ -84,6 +85,7 @@ test "an owner that's robbed while it's away finds out only by digging" (seed: u
   stage.release(spectator, hunger: 1)
   expect stage.next_deed() == Deed.robbed(owner)
   expect stage.hoard.minds[owner].knows(cache)
+  expect stage.flock.jays[owner].mood is none
 
   stage.release(owner, hunger: 1)
   expect stage.next_deed() == Deed.found_nothing
@@ -106,4 +108,19 @@ test "a hedge keeps a hiding place from a hungry jay close by" (seed: u8) {
   stage.bury()
   stage.release(spectator, hunger: 1)
   expect stage.next_deed() is none
+}
+
+test "a spy follows a jay to a hiding place that was out of its sight" {
+  var stage = Stage(behind, 1)
+  distant = Spot { x: 110, y: 30 }
+  stage.flock.jays[owner].begin(Plan {
+    errand: :hide(distant),
+    goal: vec3(108, 30, 0),
+    seconds: 1.8,
+  })
+
+  stage.flock.jays[spectator].plan.errand = :spy(owner)
+  expect stage.next_deed() == Deed.hid(none)
+  expect stage.hoard.minds[spectator].knows(distant)
+  expect stage.flock.jays[spectator].mood is some(:watchful)
 }

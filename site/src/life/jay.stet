@@ -1,19 +1,23 @@
 // One jay: how it gets about, and what it's in the middle of. Its beliefs are in the hoard.
 import shading { Vec2, Vec3, clamp, sign, vec2 }
-import ../rules/acorns { JayId, Spot, jay_count }
-
-pub const names: [Str; jay_count] = [
-  "Bramble", "Moss", "Pip", "Sorrel", "Tansy", "Juniper", "Fennel", "Hazel", "Burdock", "Clover",
-  "Teasel", "Yarrow",
-]
+import ../rules/acorns { JayId, Spot }
+import ./characters { Temper }
+import ./meadow { center_of, spot_near }
 
 const flying_speed: F32 = 24
 const flying_height: F32 = 6
+const spying_distance: F32 = 13
+pub const mood_seconds: F32 = 2.4
+
+pub type Mood = watchful | alarmed | baffled | gleeful
 
 // A jay recovers its own acorn to eat it. It rescues one that a spectator knows of, to rehide it.
+// It ponders for a moment over a hole that turned out to be empty.
 pub type Errand =
   | rest
   | eat
+  | ponder
+  | spy(JayId)
   | fetch(Spot)
   | hide(Spot)
   | recover(Spot)
@@ -38,9 +42,11 @@ pub data Jay {
   plan: Plan,
   seconds_there: F32 = 0,
   hunger: F32 = 0,
+  mood: Mood? = none,
+  mood_age: F32 = 0,
 }
 
-pub fn Jay.name(self) -> Str { names[@id] }
+pub fn Jay.temper(self) -> Temper { characters.temper_of(@id) }
 
 pub fn Jay.ground(self) -> Vec2 { @at.xy() }
 
@@ -59,7 +65,21 @@ pub fn Jay.is_hungry(self) -> Bool { @hunger >= 1 }
 
 pub fn Jay.begin(edit self, plan: Plan) { (@plan, @seconds_there) = (plan, 0) }
 
+pub fn Jay.feel(edit self, mood: Mood) { (@mood, @mood_age) = (mood, 0) }
+
+// A spy keeps its distance, and stays put unless its mark moves away.
+pub fn Jay.tail(edit self, mark: Vec2) {
+  away = @ground() - mark
+  @plan.facing = if away.x > 0 { -1 } else { 1 }
+  if away.length() > spying_distance + 2 {
+    @plan.goal = Vec3.of(center_of(spot_near(mark + away.normalize_or_zero() * spying_distance)), 0)
+  }
+}
+
 pub fn Jay.step(edit self, seconds: F32) {
+  @mood_age += seconds
+  if @mood_age >= mood_seconds { @mood = none }
+
   if @has_landed() {
     @seconds_there += seconds
     @facing = @plan.facing else @facing

@@ -17,10 +17,9 @@ const seconds_to_lie_low = 8
 
 // An owner waits for its spectator to go away, but for no longer than this.
 const seconds_of_patience = 25
-const spots_compared = 4
 
 // Another jay, as it looks from outside.
-pub data Neighbor { id: JayId, at: Vec2 }
+pub data Neighbor { id: JayId, at: Vec2, is_carrying: Bool }
 
 // All that a jay has to go on. It says nothing of what's really under the ground, or of what other
 // jays believe or intend, so no decision can rest on those.
@@ -37,11 +36,12 @@ pub data Outlook {
 
 pub fn Outlook.choose(self, edit rng: Rng) -> Plan {
   if @is_carrying { return @rehide(edit rng) else @eat() else @hide(edit rng) }
+  if @me.plan.errand.cache() is not none and @me.has_landed() { return @ponder() }
   if @me.is_hungry() {
     return @fetch() else @raid() else @recover() else @rest(edit rng)
   }
 
-  @rescue() else @fetch() else @make_mischief(edit rng) else @rest(edit rng)
+  @rescue() else @make_mischief(edit rng) else @fetch() else @rest(edit rng)
 }
 
 // A jay lands a little short of a spot, so that its beak reaches it.
@@ -76,7 +76,7 @@ fn Outlook.rehide(self, edit rng: Rng) -> Plan? {
 // The best of a few spots, all well away from where the jay is.
 fn Outlook.private_spot(self, edit rng: Rng) -> Spot {
   var places = List<Vec2>()
-  while places.size < spots_compared {
+  while places.size < @me.temper().care {
     at = around(edit rng, @me.ground(), 18, 62)
     if meadow.is_dry_land(at) { places.push(at) }
   }
@@ -117,8 +117,19 @@ fn Outlook.rescue(self) -> Plan? {
   none
 }
 
+fn Outlook.ponder(self) -> Plan { Plan { errand: :ponder, goal: @me.at, seconds: 1.6 } }
+
+// Even a sly jay is less tempted while there are acorns for the taking.
 fn Outlook.make_mischief(self, edit rng: Rng) -> Plan? {
-  if rng.chance(0.25) { @raid() } else { none }
+  temptation = if @windfalls.is_empty() { 1.0 } else { 0.5 }
+  if not rng.chance(@me.temper().slyness * temptation) { return none }
+  @raid() else @spy()
+}
+
+fn Outlook.spy(self) -> Plan? {
+  carriers = @in_sight.filter(other => other.is_carrying)
+  mark = try carriers.min_by(other => distance(other.at, @me.ground()))
+  Plan { errand: :spy(mark.id), goal: @me.plan.goal, seconds: 6 }
 }
 
 // A thief waits until the owner has gone, unless it's too hungry to care.

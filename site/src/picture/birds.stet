@@ -25,7 +25,7 @@ pub fn Bird.of(jay: Jay, is_carrying: Bool, time: F32) -> Bird {
     facing: jay.facing,
     pitch: pitch_of(jay, own_time),
     wings: if jay.has_landed() { none } else { beat },
-    crest: 0.2,
+    crest: if jay.mood is some(:alarmed | :baffled) { 1 } else { 0.2 },
     is_carrying,
   }
 }
@@ -35,6 +35,8 @@ fn pitch_of(jay: Jay, time: F32) -> F32 {
 
   stoop: F32 = match jay.plan.errand {
     :rest => smoothstep(0.62, 0.75, noise(vec2(time * 1.3, 0))) * 0.7
+    :spy(_) => -0.15
+    :ponder => 0.3
     :fetch(_) => 1
     else => 0.85 + sin(time * 17) * 0.2
   }

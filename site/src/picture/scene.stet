@@ -6,6 +6,7 @@ import shading { Camera2d, black, transparent }
 import ../life/jay { Jay }
 import ../life/world { World }
 import ./birds { Bird }
+import ./bubbles { Bubble }
 import ./bushes
 import ./cover { Patch }
 import ./figure { Figure }
@@ -32,6 +33,7 @@ pub fn draw(canvas: HTMLCanvasElement, world: World, camera: Camera2d) {
       (pixel, figure) => figure.color_at(pixel.position_2d(), pixel_size, weather),
     )
     draw_hidden_jays(edit pass, world, weather, pixel_size)
+    draw_bubbles(edit pass, world, pixel_size)
   })
 }
 
@@ -58,6 +60,15 @@ fn draw_hidden_jays(edit pass: RenderPass, world: World, weather: Weather, pixel
     :premultiplied,
     bird => bird.quad(),
     (pixel, bird) => bird.color_at(pixel.position_2d(), pixel_size) * 0.55,
+  )
+}
+
+fn draw_bubbles(edit pass: RenderPass, world: World, pixel_size: F32) {
+  pass.draw_quads(
+    gpu.Buffer.of(world.flock.jays.filter_map(Bubble.of)),
+    :premultiplied,
+    bubble => bubble.quad(),
+    (pixel, bubble) => bubble.color_at(pixel.position_2d(), pixel_size),
   )
 }
 
