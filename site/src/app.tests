@@ -114,3 +114,17 @@ fn plain_bubbles(world: World, mood: Mood) -> List<Bubble> {
     bubble.mood == mood and bubble.radius > 1.6 and is_alone
   })
 }
+
+test "a forgotten acorn grows into a sapling" {
+  set_time_limit(240s)
+  var viewer = Viewer()
+  viewer.shake_oak()
+  viewer.pass(152s)
+  viewer.look()
+  saplings = viewer.twin.wood.oaks.filter(oak => {
+    oak.id >= 4 and oak.is_alive() and viewer.twin.wood.oak_under(oak.crown()) == oak.id
+  })
+
+  expect saplings.size >= 5
+  for oak in saplings { expect viewer.finds(oak.crown(), 1.5, is_golden) }
+}

@@ -1,10 +1,11 @@
 // The year, which begins with a long autumn because that's when jays are busiest.
 
-pub table Season | title: Str | seconds: Int {
-  autumn         | "Autumn"   | 70
-  winter         | "Winter"   | 28
-  spring         | "Spring"   | 30
-  summer         | "Summer"   | 22
+// `vigor` is how quickly the oaks grow.
+pub table Season | title: Str | seconds: Int | vigor: F32 {
+  autumn         | "Autumn"   | 70           | 0.4
+  winter         | "Winter"   | 28           | 0
+  spring         | "Spring"   | 30           | 1
+  summer         | "Summer"   | 22           | 1
 }
 
 pub const year_seconds = Season.all.sum(season => season.seconds)

@@ -10,14 +10,16 @@ pub type Deed =
   | robbed(victim: JayId)
   | dug_up_own
   | found_nothing
+  | planted_oak
 
 pub data Event { jay: JayId, deed: Deed, spot: Spot, time: F64 }
 
-// The newest event is last.
+// The newest event is last. `hiders` has the jay that buried each acorn that's in the ground.
 pub type Chronicle {
   pub readonly events: List<Event> = [],
   pub readonly thefts: Int = 0,
   pub readonly moves: Int = 0,
+  pub readonly hiders: Map<Spot, JayId> = Map(),
 }
 
 pub fn Chronicle.new() -> Chronicle { Chronicle {} }
@@ -25,6 +27,11 @@ pub fn Chronicle.new() -> Chronicle { Chronicle {} }
 pub fn Chronicle.record(edit self, event: Event) {
   if event.deed is :robbed(_) { @thefts += 1 }
   if event.deed is :moved(_) { @moves += 1 }
+  match event.deed {
+    :hid(_) | :moved(_) => @hiders[event.spot] = event.jay
+    else => _ = @hiders.swap_remove(event.spot)
+  }
+
   if @events.size >= kept_events { _ = @events.remove(0) }
   @events.push(event)
 }

@@ -20,8 +20,10 @@ pub type Crop { pub readonly falls: List<Fall> = [] }
 
 pub fn Crop.new() -> Crop { Crop {} }
 
+// A young oak bears acorns only on its outermost boughs.
 pub fn twigs(oak: Oak) -> List<Twig> {
-  List.filled_by(bough_count, number => Twig { oak: oak.id, number })
+  count = (oak.growth.powi(2) * F32(bough_count)).to_int_clamped(0, bough_count)
+  List.filled_by(count, index => Twig { oak: oak.id, number: bough_count - 1 - index })
 }
 
 pub fn laden_twigs(oak: Oak, hoard: Hoard) -> List<Twig> {
@@ -30,9 +32,8 @@ pub fn laden_twigs(oak: Oak, hoard: Hoard) -> List<Twig> {
 
 // Call this once a second, while the oak is in fruit.
 pub fn ripen(oak: Oak, edit hoard: Hoard, edit rng: Rng) {
-  if hoard.acorns.held.size < glut and rng.chance(ripening_chance) {
-    hoard.grow(Twig { oak: oak.id, number: rng.below(bough_count) })
-  }
+  if hoard.acorns.held.size >= glut or not rng.chance(ripening_chance) { return }
+  if rng.choice(twigs(oak)) is some(twig) { hoard.grow(twig) }
 }
 
 // The acorn stays on its twig if it would land on another.

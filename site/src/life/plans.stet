@@ -1,6 +1,7 @@
 // How a jay decides what to do next.
+import math { tau }
 import random { Rng }
-import shading { Vec2, vec3 }
+import shading { Vec2, direction, vec3 }
 import ../rules/acorns { JayId, Spot }
 import ../rules/mind { Belief }
 import ./chance { around, between }
@@ -17,6 +18,8 @@ const seconds_to_lie_low = 8
 
 // An owner waits for its spectator to go away, but for no longer than this.
 const seconds_of_patience = 25
+
+const compass: List<Vec2> = List.filled_by(8, eighth => direction(F32(eighth) * tau / 8))
 
 // Another jay, as it looks from outside.
 pub data Neighbor { id: JayId, at: Vec2, is_carrying: Bool }
@@ -38,7 +41,7 @@ pub fn Outlook.choose(self, edit rng: Rng) -> Plan {
   if @is_carrying { return @rehide(edit rng) else @eat() else @hide(edit rng) }
   if @me.plan.errand.cache() is not none and @me.has_landed() { return @ponder() }
   if @me.is_hungry() {
-    return @fetch() else @raid() else @recover() else @rest(edit rng)
+    return @fetch() else @dig_for_food(edit rng) else @rest(edit rng)
   }
 
   @rescue() else @make_mischief(edit rng) else @fetch() else @rest(edit rng)
@@ -84,11 +87,12 @@ fn Outlook.private_spot(self, edit rng: Rng) -> Spot {
   spot_near(places.sorted_by(at => @exposure(at))[0])
 }
 
-// A jay likes the side of a hedge, though not the thick of it, and dislikes being overlooked.
+// A jay likes to have hedges on many sides, though not to be in one, and dislikes being overlooked.
 fn Outlook.exposure(self, at: Vec2) -> Int {
+  if @hedges.is_within(3, at) { return 99 }
   watchers = @in_sight.count(other => sight.is_clear(other.at, at, @hedges))
-  shelter = if @hedges.is_within(3, at) { -9 } else if @hedges.is_within(9, at) { 1 } else { 0 }
-  watchers * 2 - shelter
+  open_sides = compass.count(heading => not @hedges.block(at, at + heading * 12))
+  watchers * 4 + open_sides
 }
 
 fn Outlook.fetch(self) -> Plan? {
@@ -96,8 +100,12 @@ fn Outlook.fetch(self) -> Plan? {
   @visit(spot, :fetch(spot), 0.7)
 }
 
+// Many jays may know of another's hiding place, so a jay's own is the surer meal.
+fn Outlook.dig_for_food(self, edit rng: Rng) -> Plan? {
+  if rng.chance(@me.temper().slyness) { @raid() else @recover() } else { @recover() else @raid() }
+}
+
 fn Outlook.recover(self) -> Plan? {
-  if not @me.is_hungry() { return none }
   own = @beliefs.filter(belief => belief.hider == @me.id)
   nearest = try own.min_by(belief => @distance_to(belief.spot))
   @visit(nearest.spot, :recover(nearest.spot), digging_seconds)
@@ -146,7 +154,7 @@ fn Outlook.raid(self) -> Plan? {
 // An idle jay perches in an oak nearby, or potters about on the grass.
 fn Outlook.rest(self, edit rng: Rng) -> Plan {
   seconds = between(edit rng, 2, 5)
-  nearby = @oaks.filter(oak => distance(oak.root, @me.ground()) < 60)
+  nearby = @oaks.filter(oak => oak.is_fruitful() and distance(oak.root, @me.ground()) < 60)
   if rng.chance(0.4) and rng.choice(nearby) is some(oak) {
     bough = oak.bough(rng.between(bough_count / 2, bough_count - 1))
     return Plan { errand: :rest, goal: vec3(bough.x, oak.root.y, oak.root.y - bough.y), seconds }

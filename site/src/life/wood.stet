@@ -2,7 +2,10 @@
 import shading { Vec2, vec2 }
 import ./oak { Oak }
 
-pub type Wood { pub readonly oaks: List<Oak> }
+// An old oak lives on until there are more than this many that bear acorns.
+const fewest_fruitful = 4
+
+pub type Wood { pub readonly oaks: List<Oak>, next_id: Int }
 
 pub fn Wood.new() -> Wood {
   Wood {
@@ -12,6 +15,7 @@ pub fn Wood.new() -> Wood {
       Oak { id: 2, root: vec2(146, 24), growth: 1.1 },
       Oak { id: 3, root: vec2(54, 68), growth: 0.9 },
     ],
+    next_id: 4,
   }
 }
 
@@ -37,3 +41,29 @@ pub fn Wood.sway(edit self, seconds: F32) -> List<Oak> {
 
   shaken
 }
+
+pub fn Wood.fruitful(self) -> List<Oak> { @oaks.filter(oak => oak.is_fruitful()) }
+
+pub fn Wood.plant(edit self, root: Vec2) {
+  @oaks.push(Oak { id: @next_id, root })
+  @next_id += 1
+}
+
+pub fn Wood.grow(edit self, seconds: F32, vigor: F32) {
+  for edit oak in @oaks {
+    if oak.is_alive() { oak.grow(seconds, vigor) } else { oak.wither(seconds) }
+  }
+}
+
+// An oak begins to die when it's overshadowed or old, which leaves a gap for the next generation.
+pub fn Wood.thin(edit self) {
+  for index in 0..@oaks.size {
+    oak = @oaks[index]
+    is_spent = oak.is_old() and @fruitful().size > fewest_fruitful
+    if oak.is_alive() and (is_spent or @oaks.any(other => other.shades(oak))) {
+      @oaks[index].wither(0.01)
+    }
+  }
+}
+
+pub fn Wood.remove(edit self, id: Int) { @oaks.retain(oak => oak.id != id) }

@@ -6,13 +6,17 @@ import ./calendar { Date }
 import ./crop { Crop }
 import ./flock { Flock, Habitat }
 import ./hedges { Hedges }
+import ./meadow
 import ./wood { Wood }
 
 pub const steps_per_second = 60
 pub const step_seconds = 1.0 / 60.0
 
 // How often the wind shakes an oak, so that the jays have work even if the viewer only watches.
-const gusts_per_second = 0.22
+const gusts_per_second = 0.3
+
+// Each second of spring, a forgotten acorn has this chance of coming up.
+const sprouting_chance = 0.2
 
 pub type World {
   pub readonly hoard: Hoard,
@@ -51,6 +55,7 @@ pub fn World.step(edit self) {
   seconds = F32(step_seconds)
   @steps += 1
   for oak in @wood.sway(seconds) { @crop.drop_one(oak, edit @hoard, edit @rng) }
+  @wood.grow(seconds, @date().season.vigor)
   @crop.step(seconds)
   @hedges.step(seconds)
   habitat = Habitat {
@@ -68,11 +73,37 @@ pub fn World.step(edit self) {
 fn World.pass_second(edit self) {
   season = @date().season
   @hoard.tick()
+  @wood.thin()
+  @clear_dead_wood()
+  if season == :spring { @sprout_forgotten() }
   if season is :summer | :autumn {
-    for oak in @wood.oaks { crop.ripen(oak, edit @hoard, edit @rng) }
+    for oak in @wood.fruitful() { crop.ripen(oak, edit @hoard, edit @rng) }
   }
 
   // Winter is still, so that the jays have to live on what they hid.
-  is_gusting = season != :winter and @rng.chance(gusts_per_second)
-  if is_gusting and @rng.choice(@wood.oaks) is some(oak) { @shake(oak.id, 0.3) }
+  if season != :winter { @blow() }
+}
+
+// The wind waits for the ground to be cleared, which leaves the jays some time for mischief.
+fn World.blow(edit self) {
+  is_gusting = crop.windfalls(@hoard).is_empty() and @rng.chance(gusts_per_second)
+  if is_gusting and @rng.choice(@wood.fruitful()) is some(oak) { @shake(oak.id, 0.6) }
+}
+
+// The hoard refuses to sprout an acorn that any jay remembers.
+fn World.sprout_forgotten(edit self) {
+  for spot in @hoard.acorns.hiding_places() {
+    if @rng.chance(sprouting_chance) and @hoard.sprout(spot) {
+      @wood.plant(meadow.center_of(spot))
+      @flock.credit_seedling(spot, @time())
+    }
+  }
+}
+
+// A dying oak sheds its acorns, and stands until the last has gone.
+fn World.clear_dead_wood(edit self) {
+  for oak in @wood.oaks.filter(oak => not oak.is_alive()) {
+    for _ in 0..2 { @crop.drop_one(oak, edit @hoard, edit @rng) }
+    if oak.decay >= 1 and crop.laden_twigs(oak, @hoard).is_empty() { @wood.remove(oak.id) }
+  }
 }

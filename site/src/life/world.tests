@@ -1,3 +1,4 @@
+import shading { vec2 }
 import ./trials { run_for }
 import ./meadow
 
@@ -46,4 +47,63 @@ test "jays live on their hoard in the winter" {
   run_for(edit world, 28s)
   expect world.hoard.acorns.eaten >= eaten + 12
   expect buried.count(spot => not world.hoard.acorns.has(:buried(spot))) >= 6
+}
+
+test "each seedling comes up in the spring, where an acorn lay forgotten" {
+  var world = World()
+  for oak in 0..4 { world.shake(oak, 1) }
+  run_for(edit world, 97s)
+  expect world.wood.oaks.size == 4
+
+  forgotten = world.hoard.acorns.hiding_places().filter(spot => not world.hoard.is_remembered(spot))
+  expect forgotten.size >= 5
+  var roots = List<Vec2>()
+  for _ in 0..30 {
+    run_for(edit world, 1s)
+    roots.extend(world.wood.oaks.map(oak => oak.root))
+  }
+
+  expect forgotten.all(spot => roots.has(meadow.center_of(spot)))
+}
+
+test "left alone for twenty years, a new woodland replaces the first oaks" {
+  set_time_limit(120s)
+  var world = World(each(1, 2))
+  for _ in 0..20 {
+    run_for(edit world, 150s)
+    expect world.wood.fruitful().size >= 4 and world.wood.oaks.size < 250
+    expect world.hoard.acorns.held.size <= 500
+  }
+
+  expect world.wood.oaks.all(oak => oak.id >= 4)
+  expect world.wood.fruitful().size >= 15
+}
+
+// Divides the meadow into fifteen fields.
+fn enclose(edit world: World) {
+  for y in [F32(26), 52] { world.plant_hedge(vec2(0, y), vec2(180, y)) }
+  for x in [F32(36), 72, 108, 144] { world.plant_hedge(vec2(x, 0), vec2(x, 78)) }
+}
+
+// The thefts and the moves in ten minutes of four different worlds.
+fn troubles(is_enclosed: Bool) -> (Int, Int) {
+  var thefts = 0, moves = 0
+  for seed in 1..=4 {
+    var world = World(seed)
+    if is_enclosed { enclose(edit world) }
+    run_for(edit world, 10m)
+    thefts += world.flock.chronicle.thefts
+    moves += world.flock.chronicle.moves
+  }
+
+  (thefts, moves)
+}
+
+// Thefts fall by less, since a thief needs to know of only one hiding place to keep busy.
+test "hedges make for fewer thefts, and far fewer acorns to move" {
+  set_time_limit(120s)
+  (thefts, moves) = troubles(false)
+  (hedged_thefts, hedged_moves) = troubles(true)
+  expect hedged_thefts < thefts * 4 / 5
+  expect hedged_moves < moves * 2 / 3
 }

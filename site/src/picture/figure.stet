@@ -1,5 +1,5 @@
 // The things that stand on the ground or fly over it. They're drawn together, from far to near.
-import shading { Quad, Rgba, Vec2 }
+import shading { Quad, Rgba, Vec2, vec2 }
 import ./birds { Bird }
 import ./bushes { Trimming }
 import ./nuts { Mound, Nut }
@@ -15,7 +15,7 @@ pub type Shape =
   | bird(Bird)
 
 // `depth` is the y of the ground beneath it.
-pub data Figure { depth: F32, shape: Shape }
+pub data Figure { depth: F32, shape: Shape, opacity: F32 = 1 }
 
 pub fn Figure.quad(self) -> Quad {
   match @shape {
@@ -38,5 +38,9 @@ pub fn Figure.color_at(self, at: Vec2, pixel: F32, weather: Weather) -> Rgba? {
     :bird(bird) => bird.color_at(at, pixel)
   }
 
-  if color.a > 0 { color * weather.light(shading.vec2(at.x, @depth)).opaque() } else { none }
+  if color.a > 0 {
+    color * weather.light(vec2(at.x, @depth)).opaque() * @opacity
+  } else {
+    none
+  }
 }

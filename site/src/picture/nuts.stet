@@ -9,6 +9,7 @@ import ../life/world { World }
 import ../rules/acorns { Spot, Twig }
 import ./figure { Figure }
 import ./paint { Paint, oval, stroke }
+import ./trees
 import ./weather { Weather }
 
 pub const ripe = srgb(0xc9802f)
@@ -34,7 +35,8 @@ pub fn add_acorns(edit figures: List<Figure>, world: World, weather: Weather) {
 }
 
 fn hanging(twig: Twig, luck: F32, world: World, weather: Weather) -> Figure {
-  oak = world.wood.find(twig.oak) else panic("an acorn has outlived its oak")
+  upright = world.wood.find(twig.oak) else panic("an acorn has outlived its oak")
+  oak = trees.in_the_wind(upright, weather)
   tilt = (luck - 0.5) * 0.8 + oak.lean_speed * 0.5 - weather.wind(oak.root) * 0.3
   color = unripe.mix(ripe, weather.gold)
   Figure {

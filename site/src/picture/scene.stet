@@ -59,7 +59,7 @@ fn draw_hidden_jays(edit pass: RenderPass, world: World, weather: Weather, pixel
     gpu.Buffer.of(world.flock.jays.map(jay => bird_of(jay, world, weather))),
     :premultiplied,
     bird => bird.quad(),
-    (pixel, bird) => bird.color_at(pixel.position_2d(), pixel_size) * 0.55,
+    (pixel, bird) => bird.color_at(pixel.position_2d(), pixel_size) * 0.8,
   )
 }
 

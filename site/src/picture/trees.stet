@@ -3,9 +3,10 @@ import shading {
   Quad, Rgb, Rgba, Vec2, abs, cos, direction, noise, rgb, saturate, sin, smoothstep, srgb, vec2,
   white,
 }
-import ../life/oak { Oak, bough_count }
+import ../life/oak { Oak, bough_count, fruiting_growth }
 import ./figure { Figure }
 import ./paint { Paint, circle, scatter, stroke, vary }
+import ./skeleton { Branch, Joint }
 import ./weather { Weather }
 
 const dark_bark = srgb(0x3f2d26)
@@ -20,73 +21,79 @@ pub data Limb { from: Vec2, to: Vec2, from_radius: F32, to_radius: F32 }
 // `fullness` is the share of its leaves that the clump has.
 pub data Foliage { center: Vec2, radius: F32, color: Rgb, luck: F32, fullness: F32 }
 
-pub fn add_oak(edit figures: List<Figure>, oak: Oak, weather: Weather) {
-  breeze = vec2(weather.wind(oak.root) * oak.radius() * 0.05, 0)
-  tips =
-    List.filled_by(bough_count, number => oak.bough(number) + breeze * (0.4 + oak.luck(number)))
-  for limb in limbs(oak, tips) {
-    figures.push(Figure { depth: oak.root.y, shape: :limb(limb) })
-  }
+pub fn in_the_wind(oak: Oak, weather: Weather) -> Oak {
+  Oak { ..oak, lean: oak.lean + weather.wind(oak.root) * 0.035 }
+}
 
-  for number, tip in reverse tips {
-    figures.push(Figure { depth: oak.root.y, shape: :foliage(clump(oak, number, tip, weather)) })
+pub fn add_oak(edit figures: List<Figure>, upright: Oak, weather: Weather) {
+  oak = in_the_wind(upright, weather)
+  (depth, opacity) = (oak.root.y, smoothstep(1, 0.8, oak.decay))
+  branches = skeleton.forms[oak.form()].filter(branch => extent(oak, branch) > 0)
+  for limb in limbs(oak, branches) { figures.push(Figure { depth, opacity, shape: :limb(limb) }) }
+  for branch in branches {
+    figures.push(Figure { depth, opacity, shape: :foliage(clump(oak, branch, weather)) })
   }
 }
 
-data Joint { at: Vec2, radius: F32 }
+// How much of a branch has grown, from 0 to 1.
+fn extent(oak: Oak, branch: Branch) -> F32 {
+  saturate(2 + (oak.growth / fruiting_growth).powi(2) * F32(bough_count) - F32(branch.rank))
+}
 
-// Each bough grows from the closest joint that's on its way to the trunk, and bends in the middle.
-fn limbs(oak: Oak, tips: [Vec2]) -> List<Limb> {
-  girth = 0.08 + oak.radius() * 0.12
-  fork = Joint { at: oak.root.mix(oak.crown(), 0.45), radius: girth * 0.8 }
-  var joints = List.filled(1, fork)
-  var found: List<Limb> = [
-    joining(Joint { at: oak.root - vec2(0, girth * 0.7), radius: girth }, fork),
-  ]
+fn grown(oak: Oak, branch: Branch, joint: Joint) -> Joint {
+  Joint { ..joint, at: branch.start.at.mix(joint.at, extent(oak, branch)) }
+}
+
+fn limbs(oak: Oak, branches: [Branch]) -> List<Limb> {
+  var found = List<Limb>()
+  for branch in branches {
+    elbow = grown(oak, branch, branch.elbow)
+    found.push(joining(oak, elbow, grown(oak, branch, branch.tip)))
+    found.push(joining(oak, branch.start, elbow))
+  }
+
+  foot = Joint { at: vec2(0, -0.1), radius: 0.125 }
   for side in [F32(-1), 1] {
-    knee = Joint { at: oak.root - vec2(0, girth), radius: girth * 0.8 }
-    found.push(joining(knee, Joint {
-      at: oak.root + vec2(side * girth * 1.6, 0),
-      radius: girth * 0.2,
-    }))
+    found.push(joining(oak, foot, Joint { at: vec2(side * 0.21, 0.01), radius: 0.02 }))
   }
 
-  for tip in tips.sorted_by(tip => (tip - fork.at).length()) {
-    start = joints.min_by(joint => (tip - joint.at).length() + (joint.at - fork.at).length() * 0.6)
-      else fork
-    bend = (tip - start.at).perpendicular() * (oak.luck(joints.size + 100) - 0.5) * 0.4
-    elbow = Joint { at: start.at.mix(tip, 0.5) + bend, radius: max(start.radius * 0.66, 0.09) }
-    end = Joint { at: tip, radius: max(start.radius * 0.48, 0.07) }
-    found.extend([
-      joining(Joint { ..start, radius: start.radius * 0.88 }, elbow),
-      joining(elbow, end),
-    ])
-    joints.extend([elbow, end])
+  found.push(joining(oak, foot, skeleton.fork))
+  found
+}
+
+// A young tree is slender for its height.
+fn joining(oak: Oak, from: Joint, to: Joint) -> Limb {
+  girth = oak.radius() * min(0.4 + oak.growth * 0.55, 1)
+  Limb {
+    from: oak.in_picture(from.at),
+    to: oak.in_picture(to.at),
+    from_radius: from.radius * girth + 0.06,
+    to_radius: to.radius * girth + 0.06,
   }
-
-  // Thick limbs are drawn last, to cover the ends of those that grow from them.
-  found.reversed()
 }
 
-fn joining(from: Joint, to: Joint) -> Limb {
-  Limb { from: from.at, to: to.at, from_radius: from.radius, to_radius: to.radius }
-}
-
-fn clump(oak: Oak, number: Int, tip: Vec2, weather: Weather) -> Foliage {
-  luck = oak.luck(number + 50)
-  sunward = saturate(0.55 - (tip - oak.crown()).dot(vec2(0.3, 0.7)) / max(oak.radius(), 1))
+fn clump(oak: Oak, branch: Branch, weather: Weather) -> Foliage {
+  luck = oak.luck(branch.number + 50)
+  sunward = saturate(0.1 - min(oak.growth, 1) * 0.4 - branch.tip.at.dot(vec2(0.3, 0.7)))
+  radius = max(oak.radius() * (0.33 + luck * 0.08), min(oak.radius() * 0.6, 1.6))
   Foliage {
-    center: tip,
-    radius: oak.radius() * (0.33 + luck * 0.08),
+    center: oak.in_picture(grown(oak, branch, branch.tip).at),
+    radius: radius * max(extent(oak, branch), 0.1),
     color: leaf_color(oak, luck, weather) * rgb(0.55, 0.48, 0.6).mix(rgb(1.1, 1.15, 1), sunward),
     luck,
-    fullness: weather.leaves,
+    fullness: weather.leaves * smoothstep(0.6, 0, oak.decay),
   }
 }
 
 pub fn leaf_color(oak: Oak, luck: F32, weather: Weather) -> Rgb {
   green = young_green.mix(old_green, min(oak.growth, 1) * (0.25 + oak.luck(2) * 0.55) + luck * 0.2)
-  green.mix(amber.mix(rust, oak.luck(3) * 0.7 + luck * 0.45), smoothstep(0, 0.8, weather.gold))
+  turned = amber.mix(rust, saturate(oak.luck(3) * 0.8 + luck * 0.45 - 0.1))
+
+  // Some oaks keep a little green right through the autumn.
+  green.mix(
+    turned,
+    smoothstep(0, 0.8, weather.gold) * saturate(0.35 + oak.luck(3) * 2 + luck * 0.3),
+  )
 }
 
 pub fn Limb.quad(self) -> Quad { Quad.stroke(@from, @to, @from_radius + 0.3) }

@@ -4,7 +4,7 @@ import ./acorns { Acorns, JayId, Place, Spot, Twig, jay_count }
 import ./mind { Belief, Mind }
 
 // A jay remembers its own work for longer than another's, and longest if it was watched.
-const seconds_for_others = 70
+const seconds_for_others = 90
 const seconds_for_own = 110
 const seconds_for_watched = 140
 
