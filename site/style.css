@@ -11,6 +11,8 @@
 html, body { margin: 0; height: 100%; overflow: hidden; background: #7d9148; }
 canvas { position: fixed; inset: 0; width: 100%; height: 100%; touch-action: none; }
 
+h1, h2 { font-family: var(--font-heading); }
+
 .paper {
   padding: 0.6rem 0.9rem;
   border-radius: 14px;

@@ -4,6 +4,7 @@ import gpu
 import graphics
 import shading { vec2 }
 import ./page/hand
+import ./page/mind_panel { MindPanel }
 import ./page/session
 import ./page/toolbar { Toolbar }
 import ./picture/scene
@@ -34,7 +35,8 @@ task play {
     graphics.resize_to_display(canvas)
     session.resize(vec2(F32(canvas.client_width), F32(canvas.client_height)))
     session.advance((now - last_frame) / 1000.0)
-    scene.draw(canvas, session.world, session.camera.visible())
+    selected = session.selected.map(id => session.world.flock.jays[id])
+    scene.draw(canvas, session.world, session.camera.visible(), selected)
     last_frame = now
   }
 }
@@ -50,6 +52,7 @@ view Page() {
       on.pointerup={hand.lift(event)}
       on.pointercancel={hand.cancel(event)}
     ></canvas>
+    if session.selected is some(id) { <MindPanel id={id}/> }
     <Toolbar/>
     if @has_gpu == false {
       <p class="paper no-gpu" role="alert">"This page needs WebGPU."</p>

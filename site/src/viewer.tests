@@ -9,7 +9,7 @@ pub const frame_time = 250ms
 
 // The world is the same on every run, so `twin` keeps in step with the page's and tells a test
 // where to look. A test that touches the page has to do the same to the twin.
-pub data Viewer { tab: BrowserTab, twin: World, camera: Camera = Camera() }
+pub data Viewer { tab: BrowserTab, twin: World, camera: Camera = Camera(), is_paused: Bool = false }
 
 // Drawing is slow without a real GPU, so it's off except during `look`.
 pub fn Viewer.new() -> Viewer {
@@ -27,7 +27,12 @@ pub fn Viewer.new() -> Viewer {
 
 pub fn Viewer.pass(edit self, time: Duration) {
   wait(time)
-  run_for(edit @twin, time)
+  if not @is_paused { run_for(edit @twin, time) }
+}
+
+pub fn Viewer.pause(edit self) {
+  @tab.click("Pause")
+  @is_paused = true
 }
 
 // Lets one frame be drawn.

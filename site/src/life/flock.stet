@@ -1,6 +1,6 @@
 // The jays together. This carries out their plans, through the hoard's rules.
 import random { Rng }
-import shading { Vec3, direction, vec2 }
+import shading { Vec2, Vec3, direction, vec2 }
 import ../rules/acorns { JayId, Spot, jay_count }
 import ../rules/hoard { Burial, Hoard }
 import ./calendar { Season }
@@ -31,6 +31,12 @@ pub fn Flock.new(edit rng: Rng) -> Flock {
   }
 
   Flock { jays }
+}
+
+// The jay that's at or close to this place in the picture.
+pub fn Flock.jay_near(self, at: Vec2) -> JayId? {
+  nearest = try @jays.min_by(jay => meadow.distance(jay.body(), at))
+  if meadow.distance(nearest.body(), at) < 4.5 { nearest.id } else { none }
 }
 
 pub fn Flock.step(edit self, seconds: F32, habitat: Habitat, edit hoard: Hoard, edit rng: Rng) {

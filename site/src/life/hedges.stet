@@ -55,6 +55,24 @@ pub fn Hedges.block(self, from: Vec2, to: Vec2) -> Bool {
   @bushes.any(bush => distance_to_line(bush.at, from, to) < bush.radius())
 }
 
+// Just the bushes that could be in the way within `reach` of this place.
+pub fn Hedges.around(self, at: Vec2, reach: F32) -> Hedges {
+  Hedges { bushes: @bushes.filter(bush => distance(bush.at, at) < reach + full_radius) }
+}
+
+// How far it is to the first bush along a heading, whose length is 1, up to a limit.
+pub fn Hedges.clear_distance(self, from: Vec2, heading: Vec2, limit: F32) -> F32 {
+  var clear = limit
+  for bush in @bushes {
+    (along, across) = ((bush.at - from).dot(heading), (bush.at - from).cross(heading))
+    if across.abs() >= bush.radius() { continue }
+    half_chord = (bush.radius().powi(2) - across.powi(2)).sqrt()
+    if along + half_chord > 0 { clear = min(clear, max(along - half_chord, 0)) }
+  }
+
+  clear
+}
+
 fn distance_to_line(at: Vec2, from: Vec2, to: Vec2) -> F32 {
   along = (at - from).dot(to - from) / max((to - from).length_squared(), 0.0001)
   distance(at, from.mix(to, saturate(along)))

@@ -1,4 +1,4 @@
-import shading { vec2 }
+import shading { direction, vec2 }
 
 fn grown_hedge(from: Vec2, to: Vec2) -> Hedges {
   var hedges = Hedges()
@@ -35,4 +35,12 @@ test "the oldest bushes make way when there are too many" {
   for row in 0..8 { hedges.plant(vec2(0, F32(row) * 5), vec2(180, F32(row) * 5)) }
   expect hedges.bushes.size == 300
   expect hedges.is_within(2, vec2(90, 35)) and not hedges.is_within(2, vec2(90, 0))
+}
+
+test "the view that's drawn ends just where a jay's sight is blocked" (x: u8, y: u8, angle: u8) {
+  hedges = grown_hedge(vec2(20, 10), vec2(30, 40))
+  (eye, heading) = (vec2(F32(x), F32(y)) / 5, direction(F32(angle)))
+  clear = hedges.around(eye, 25).clear_distance(eye, heading, 25)
+  if clear > 0.01 { expect not hedges.block(eye, eye + heading * (clear - 0.01)) }
+  if clear < 25 { expect hedges.block(eye, eye + heading * (clear + 0.01)) }
 }

@@ -2,13 +2,16 @@
 import browser
 import shading { Vec2, vec2 }
 import extra/gestures
+import ../rules/acorns { JayId }
 import ./session
 
 pub table Tool | label: Str | hint: Str {
-  touch        | "Touch"    | "Shake an oak to bring its acorns down."
+  touch        | "Touch"    | "Shake an oak for its acorns, or pick a jay to read its mind."
   hedge        | "Hedge"    | "Drag to grow a hedge. No jay can see through it."
   shears       | "Shears"   | "Drag over a hedge to cut it down."
 }
+
+type Thing = grass | oak(Int) | jay(JayId)
 
 // A bush's leaves are about this far above its root, and it's those that the viewer points at.
 const to_root = vec2(0, 2)
@@ -16,8 +19,8 @@ const to_root = vec2(0, 2)
 pub var tool = Tool.touch
 var pointers = gestures.Pointers.new()
 
-// The oak that the pointer has hold of.
-var held_oak: Int? = none
+// What the Touch tool last pressed on.
+var held = Thing.grass
 
 pub fn choose(chosen: Tool) { @tool = chosen }
 
@@ -26,13 +29,22 @@ fn place_at(x: F64, y: F64) -> Vec2 { session.camera.to_meadow(vec2(F32(x), F32(
 pub fn press(event: PointerEvent) {
   if event.button != 0 { return }
   @pointers.press(event)
-  @held_oak = if @tool == :touch {
-    session.world.wood.oak_under(place_at(event.x, event.y))
-  } else {
-    none
-  }
+  if @tool == :touch { grab(place_at(event.x, event.y)) }
+}
 
-  if @held_oak is some(oak) { session.shake(oak, 1) }
+// A jay is chosen at the press, since it may have flown on by the time that the pointer is lifted.
+fn grab(at: Vec2) {
+  @held = thing_at(at)
+  match @held {
+    :jay(jay) => session.select(jay)
+    :oak(oak) => session.shake(oak, 1)
+    :grass => return
+  }
+}
+
+fn thing_at(at: Vec2) -> Thing {
+  if session.world.flock.jay_near(at) is some(jay) { return :jay(jay) }
+  if session.world.wood.oak_under(at) is some(oak) { :oak(oak) } else { :grass }
 }
 
 pub fn move(event: PointerEvent) {
@@ -41,15 +53,18 @@ pub fn move(event: PointerEvent) {
 }
 
 pub fn lift(event: PointerEvent) {
-  at = place_at(event.x, event.y)
-  if @pointers.lift(event) { drag(at, at) }
+  if @pointers.lift(event) { tap(place_at(event.x, event.y)) }
 }
 
 pub fn cancel(event: PointerEvent) { @pointers.cancel(event) }
 
+fn tap(at: Vec2) {
+  if @tool == :touch and @held == :grass { session.select(none) } else { drag(at, at) }
+}
+
 fn drag(from: Vec2, to: Vec2) {
   match @tool {
-    :touch => if @held_oak is some(oak) { session.shake(oak, (to - from).dot(vec2(0.15, 0.1))) }
+    :touch => if @held is :oak(oak) { session.shake(oak, (to - from).dot(vec2(0.15, 0.1))) }
     :hedge => session.plant_hedge(from + to_root, to + to_root)
     :shears => session.cut_hedge(from + to_root, to + to_root)
   }

@@ -1,6 +1,7 @@
 // The page's state: the world, and how the viewer is looking at it.
 import shading { Vec2 }
 import ../life/world { World, step_seconds }
+import ../rules/acorns { JayId, jay_count }
 import ./camera { Camera }
 
 // A hidden tab gets no frames, and the world shouldn't leap ahead when it comes back.
@@ -8,11 +9,21 @@ const longest_frame = 0.3
 
 pub var world = World()
 pub var camera = Camera()
+pub var selected: JayId? = none
+pub var is_paused = false
 
 // Starting part of a step ahead keeps a screen of 60 frames a second at one step for each frame.
 var unspent_seconds = step_seconds / 4.0
 
 pub fn resize(window: Vec2) { @camera.resize(window) }
+
+pub fn select(jay: JayId?) { @selected = jay }
+
+pub fn select_next() {
+  @selected = if @selected is some(jay) { (jay + 1) % jay_count } else { 0 }
+}
+
+pub fn toggle_pause() { @is_paused = not @is_paused }
 
 pub fn shake(oak: Int, force: F32) { @world.shake(oak, force) }
 
@@ -22,6 +33,7 @@ pub fn cut_hedge(from: Vec2, to: Vec2) { @world.cut_hedge(from, to) }
 
 // Moves the world on by the time that a frame took.
 pub fn advance(frame_seconds: F64) {
+  if @is_paused { return }
   @unspent_seconds += min(frame_seconds, longest_frame)
   while @unspent_seconds >= step_seconds {
     @world.step()

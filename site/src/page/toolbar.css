@@ -18,3 +18,4 @@
 
 .buttons { display: flex; gap: 0.15rem; padding: 0.3rem; pointer-events: auto; }
 .buttons button[aria-pressed="true"] { color: white; background: var(--primary); }
+.buttons hr { width: 1px; height: auto; margin: 0.3rem 0.2rem; border: 0; background: #d9ccb0; }

@@ -1,6 +1,7 @@
 // The buttons along the bottom of the window.
 import icons { Icon }
 import ./hand { Tool }
+import ./session
 
 fn icon_for(tool: Tool) -> icons.Drawing {
   match tool {
@@ -20,6 +21,15 @@ pub view Toolbar() {
           <span>{tool.label}</span>
         </button>
       }
+      <hr/>
+      <button class="ghost" on.click={session.select_next()}>
+        <Icon name={icons.bird}/>
+        <span>"Next jay"</span>
+      </button>
+      <button class="ghost" aria-pressed={session.is_paused} on.click={session.toggle_pause()}>
+        <Icon name={icons.pause}/>
+        <span>"Pause"</span>
+      </button>
     </div>
   </footer>
 }

@@ -11,11 +11,12 @@ import ./bushes
 import ./cover { Patch }
 import ./figure { Figure }
 import ./ground
+import ./minds_eye
 import ./nuts
 import ./trees
 import ./weather { Weather }
 
-pub fn draw(canvas: HTMLCanvasElement, world: World, camera: Camera2d) {
+pub fn draw(canvas: HTMLCanvasElement, world: World, camera: Camera2d, selected: Jay?) {
   var frame = Frame.new(canvas)
   weather = Weather(world.time(), world.date().phase)
   pixel_size = camera.size.y / F32(frame.height)
@@ -32,6 +33,11 @@ pub fn draw(canvas: HTMLCanvasElement, world: World, camera: Camera2d) {
       figure => figure.quad(),
       (pixel, figure) => figure.color_at(pixel.position_2d(), pixel_size, weather),
     )
+    if selected is some(jay) {
+      minds_eye.draw_veil(edit pass, jay, world)
+      minds_eye.draw_beliefs(edit pass, jay, world, weather.time, pixel_size)
+    }
+
     draw_hidden_jays(edit pass, world, weather, pixel_size)
     draw_bubbles(edit pass, world, pixel_size)
   })

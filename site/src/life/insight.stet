@@ -1,0 +1,38 @@
+// A jay's beliefs, set beside the truth. This is only for the viewer, and no jay goes by it.
+import shading { Vec2 }
+import ../rules/acorns { JayId, Place }
+import ../rules/mind { Belief }
+import ./meadow { center_of }
+import ./world { World }
+
+pub type Kind = secret | exposed | spied
+
+// `truth` is where the acorn really is, or none if it's been eaten or has sprouted.
+pub data Insight { belief: Belief, kind: Kind, truth: Place? }
+
+pub fn insights(world: World, jay: JayId) -> List<Insight> {
+  world.hoard.minds[jay].beliefs.map(belief => Insight {
+    belief,
+    kind: if belief.hider != jay {
+      :spied
+    } else if belief.spectator is none {
+      :secret
+    } else {
+      :exposed
+    },
+    truth: world.hoard.acorns.place_of(belief.acorn),
+  })
+}
+
+pub fn Insight.is_right(self) -> Bool { @truth == Place.buried(@belief.spot) }
+
+pub fn Insight.believed_at(self) -> Vec2 { center_of(@belief.spot) }
+
+// Where the picture shows the acorn, if that's not where the jay thinks it is.
+pub fn Insight.moved_to(self, world: World) -> Vec2? {
+  match try @truth {
+    :buried(spot) if spot != @belief.spot => center_of(spot)
+    :carried(jay) => world.flock.jays[jay].body()
+    else => none
+  }
+}

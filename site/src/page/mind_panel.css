@@ -1,0 +1,42 @@
+.secret { --kind: #f2b01e; }
+.exposed { --kind: #e0402c; }
+.spied { --kind: #3d9df2; }
+
+.mind { position: fixed; inset: 0.5rem 0.5rem auto; max-width: 76rem; margin: 0 auto; padding: 0.3rem 0.6rem 0.6rem; }
+header { display: grid; grid-template-columns: auto 1fr auto; gap: 0 1rem; align-items: center; margin-bottom: 0.2rem; }
+h2 { margin: 0; font-size: 1.3rem; }
+h2 small { font-size: 0.95rem; font-style: italic; font-weight: normal; }
+.doing { margin: 0; }
+
+ol { display: grid; grid-template-columns: repeat(6, 1fr); gap: 0.35rem; margin: 0; padding: 0; list-style: none; }
+li { min-height: 3.5rem; margin: 0; padding: 0.3rem 0.45rem; border-radius: 8px; font-size: 0.78rem; line-height: 1.25; }
+.unused { display: grid; place-items: center; border: 1px dashed #c5b698; color: #7c6e55; }
+.memory { display: grid; grid-template: auto 1fr auto / auto 1fr; gap: 0.1rem 0.4rem; background: color-mix(in srgb, var(--kind) 22%, white); }
+.memory b { grid-row: span 2; }
+.memory small { color: #5c5040; font-size: 0.74rem; }
+.memory .mistaken { color: #a3138c; font-weight: bold; }
+
+progress { grid-column: span 2; width: 100%; height: 4px; }
+progress::-webkit-progress-value { background: var(--kind); }
+progress::-moz-progress-bar { background: var(--kind); }
+
+.memory b, .pin-number {
+  display: grid;
+  place-content: center;
+  width: 1.15rem;
+  height: 1.15rem;
+  border: 2px solid var(--kind);
+  border-radius: 50%;
+  color: var(--ink);
+  background: white;
+  font-size: 0.72rem;
+  font-weight: bold;
+}
+
+.pin-number { position: fixed; translate: 25% -40%; pointer-events: none; }
+
+@media (max-width: 700px) {
+  header { grid-template-columns: 1fr auto; }
+  .doing { grid-area: 2 / 1 / auto / span 2; }
+  ol { grid-template-columns: repeat(2, 1fr); }
+}

@@ -1,0 +1,113 @@
+// What the selected jay can see and what it believes, drawn over the rest of the picture.
+import gpu
+import graphics { RenderPass }
+import math { tau }
+import shading {
+  Quad, Rgb, Rgba, Vec2, abs, direction, fract, mix, modulo, smoothstep, srgb, vec2,
+}
+import ../life/insight { Kind, insights }
+import ../life/jay { Jay }
+import ../life/sight
+import ../life/world { World }
+import ./nuts
+import ./paint { Paint, circle, stroke }
+
+const ray_count = 720
+const dusk = srgb(0x1c3a6b)
+const paper = srgb(0xfffaee)
+const ink = srgb(0x33283a)
+const truth_color = srgb(0xff9df0)
+
+// A pin's head is this far from the spot that it marks.
+pub const to_pin_head = vec2(0, -3.8)
+
+// These match the cards in mind_panel.css.
+table color_of(kind: Kind) -> Rgb {
+  :secret  => srgb(0xf2b01e)
+  :exposed => srgb(0xe0402c)
+  :spied   => srgb(0x3d9df2)
+}
+
+data Pin { head: Vec2, color: Rgb, is_right: Bool }
+
+// A dotted line, which may end in a ring.
+data Thread { from: Vec2, to: Vec2, color: Rgb, ring: F32 = 0 }
+
+pub fn draw_beliefs(edit pass: RenderPass, jay: Jay, world: World, time: F32, pixel_size: F32) {
+  var pins = List<Pin>(), threads = List<Thread>()
+  threads.push(Thread { from: jay.body() - vec2(1, 0), to: jay.body(), color: paper, ring: 4.4 })
+  for insight in insights(world, jay.id) {
+    (head, color) = (insight.believed_at() + to_pin_head, color_of(insight.kind))
+    pins.push(Pin { head, color, is_right: insight.is_right() })
+    threads.push(Thread { from: jay.body(), to: head, color })
+    if insight.moved_to(world) is some(to) {
+      threads.push(Thread { from: head, to, color: truth_color, ring: 2.2 })
+    }
+  }
+
+  pass.draw_quads(
+    gpu.Buffer.of(threads),
+    :premultiplied,
+    thread => Quad.stroke(thread.from, thread.to, thread.ring + 0.6),
+    (pixel, thread) => thread.color_at(pixel.position_2d(), pixel_size, time),
+  )
+  pass.draw_quads(
+    gpu.Buffer.of(pins),
+    :premultiplied,
+    pin => Quad.square(pin.head, 4.2),
+    (pixel, pin) => pin.color_at(pixel.position_2d(), pixel_size),
+  )
+}
+
+// Dims all that the jay can't see.
+pub fn draw_veil(edit pass: RenderPass, jay: Jay, world: World) {
+  (eye, range) = (jay.ground(), sight.range * alertness(jay))
+  nearby = world.hedges.around(eye, range)
+  reaches = gpu.Buffer.of(List.filled_by(ray_count + 1, ray => {
+    nearby.clear_distance(eye, direction(F32(ray) / F32(ray_count) * tau), range)
+  }))
+
+  pass.fill_with_alpha(:alpha, pixel => {
+    offset = pixel.position_2d() - eye
+    turn = fract(offset.y.atan2(offset.x + 0.0001) / tau) * F32(ray_count)
+    ray = turn.to_int_clamped(0, ray_count - 1)
+    reach = mix(reaches.items()[ray], reaches.items()[ray + 1], fract(turn))
+    dusk.with_alpha(smoothstep(-0.3, 0.3, offset.length() - reach) * 0.58)
+  })
+}
+
+// The view closes in as a jay puts its head into a hole, and opens as it comes up again.
+fn alertness(jay: Jay) -> F32 {
+  if not jay.is_digging() { return 1 }
+  mix(1, 0.17, smoothstep(0, 0.3, min(jay.seconds_there, jay.plan.seconds - jay.seconds_there)))
+}
+
+fn Thread.color_at(self, at: Vec2, pixel: F32, time: F32) -> Rgba {
+  heading = (@to - @from).normalize_or_zero()
+  (along, across) = ((at - @from).dot(heading), (at - @from).cross(heading))
+  dots = circle(vec2(modulo(along - time * 2, 1.2), across), vec2(0.6, 0), 0.22)
+  past_the_ends = max(-along, along - (@to - @from).length() + @ring)
+
+  var paint = Paint { pixel }
+  paint.coat(max(dots, past_the_ends), @color, smoothstep(2, 5, along))
+  if @ring > 0 { paint.coat(abs(circle(at, @to, @ring)) - 0.18, @color) }
+  paint.color
+}
+
+// A pin shows an acorn if it's really there, and a cross if the jay is mistaken.
+fn Pin.color_at(self, at: Vec2, pixel: F32) -> Rgba {
+  local = at - @head
+  outline = min(local.length() - 2.1, stroke(local, vec2(0, 1), -to_pin_head, 1.3, 0.05))
+
+  var paint = Paint { pixel }
+  paint.coat(outline - 0.15, ink, 0.7)
+  paint.coat(outline, @color)
+  paint.coat(local.length() - 1.55, if @is_right { paper } else { ink })
+  if @is_right {
+    nuts.paint_acorn(edit paint, local, 1.15, nuts.ripe)
+  } else {
+    paint.coat(stroke(local.abs(), Vec2.zero(), vec2(0.65, 0.65), 0.22, 0.22), truth_color)
+  }
+
+  paint.color
+}
