@@ -4,6 +4,7 @@ import gpu
 import graphics
 import shading { vec2 }
 import ./page/hand
+import ./page/masthead { Gossip, Masthead }
 import ./page/mind_panel { MindPanel }
 import ./page/session
 import ./page/toolbar { Toolbar }
@@ -42,7 +43,7 @@ task play {
 }
 
 view Page() {
-  <main class="light">
+  <main class="light" on.keydown={toolbar.press_key(event)}>
     <canvas
       role="img"
       aria-label="A meadow where jays hide acorns, spy on one another and plant oaks by accident."
@@ -52,7 +53,12 @@ view Page() {
       on.pointerup={hand.lift(event)}
       on.pointercancel={hand.cancel(event)}
     ></canvas>
-    if session.selected is some(id) { <MindPanel id={id}/> }
+    if session.selected is some(id) {
+      <MindPanel id={id}/>
+    } else {
+      <Masthead/>
+      <Gossip/>
+    }
     <Toolbar/>
     if @has_gpu == false {
       <p class="paper no-gpu" role="alert">"This page needs WebGPU."</p>

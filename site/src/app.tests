@@ -21,11 +21,12 @@ test "the meadow has a sky and a pond, is white in winter and is green in spring
   expect viewer.color_at(vec2(110, -27)).b > 200
   expect not is_white(viewer.color_at(open_grass))
 
-  viewer.pass(85s)
+  viewer.hurry()
+  viewer.pass(21s)
   viewer.look()
   expect is_white(viewer.color_at(open_grass))
 
-  viewer.pass(30s)
+  viewer.pass(7.5s)
   viewer.look()
   expect is_green(viewer.color_at(open_grass))
 }
@@ -119,7 +120,8 @@ test "a forgotten acorn grows into a sapling" {
   set_time_limit(240s)
   var viewer = Viewer()
   viewer.shake_oak()
-  viewer.pass(152s)
+  viewer.hurry()
+  viewer.pass(38s)
   viewer.look()
   saplings = viewer.twin.wood.oaks.filter(oak => {
     oak.id >= 4 and oak.is_alive() and viewer.twin.wood.oak_under(oak.crown()) == oak.id

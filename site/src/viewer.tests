@@ -4,12 +4,13 @@ import test_tabs { BrowserTab, TestColor, css, open_blank_tab, wait }
 import ./life/trials { run_for }
 import ./life/world { World }
 import ./page/camera { Camera }
+import ./page/session { Pace }
 
 pub const frame_time = 250ms
 
 // The world is the same on every run, so `twin` keeps in step with the page's and tells a test
 // where to look. A test that touches the page has to do the same to the twin.
-pub data Viewer { tab: BrowserTab, twin: World, camera: Camera = Camera(), is_paused: Bool = false }
+pub data Viewer { tab: BrowserTab, twin: World, camera: Camera = Camera(), pace: Pace = :usual }
 
 // Drawing is slow without a real GPU, so it's off except during `look`.
 pub fn Viewer.new() -> Viewer {
@@ -27,12 +28,17 @@ pub fn Viewer.new() -> Viewer {
 
 pub fn Viewer.pass(edit self, time: Duration) {
   wait(time)
-  if not @is_paused { run_for(edit @twin, time) }
+  run_for(edit @twin, time * @pace.speed)
 }
 
 pub fn Viewer.pause(edit self) {
   @tab.click("Pause")
-  @is_paused = true
+  @pace = :paused
+}
+
+pub fn Viewer.hurry(edit self) {
+  @tab.click("Hurry")
+  @pace = :hurried
 }
 
 // Lets one frame be drawn.
@@ -46,7 +52,7 @@ pub fn Viewer.look(edit self) {
 pub fn Viewer.look_when(edit self, is_wanted: fn(World) -> Bool) {
   var future = copy @twin, delay = 0s
   loop {
-    run_for(edit future, frame_time)
+    run_for(edit future, frame_time * @pace.speed)
     if is_wanted(future) { break }
     delay += frame_time
     expect delay < 3m

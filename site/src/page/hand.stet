@@ -5,10 +5,10 @@ import extra/gestures
 import ../rules/acorns { JayId }
 import ./session
 
-pub table Tool | label: Str | hint: Str {
-  touch        | "Touch"    | "Shake an oak for its acorns, or pick a jay to read its mind."
-  hedge        | "Hedge"    | "Drag to grow a hedge. No jay can see through it."
-  shears       | "Shears"   | "Drag over a hedge to cut it down."
+pub table Tool | hint: Str {
+  touch        | "Shake an oak for its acorns, or pick a jay to read its mind."
+  hedge        | "Drag to grow a hedge. No jay can see through it."
+  shears       | "Drag over a hedge to cut it down."
 }
 
 type Thing = grass | oak(Int) | jay(JayId)

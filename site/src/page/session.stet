@@ -1,5 +1,6 @@
 // The page's state: the world, and how the viewer is looking at it.
 import shading { Vec2 }
+import ../life/crop
 import ../life/world { World, step_seconds }
 import ../rules/acorns { JayId, jay_count }
 import ./camera { Camera }
@@ -7,10 +8,16 @@ import ./camera { Camera }
 // A hidden tab gets no frames, and the world shouldn't leap ahead when it comes back.
 const longest_frame = 0.3
 
+pub table Pace | speed: Int {
+  paused       | 0
+  usual        | 1
+  hurried      | 4
+}
+
 pub var world = World()
 pub var camera = Camera()
 pub var selected: JayId? = none
-pub var is_paused = false
+pub var pace = Pace.usual
 
 // Starting part of a step ahead keeps a screen of 60 frames a second at one step for each frame.
 var unspent_seconds = step_seconds / 4.0
@@ -23,9 +30,16 @@ pub fn select_next() {
   @selected = if @selected is some(jay) { (jay + 1) % jay_count } else { 0 }
 }
 
-pub fn toggle_pause() { @is_paused = not @is_paused }
+pub fn toggle_pace(chosen: Pace) {
+  @pace = if @pace == chosen { :usual } else { chosen }
+}
 
 pub fn shake(oak: Int, force: F32) { @world.shake(oak, force) }
+
+pub fn shake_fullest() {
+  fullest = @world.wood.oaks.max_by(oak => crop.laden_twigs(oak, @world.hoard).size) else return
+  shake(fullest.id, 1)
+}
 
 pub fn plant_hedge(from: Vec2, to: Vec2) { @world.plant_hedge(from, to) }
 
@@ -33,8 +47,7 @@ pub fn cut_hedge(from: Vec2, to: Vec2) { @world.cut_hedge(from, to) }
 
 // Moves the world on by the time that a frame took.
 pub fn advance(frame_seconds: F64) {
-  if @is_paused { return }
-  @unspent_seconds += min(frame_seconds, longest_frame)
+  @unspent_seconds += min(frame_seconds, longest_frame) * F64(@pace.speed)
   while @unspent_seconds >= step_seconds {
     @world.step()
     @unspent_seconds -= step_seconds

@@ -19,3 +19,8 @@
 .buttons { display: flex; gap: 0.15rem; padding: 0.3rem; pointer-events: auto; }
 .buttons button[aria-pressed="true"] { color: white; background: var(--primary); }
 .buttons hr { width: 1px; height: auto; margin: 0.3rem 0.2rem; border: 0; background: #d9ccb0; }
+
+/* A phone has room only for the icons, but a screen reader still needs the words. */
+@media (max-width: 700px) {
+  .label { position: absolute; width: 1px; overflow: hidden; clip-path: inset(50%); }
+}

@@ -1,5 +1,6 @@
 // The sentences that the page shows.
 import ../life/characters { names }
+import ../life/chronicle { Event }
 import ../life/insight { Insight }
 import ../life/jay { Errand }
 
@@ -30,5 +31,18 @@ pub fn truth(insight: Insight) -> Text {
     some(:carried(jay)) => "Really, {names[jay]} has it."
     some(_) => "Really, it's been moved."
     none => "Really, it's gone for good."
+  }
+}
+
+// Returns none for what's too ordinary to mention.
+pub fn gossip(event: Event) -> Text? {
+  name = names[event.jay]
+  match event.deed {
+    :hid(some(spectator)) => "{name} caught {names[spectator]} watching."
+    :moved(spectator) => "{name} moved an acorn that {names[spectator]} had seen."
+    :robbed(victim) => "{name} raided {names[victim]}'s hiding place."
+    :found_nothing => "{name} dug, and found only a hole."
+    :planted_oak => "An acorn that {name} forgot has sprouted."
+    :hid(none) | :dug_up_own => none
   }
 }

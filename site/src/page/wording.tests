@@ -20,3 +20,8 @@ expect truth(Insight { ..secret, truth: :buried(Spot { x: 2, y: 1 }) })
 expect truth(Insight { ..secret, truth: none }) == "Really, it's gone for good."
 
 expect doing(:rescue(spot, 1)) == "Sneaking back for the acorn that Moss saw."
+
+expect gossip(Event { jay: 1, deed: :robbed(2), spot, time: 0 })
+  == "Moss raided Pip's hiding place."
+
+expect gossip(Event { jay: 1, deed: :hid(2), spot, time: 0 }) == "Moss caught Pip watching."

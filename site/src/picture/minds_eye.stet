@@ -2,9 +2,7 @@
 import gpu
 import graphics { RenderPass }
 import math { tau }
-import shading {
-  Quad, Rgb, Rgba, Vec2, abs, direction, fract, mix, modulo, smoothstep, srgb, vec2,
-}
+import shading { Quad, Rgb, Rgba, Vec2, abs, direction, fract, mix, modulo, smoothstep, srgb, vec2 }
 import ../life/insight { Kind, insights }
 import ../life/jay { Jay }
 import ../life/sight

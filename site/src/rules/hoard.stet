@@ -4,9 +4,9 @@ import ./acorns { Acorns, JayId, Place, Spot, Twig, jay_count }
 import ./mind { Belief, Mind }
 
 // A jay remembers its own work for longer than another's, and longest if it was watched.
-const seconds_for_others = 90
-const seconds_for_own = 110
-const seconds_for_watched = 140
+const seconds_for_others = 75
+const seconds_for_own = 90
+const seconds_for_watched = 120
 
 // `onlookers` are all those who saw it, whether or not the hider noticed them.
 pub data Burial { hider: JayId, spot: Spot, onlookers: List<JayId> = [], noticed: JayId? = none }

@@ -55,7 +55,7 @@ test "a jay that happens on a used spot neither buries there nor learns of it" {
 
 test "an acorn sprouts only when the last jay has forgotten it" {
   var hoard = watched_hoard()
-  for _ in 0..109 { hoard.tick() }
+  for _ in 0..89 { hoard.tick() }
   expect believers(hoard) == [owner]
   expect not hoard.sprout(cache)
   hoard.tick()

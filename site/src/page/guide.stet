@@ -1,0 +1,29 @@
+// A key to what's on the screen.
+import widgets/dialog { Dialog }
+import widgets/shortcuts
+import ./toolbar
+
+pub view Guide(on.close) {
+  <Dialog aria-label="Field guide" on.close={on.close()}>
+    <h2 tabindex="-1" autofocus>"Field guide"</h2>
+    <p>
+      "A jay has room to remember six hiding places, its own and those that it saw others use. "
+      "So a jay that sees too much forgets its own. An acorn that every jay has forgotten comes up in the spring."
+    </p>
+    <h3>"Over a jay's head"</h3>
+    <ul>
+      <li><b>"An eye: "</b>"it just saw an acorn being hidden."</li>
+      <li><b>"An exclamation mark: "</b>"it noticed a spectator, or saw itself robbed."</li>
+      <li><b>"A mask: "</b>"it stole an acorn."</li>
+      <li><b>"A question mark: "</b>"it dug, and the acorn was gone."</li>
+    </ul>
+    <h3>"In a jay's mind"</h3>
+    <p>
+      "The bright patch is all that it can see, and the pins are where it believes acorns are. "
+      "A cross is a mistake, and a pink line leads to where that acorn really is."
+    </p>
+    <h3>"Keys"</h3>
+    <shortcuts.Sheet commands={toolbar.commands}/>
+    <button type="button" class="primary" on.click={on.close()}>"Back to the meadow"</button>
+  </Dialog>
+}

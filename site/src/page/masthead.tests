@@ -1,0 +1,33 @@
+import test_tabs { css }
+import ../life/characters { names }
+import ../viewer { Viewer }
+
+with test_tabs
+
+test "the date, the totals and the gossip follow the world, four times as fast in a hurry" {
+  set_time_limit(180s)
+  var viewer = Viewer()
+  expect viewer.tab.is_visible("Jays Who Saw Too Much") and viewer.tab.is_visible("Autumn, year 1")
+  expect viewer.tab.texts(css(".totals li"))
+    == ["0 hidden", "0 stolen", "0 moved", "0 sprouted", "4 oaks"]
+
+  viewer.hurry()
+  viewer.pass(30s)
+  (acorns, chronicle) = (viewer.twin.hoard.acorns, viewer.twin.flock.chronicle)
+  expect viewer.tab.is_visible("Spring, year 1")
+  expect chronicle.thefts > 0 and chronicle.moves > 0 and acorns.sprouted > 0
+  expect viewer.tab.texts(css(".totals li")) == [
+    "{acorns.hiding_places().size} hidden",
+    "{chronicle.thefts} stolen",
+    "{chronicle.moves} moved",
+    "{acorns.sprouted} sprouted",
+    "{viewer.twin.wood.oaks.count(oak => oak.is_alive())} oaks",
+  ]
+
+  lines = viewer.tab.texts(css(".gossip li"))
+  news = chronicle.events.last_where(event => wording.gossip(event) == lines[0])
+    else panic("the gossip is made up")
+  expect lines.size == 3
+  viewer.tab.click(css(".gossip li:first-child button"))
+  expect viewer.tab.has_text(css(".mind h2"), names[news.jay])
+}
