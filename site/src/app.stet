@@ -47,11 +47,13 @@ view Page() {
     <canvas
       role="img"
       aria-label="A meadow where jays hide acorns, spy on one another and plant oaks by accident."
+      style.cursor={hand.cursor}
       on.mount={@screen = element}
       on.pointerdown={hand.press(event)}
       on.pointermove={hand.move(event)}
       on.pointerup={hand.lift(event)}
       on.pointercancel={hand.cancel(event)}
+      on.wheel={hand.turn_wheel(event)}
     ></canvas>
     if session.selected is some(id) {
       <MindPanel id={id}/>

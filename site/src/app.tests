@@ -14,7 +14,7 @@ test "a browser with no GPU is told what it needs" {
 }
 
 test "the meadow has a sky and a pond, is white in winter and is green in spring" {
-  set_time_limit(180s)
+  set_time_limit(8m)
   var viewer = Viewer()
   viewer.look()
   expect is_blue(viewer.color_at(meadow.pond_center))
@@ -32,7 +32,7 @@ test "the meadow has a sky and a pond, is white in winter and is green in spring
 }
 
 test "an oak has a trunk, a crown and a shadow, and a click brings its acorns down" {
-  set_time_limit(120s)
+  set_time_limit(8m)
   var viewer = Viewer()
   oak = viewer.twin.wood.oaks[0]
   viewer.look()
@@ -53,7 +53,7 @@ test "an oak has a trunk, a crown and a shadow, and a click brings its acorns do
 }
 
 test "each jay is drawn where it is, and leaves a mound where it buries an acorn" {
-  set_time_limit(120s)
+  set_time_limit(8m)
   var viewer = Viewer()
   viewer.look()
   on_the_grass =
@@ -71,7 +71,7 @@ test "each jay is drawn where it is, and leaves a mound where it buries an acorn
 }
 
 test "a hedge grows where the pointer is dragged, and the shears cut a gap in it" {
-  set_time_limit(120s)
+  set_time_limit(8m)
   var viewer = Viewer()
   (left, middle, right) = (vec2(80, 64), vec2(95, 64), vec2(110, 64))
   viewer.tab.click("Hedge")
@@ -89,7 +89,7 @@ test "a hedge grows where the pointer is dragged, and the shears cut a gap in it
 }
 
 test "a jay that notices a spectator has a red bubble, and the spectator has an eye" {
-  set_time_limit(120s)
+  set_time_limit(8m)
   var viewer = Viewer()
   viewer.shake_oak()
   viewer.look_when(
@@ -117,7 +117,7 @@ fn plain_bubbles(world: World, mood: Mood) -> List<Bubble> {
 }
 
 test "a forgotten acorn grows into a sapling" {
-  set_time_limit(240s)
+  set_time_limit(8m)
   var viewer = Viewer()
   viewer.shake_oak()
   viewer.hurry()

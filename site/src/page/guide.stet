@@ -22,7 +22,8 @@ pub view Guide(on.close) {
       "The bright patch is all that it can see, and the pins are where it believes acorns are. "
       "A cross is a mistake, and a pink line leads to where that acorn really is."
     </p>
-    <h3>"Keys"</h3>
+    <h3>"Getting about"</h3>
+    <p>"Scroll or pinch to zoom, and drag the grass to move. The view follows a chosen jay."</p>
     <shortcuts.Sheet commands={toolbar.commands}/>
     <button type="button" class="primary" on.click={on.close()}>"Back to the meadow"</button>
   </Dialog>

@@ -21,6 +21,15 @@ var pointers = gestures.Pointers.new()
 
 // What the Touch tool last pressed on.
 var held = Thing.grass
+var hovered = Thing.grass
+pub live cursor = cursor_for(@tool, @hovered)
+
+table cursor_for(chosen: Tool, thing: Thing) -> Literal {
+  :touch | :jay(_) => "pointer"
+  :touch | :oak(_) => "grab"
+  :touch | :grass => "default"
+  _ | _ => "crosshair"
+}
 
 pub fn choose(chosen: Tool) { @tool = chosen }
 
@@ -48,8 +57,18 @@ fn thing_at(at: Vec2) -> Thing {
 }
 
 pub fn move(event: PointerEvent) {
+  @hovered = thing_at(place_at(event.x, event.y))
   motion = @pointers.move(event) else return
-  drag(place_at(motion.x - motion.dx, motion.y - motion.dy), place_at(motion.x, motion.y))
+  if motion.pointer_count > 1 or (@tool == :touch and @held == :grass) {
+    session.move_camera(motion)
+  } else {
+    drag(place_at(motion.x - motion.dx, motion.y - motion.dy), place_at(motion.x, motion.y))
+  }
+}
+
+pub fn turn_wheel(event: PointerEvent) {
+  event.prevent_default()
+  session.move_camera(gestures.wheel(event, always_zooms: true))
 }
 
 pub fn lift(event: PointerEvent) {

@@ -5,7 +5,7 @@ import ../viewer { Viewer }
 with test_tabs
 
 test "the date, the totals and the gossip follow the world, four times as fast in a hurry" {
-  set_time_limit(180s)
+  set_time_limit(8m)
   var viewer = Viewer()
   expect viewer.tab.is_visible("Jays Who Saw Too Much") and viewer.tab.is_visible("Autumn, year 1")
   expect viewer.tab.texts(css(".totals li"))

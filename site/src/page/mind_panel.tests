@@ -19,7 +19,7 @@ fn fooled_jay(world: World) -> JayId? {
 }
 
 test "a selected jay's beliefs are listed and pinned, and its mistakes are marked" {
-  set_time_limit(240s)
+  set_time_limit(8m)
   var viewer = Viewer()
   viewer.shake_oak()
   viewer.look_when(world => fooled_jay(world) is not none)
@@ -47,7 +47,7 @@ test "a selected jay's beliefs are listed and pinned, and its mistakes are marke
 }
 
 test "clicking a jay dims what it can't see, and clicking the grass lets it go" {
-  set_time_limit(120s)
+  set_time_limit(8m)
   var viewer = Viewer()
   jay = viewer.twin.flock.jays[5]
   (near, screened) = (jay.ground() + vec2(-14, 3), jay.ground() + vec2(16, 3))

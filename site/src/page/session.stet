@@ -1,4 +1,5 @@
 // The page's state: the world, and how the viewer is looking at it.
+import extra/gestures { Motion }
 import shading { Vec2 }
 import ../life/crop
 import ../life/world { World, step_seconds }
@@ -23,6 +24,8 @@ pub var pace = Pace.usual
 var unspent_seconds = step_seconds / 4.0
 
 pub fn resize(window: Vec2) { @camera.resize(window) }
+
+pub fn move_camera(motion: Motion) { @camera.follow(motion) }
 
 pub fn select(jay: JayId?) { @selected = jay }
 
@@ -50,6 +53,7 @@ pub fn advance(frame_seconds: F64) {
   @unspent_seconds += min(frame_seconds, longest_frame) * F64(@pace.speed)
   while @unspent_seconds >= step_seconds {
     @world.step()
+    if @selected is some(id) { @camera.track(@world.flock.jays[id].body()) }
     @unspent_seconds -= step_seconds
   }
 }

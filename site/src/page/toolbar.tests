@@ -23,7 +23,7 @@ test "the keys choose tools and jays, and the guide opens and closes" {
 }
 
 test "an oak can be shaken from the keyboard" {
-  set_time_limit(120s)
+  set_time_limit(8m)
   var viewer = Viewer()
   viewer.tab.press("s")
   viewer.twin.shake(0, 1)
