@@ -3,6 +3,7 @@ import ./life/jay { Mood }
 import ./life/meadow { center_of }
 import ./life/world { World }
 import ./picture/bubbles { Bubble }
+import ./picture/motes
 import ./viewer { Viewer, is_blue, is_brown, is_golden, is_green, is_holly, is_red, is_white }
 
 with test_tabs
@@ -25,10 +26,18 @@ test "the meadow has a sky and a pond, is white in winter and is green in spring
   viewer.pass(21s)
   viewer.look()
   expect is_white(viewer.color_at(open_grass))
+  flakes = List.filled_by(420, seed => motes.snowflake(seed, viewer.weather()))
+  against_the_hills = flakes.filter(
+    flake => flake.radius > 0.3 and -14 < flake.center.y < -6 and 0 < flake.center.x < 180
+  )
+  expect not against_the_hills.is_empty()
+  for flake in against_the_hills { expect is_white(viewer.color_at(flake.center)) }
 
   viewer.pass(7.5s)
   viewer.look()
   expect is_green(viewer.color_at(open_grass))
+  butterfly = motes.butterfly(1, viewer.weather())
+  expect viewer.finds(butterfly.center, 0.25, color => color.r > 220 and color.b < 160)
 }
 
 test "an oak has a trunk, a crown and a shadow, and a click brings its acorns down" {
@@ -50,6 +59,18 @@ test "an oak has a trunk, a crown and a shadow, and a click brings its acorns do
   for spot in in_view {
     expect is_golden(viewer.color_at(center_of(spot) + vec2(0, 0.2)))
   }
+
+  viewer.pass(500ms)
+  viewer.look()
+  leaves = motes.in_the_air(viewer.twin, viewer.weather()).filter(mote => {
+    mote.kind == :leaf
+      and mote.opacity == 1
+      and viewer.twin.wood.oak_under(mote.center) is none
+      and viewer.twin.flock.jay_near(mote.center) is none
+  })
+
+  expect leaves.size >= 3
+  for leaf in leaves { expect viewer.color_at(leaf.center).r > 190 }
 }
 
 test "each jay is drawn where it is, and leaves a mound where it buries an acorn" {

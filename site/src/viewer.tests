@@ -5,6 +5,7 @@ import ./life/trials { run_for }
 import ./life/world { World }
 import ./page/camera { Camera }
 import ./page/session { Pace }
+import ./picture/weather { Weather }
 
 pub const frame_time = 250ms
 
@@ -61,6 +62,8 @@ pub fn Viewer.look_when(edit self, is_wanted: fn(World) -> Bool) {
   @pass(delay)
   @look()
 }
+
+pub fn Viewer.weather(self) -> Weather { Weather(@twin.time(), @twin.date().phase) }
 
 pub fn Viewer.color_at(self, at: Vec2) -> TestColor {
   pixel = @camera.to_window(at).to_f64()

@@ -5,7 +5,12 @@ import ./oak { Oak }
 // An old oak lives on until there are more than this many that bear acorns.
 const fewest_fruitful = 4
 
-pub type Wood { pub readonly oaks: List<Oak>, next_id: Int }
+pub const rustle_seconds: F32 = 3.2
+
+// A few leaves on their way down from a shaken oak.
+pub data Rustle { oak: Oak, number: Int, age: F32 = 0 }
+
+pub type Wood { pub readonly oaks: List<Oak>, pub readonly rustles: List<Rustle> = [], next_id: Int }
 
 pub fn Wood.new() -> Wood {
   Wood {
@@ -39,6 +44,9 @@ pub fn Wood.sway(edit self, seconds: F32) -> List<Oak> {
     if oak.sway(seconds) { shaken.push(oak) }
   }
 
+  for edit rustle in @rustles { rustle.age += seconds }
+  @rustles.retain(rustle => rustle.age < rustle_seconds)
+  for oak in shaken { @rustles.push(Rustle { oak, number: (@rustles.last()?.number else oak.id) + 1 }) }
   shaken
 }
 

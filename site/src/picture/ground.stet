@@ -69,7 +69,7 @@ fn add_tufts(edit paint: Paint, at: Vec2, spacing: F32, color: Rgb, weather: Wea
 }
 
 fn add_litter(edit paint: Paint, at: Vec2, woodland: F32, weather: Weather) {
-  leaf = scatter(at / vec2(1.5, 1), 0.3)
+  leaf = scatter((at / vec2(1.6, 1.1)).rotate(direction(0.5)), 0.3)
   if leaf.luck > woodland * weather.gold * 0.55 { return }
   outline = oak_leaf(leaf.offset.rotate(direction(leaf.luck * 300)) * 2.9) / 2.9
   paint.coat(outline, dry_leaf.mix(damp_leaf, vary(leaf.luck, 53)), 0.7)

@@ -15,7 +15,7 @@ import ./weather { Weather }
 pub const ripe = srgb(0xc9802f)
 const unripe = srgb(0xc4d468)
 const cup_color = srgb(0x6b4a2c)
-const earth = srgb(0x7d5836)
+pub const earth = srgb(0x7d5836)
 const outline_color = srgb(0x38220f)
 
 pub data Nut { center: Vec2, radius: F32, tilt: F32, color: Rgb }

@@ -12,6 +12,7 @@ import ./cover { Patch }
 import ./figure { Figure }
 import ./ground
 import ./minds_eye
+import ./motes
 import ./nuts
 import ./trees
 import ./weather { Weather }
@@ -33,6 +34,7 @@ pub fn draw(canvas: HTMLCanvasElement, world: World, camera: Camera2d, selected:
       figure => figure.quad(),
       (pixel, figure) => figure.color_at(pixel.position_2d(), pixel_size, weather),
     )
+    draw_motes(edit pass, world, weather, pixel_size)
     if selected is some(jay) {
       minds_eye.draw_veil(edit pass, jay, world)
       minds_eye.draw_beliefs(edit pass, jay, world, weather.time, pixel_size)
@@ -62,10 +64,19 @@ fn bird_of(jay: Jay, world: World, weather: Weather) -> Bird {
 // Drawing the jays again, faintly, lets them show through whatever is in front of them.
 fn draw_hidden_jays(edit pass: RenderPass, world: World, weather: Weather, pixel_size: F32) {
   pass.draw_quads(
-    gpu.Buffer.of(world.flock.jays.map(jay => bird_of(jay, world, weather))),
+    gpu.Buffer.of(world.flock.jays.sorted_by(jay => jay.at.y).map(jay => bird_of(jay, world, weather))),
     :premultiplied,
     bird => bird.quad(),
     (pixel, bird) => bird.color_at(pixel.position_2d(), pixel_size) * 0.8,
+  )
+}
+
+fn draw_motes(edit pass: RenderPass, world: World, weather: Weather, pixel_size: F32) {
+  pass.draw_quads(
+    gpu.Buffer.of(motes.in_the_air(world, weather)),
+    :premultiplied,
+    mote => mote.quad(),
+    (pixel, mote) => mote.color_at(pixel.position_2d(), pixel_size),
   )
 }
 

@@ -1,6 +1,6 @@
 // Oaks, which are put together from limbs and clumps of leaves.
 import shading {
-  Quad, Rgb, Rgba, Vec2, abs, cos, direction, noise, rgb, saturate, sin, smoothstep, srgb, vec2,
+  Quad, Rgb, Rgba, Vec2, abs, clamp, cos, direction, noise, rgb, saturate, sin, smoothstep, srgb, vec2,
   white,
 }
 import ../life/oak { Oak, bough_count, fruiting_growth }
@@ -122,7 +122,7 @@ pub fn Foliage.color_at(self, at: Vec2, pixel: F32, weather: Weather) -> Rgba {
   }
 
   shade = @color * rgb(0.5, 0.45, 0.55)
-  paint.coat(circle(local, Vec2.zero(), 0.8), shade, smoothstep(0.8, 1, @fullness))
+  paint.coat(circle(local, Vec2.zero(), 0.62 + noise(local * 5 + @luck * 40) * 0.25), shade, smoothstep(0.8, 1, @fullness))
 
   for layer in 0..3 {
     turn = direction(@luck * 20 + F32(layer) * 2.1)
@@ -131,9 +131,10 @@ pub fn Foliage.color_at(self, at: Vec2, pixel: F32, weather: Weather) -> Rgba {
     is_in_clump = (stalk + vec2(0.05, 0.1) * F32(layer)).length() < 0.98 - F32(layer) * 0.12
     if is_in_clump and leaf.luck < @fullness {
       flutter = sin(weather.time * 2.5 + leaf.luck * 50) * 0.15
-      outline = oak_leaf(leaf.offset.rotate(direction(leaf.luck * 40 + flutter)) * 2.1) / 4.2
+      on_leaf = leaf.offset.rotate(direction(leaf.luck * 40 + flutter)) * 2.1
+      vein = smoothstep(0.07, 0, abs(on_leaf.y)) * 0.2
       light = saturate(0.25 + F32(layer) * 0.22 - stalk.y * 0.3 + vary(leaf.luck, 17) * 0.2)
-      paint.coat(outline, shade.mix(@color * 1.2, light))
+      paint.coat(oak_leaf(on_leaf) / 4.2, shade.mix(@color * 1.2, light - vein))
     }
   }
 
@@ -154,5 +155,6 @@ fn twigs(at: Vec2, luck: F32) -> F32 {
 
 // A leaf with lobes, which runs from -1 to 1 along x.
 pub fn oak_leaf(at: Vec2) -> F32 {
-  abs(at.y) - (1 - at.x * at.x) * (0.58 + at.x * 0.14 + cos(at.x * 12) * 0.09)
+  half_width = 0.44 + clamp(at.x, -1, 1) * 0.12 + abs(cos(at.x * 6 - abs(at.y) * 2.5)) * 0.2
+  (vec2(at.x, at.y / half_width).length() - 1) * 0.55
 }
