@@ -1,10 +1,14 @@
+import shading { Vec2 }
 import test_tabs { open_tab }
 import ./life/jay { Mood }
 import ./life/meadow { center_of }
 import ./life/world { World }
 import ./picture/bubbles { Bubble }
 import ./picture/motes
-import ./viewer { Viewer, is_blue, is_brown, is_golden, is_green, is_holly, is_red, is_white }
+import ./picture/threads
+import ./viewer {
+  Viewer, is_blue, is_brown, is_golden, is_green, is_holly, is_in_the_open, is_red, is_white,
+}
 
 with test_tabs
 
@@ -54,7 +58,7 @@ test "an oak has a trunk, a crown and a shadow, and a click brings its acorns do
   viewer.pass(1.25s)
   viewer.look()
   landed = viewer.twin.crop.landed(viewer.twin.hoard)
-  in_view = landed.filter(spot => viewer.is_in_the_open(center_of(spot)))
+  in_view = landed.filter(spot => is_in_the_open(viewer.twin, center_of(spot)))
   expect landed.size >= 5 and not in_view.is_empty()
   for spot in in_view {
     expect is_golden(viewer.color_at(center_of(spot) + vec2(0, 0.2)))
@@ -85,8 +89,9 @@ test "each jay is drawn where it is, and leaves a mound where it buries an acorn
   viewer.shake_oak()
   viewer.pass(12s)
   viewer.look()
-  mounds =
-    viewer.twin.hoard.acorns.hiding_places().map(center_of).filter(at => viewer.is_in_the_open(at))
+  mounds = viewer.twin.hoard.acorns.hiding_places()
+    .map(center_of)
+    .filter(at => is_in_the_open(viewer.twin, at))
   expect mounds.size >= 3
   for at in mounds { expect is_brown(viewer.color_at(at)) }
 }
@@ -150,4 +155,23 @@ test "a forgotten acorn grows into a sapling" {
 
   expect saplings.size >= 5
   for oak in saplings { expect viewer.finds(oak.crown(), 1.5, is_golden) }
+}
+
+test "a burial that's seen is ringed, and a theft leaves a dark hole" {
+  set_time_limit(8m)
+  var viewer = Viewer()
+  viewer.shake_oak()
+  viewer.look_when(world => not threads.glances(world).is_empty())
+  expect viewer.finds(threads.glances(viewer.twin)[0].to + vec2(0, 1.8), 0.1, is_white)
+
+  viewer.hurry()
+  viewer.look_when(world => plain_hole(world) is not none)
+  expect plain_hole(viewer.twin) is some(at) and viewer.color_at(at).g < 50
+}
+
+fn plain_hole(world: World) -> Vec2? {
+  world.flock.chronicle.events
+    .filter(event => event.deed is :robbed(_) and world.time() < event.time + 5.0)
+    .map(event => center_of(event.spot))
+    .first_where(at => is_in_the_open(world, at))
 }

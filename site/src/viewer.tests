@@ -82,9 +82,9 @@ pub fn Viewer.finds(self, at: Vec2, reach: F32, is_wanted: fn(TestColor) -> Bool
 }
 
 // Whether this place in the picture is well clear of anything that could be drawn over it.
-pub fn Viewer.is_in_the_open(self, at: Vec2) -> Bool {
-  @twin.flock.jays.all(jay => (jay.body() - at).length() > 4)
-    and @twin.wood.oaks.all(
+pub fn is_in_the_open(world: World, at: Vec2) -> Bool {
+  world.flock.jays.all(jay => (jay.body() - at).length() > 4)
+    and world.wood.oaks.all(
       oak => at.y > oak.root.y + 1 or (oak.crown() - at).length() > oak.radius() * 1.6
     )
 }

@@ -12,7 +12,8 @@ pub type Deed =
   | found_nothing
   | planted_oak
 
-pub data Event { jay: JayId, deed: Deed, spot: Spot, time: F64 }
+// `onlookers` are those who learned of a hiding place by it.
+pub data Event { jay: JayId, deed: Deed, spot: Spot, time: F64, onlookers: List<JayId> = [] }
 
 // The newest event is last. `hiders` has the jay that buried each acorn that's in the ground.
 pub type Chronicle {

@@ -125,7 +125,7 @@ fn Flock.bury(edit self, id: JayId, spot: Spot, habitat: Habitat, edit hoard: Ho
     :hid(noticed)
   }
 
-  @chronicle.record(Event { jay: id, deed, spot, time: habitat.time })
+  @chronicle.record(Event { jay: id, deed, spot, time: habitat.time, onlookers: ids(onlookers) })
 }
 
 fn Flock.dig(edit self, id: JayId, spot: Spot, habitat: Habitat, edit hoard: Hoard) {

@@ -9,7 +9,7 @@ h2 small { font-size: 0.95rem; font-style: italic; font-weight: normal; }
 .doing { margin: 0; }
 
 ol { display: grid; grid-template-columns: repeat(6, 1fr); gap: 0.35rem; margin: 0; padding: 0; list-style: none; }
-li { min-height: 3.5rem; margin: 0; padding: 0.3rem 0.45rem; border-radius: 8px; font-size: 0.78rem; line-height: 1.25; }
+li { min-height: 4rem; margin: 0; padding: 0.3rem 0.45rem; border-radius: 8px; font-size: 0.78rem; line-height: 1.25; }
 .unused { display: grid; place-items: center; border: 1px dashed #c5b698; color: #7c6e55; }
 .memory { display: grid; grid-template: auto 1fr auto / auto 1fr; gap: 0.1rem 0.4rem; background: color-mix(in srgb, var(--kind) 22%, white); }
 .memory b { grid-row: span 2; }

@@ -2,16 +2,17 @@
 import gpu
 import graphics { RenderPass }
 import math { tau }
-import shading { Quad, Rgb, Rgba, Vec2, abs, direction, fract, mix, modulo, smoothstep, srgb, vec2 }
+import shading { Quad, Rgb, Rgba, Vec2, direction, fract, mix, smoothstep, srgb, vec2 }
 import ../life/insight { Kind, insights }
 import ../life/jay { Jay }
 import ../life/sight
 import ../life/world { World }
 import ./nuts
-import ./paint { Paint, circle, stroke }
+import ./paint { Paint, stroke }
+import ./threads { Thread }
 
 const ray_count = 720
-const dusk = srgb(0x1c3a6b)
+const dusk = srgb(0x0d3a70)
 const paper = srgb(0xfffaee)
 const ink = srgb(0x33283a)
 const truth_color = srgb(0xff9df0)
@@ -28,27 +29,19 @@ table color_of(kind: Kind) -> Rgb {
 
 data Pin { head: Vec2, color: Rgb, is_right: Bool }
 
-// A dotted line, which may end in a ring.
-data Thread { from: Vec2, to: Vec2, color: Rgb, ring: F32 = 0 }
-
 pub fn draw_beliefs(edit pass: RenderPass, jay: Jay, world: World, time: F32, pixel_size: F32) {
-  var pins = List<Pin>(), threads = List<Thread>()
-  threads.push(Thread { from: jay.body() - vec2(1, 0), to: jay.body(), color: paper, ring: 4.4 })
+  var pins = List<Pin>(), lines = List<Thread>()
+  lines.push(Thread { from: jay.body() - vec2(1, 0), to: jay.body(), color: paper, ring: 4.4 })
   for insight in insights(world, jay.id) {
     (head, color) = (insight.believed_at() + to_pin_head, color_of(insight.kind))
     pins.push(Pin { head, color, is_right: insight.is_right() })
-    threads.push(Thread { from: jay.body(), to: head, color })
+    lines.push(Thread { from: jay.body(), to: head, color })
     if insight.moved_to(world) is some(to) {
-      threads.push(Thread { from: head, to, color: truth_color, ring: 2.2 })
+      lines.push(Thread { from: head, to, color: truth_color, ring: 2.2 })
     }
   }
 
-  pass.draw_quads(
-    gpu.Buffer.of(threads),
-    :premultiplied,
-    thread => Quad.stroke(thread.from, thread.to, thread.ring + 0.6),
-    (pixel, thread) => thread.color_at(pixel.position_2d(), pixel_size, time),
-  )
+  threads.draw(edit pass, lines, time, pixel_size)
   pass.draw_quads(
     gpu.Buffer.of(pins),
     :premultiplied,
@@ -70,7 +63,7 @@ pub fn draw_veil(edit pass: RenderPass, jay: Jay, world: World) {
     turn = fract(offset.y.atan2(offset.x + 0.0001) / tau) * F32(ray_count)
     ray = turn.to_int_clamped(0, ray_count - 1)
     reach = mix(reaches.items()[ray], reaches.items()[ray + 1], fract(turn))
-    dusk.with_alpha(smoothstep(-0.3, 0.3, offset.length() - reach) * 0.58)
+    dusk.with_alpha(smoothstep(-0.3, 0.3, offset.length() - reach) * 0.74)
   })
 }
 
@@ -78,18 +71,6 @@ pub fn draw_veil(edit pass: RenderPass, jay: Jay, world: World) {
 fn alertness(jay: Jay) -> F32 {
   if not jay.is_digging() { return 1 }
   mix(1, 0.17, smoothstep(0, 0.3, min(jay.seconds_there, jay.plan.seconds - jay.seconds_there)))
-}
-
-fn Thread.color_at(self, at: Vec2, pixel: F32, time: F32) -> Rgba {
-  heading = (@to - @from).normalize_or_zero()
-  (along, across) = ((at - @from).dot(heading), (at - @from).cross(heading))
-  dots = circle(vec2(modulo(along - time * 2, 1.2), across), vec2(0.6, 0), 0.22)
-  past_the_ends = max(-along, along - (@to - @from).length() + @ring)
-
-  var paint = Paint { pixel }
-  paint.coat(max(dots, past_the_ends), @color, smoothstep(2, 5, along))
-  if @ring > 0 { paint.coat(abs(circle(at, @to, @ring)) - 0.18, @color) }
-  paint.color
 }
 
 // A pin shows an acorn if it's really there, and a cross if the jay is mistaken.

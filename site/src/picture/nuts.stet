@@ -21,7 +21,7 @@ const outline_color = srgb(0x38220f)
 pub data Nut { center: Vec2, radius: F32, tilt: F32, color: Rgb }
 
 // The viewer can see the earth over a buried acorn, though it means nothing to a jay.
-pub data Mound { center: Vec2 }
+pub data Mound { center: Vec2, is_open: Bool = false }
 
 pub fn add_acorns(edit figures: List<Figure>, world: World, weather: Weather) {
   for place, acorn in world.hoard.acorns.held {
@@ -34,6 +34,17 @@ pub fn add_acorns(edit figures: List<Figure>, world: World, weather: Weather) {
   }
 }
 
+// A hole stays open for a while after a jay has dug there.
+pub fn add_holes(edit figures: List<Figure>, world: World) {
+  for event in world.flock.chronicle.events {
+    opacity = smoothstep(9, 6, F32(world.time() - event.time))
+    if opacity > 0 and event.deed is :robbed(_) | :dug_up_own | :found_nothing {
+      hole = Mound { center: center_of(event.spot), is_open: true }
+      figures.push(Figure { depth: hole.center.y - 0.6, shape: :mound(hole), opacity })
+    }
+  }
+}
+
 fn hanging(twig: Twig, luck: F32, world: World, weather: Weather) -> Figure {
   upright = world.wood.find(twig.oak) else panic("an acorn has outlived its oak")
   oak = trees.in_the_wind(upright, weather)
@@ -41,7 +52,7 @@ fn hanging(twig: Twig, luck: F32, world: World, weather: Weather) -> Figure {
   color = unripe.mix(ripe, weather.gold)
   Figure {
     depth: oak.root.y,
-    shape: :nut(Nut { center: oak.bough(twig.number), radius: 0.85, tilt, color }),
+    shape: :nut(Nut { center: oak.bough(twig.number), radius: 0.6 + oak.growth * 0.2, tilt, color }),
   }
 }
 
@@ -89,8 +100,14 @@ pub fn Mound.color_at(self, at: Vec2, pixel: F32, weather: Weather) -> Rgba {
   ) + (noise(at * 3) - 0.5) * 0.16
 
   var paint = Paint { pixel }
+  if @is_open {
+    paint.coat(oval(offset, Vec2.zero(), vec2(1.2, 0.65)) - noise(at * 3) * 0.3, earth * 1.3)
+    paint.coat(oval(offset, Vec2.zero(), vec2(0.85, 0.42)), earth * 0.12)
+    return paint.color
+  }
+
   paint.coat(heap, earth * (0.75 - offset.y * 0.6 - offset.x * 0.2 + noise(at * 5) * 0.4))
-  paint.coat(max(heap - 0.05, offset.y + 0.1), white, weather.snow)
+  paint.coat(max(heap + 0.1, oval(offset, vec2(-0.15, -0.5), vec2(0.6, 0.4))), white, weather.snow)
   paint.color
 }
 

@@ -14,6 +14,7 @@ import ./ground
 import ./minds_eye
 import ./motes
 import ./nuts
+import ./threads
 import ./trees
 import ./weather { Weather }
 
@@ -35,6 +36,7 @@ pub fn draw(canvas: HTMLCanvasElement, world: World, camera: Camera2d, selected:
       (pixel, figure) => figure.color_at(pixel.position_2d(), pixel_size, weather),
     )
     draw_motes(edit pass, world, weather, pixel_size)
+    threads.draw(edit pass, threads.glances(world), weather.time, pixel_size)
     if selected is some(jay) {
       minds_eye.draw_veil(edit pass, jay, world)
       minds_eye.draw_beliefs(edit pass, jay, world, weather.time, pixel_size)
@@ -93,6 +95,7 @@ fn figures(world: World, weather: Weather) -> List<Figure> {
   var found = List<Figure>()
   for oak in world.wood.oaks { trees.add_oak(edit found, oak, weather) }
   for bush in world.hedges.bushes { bushes.add_bush(edit found, bush) }
+  nuts.add_holes(edit found, world)
   nuts.add_acorns(edit found, world, weather)
   for jay in world.flock.jays {
     found.push(Figure { depth: jay.at.y, shape: :bird(bird_of(jay, world, weather)) })
