@@ -22,3 +22,7 @@ h1, h2 { font-family: var(--font-heading); }
 }
 
 .no-gpu { position: fixed; top: 50%; left: 50%; translate: -50% -50%; }
+
+dialog { width: 44rem; max-width: calc(100vw - 1rem); color: var(--ink); background: #fff9eb; }
+dialog h2 { font-size: 1.5rem; }
+dl.shortcuts { display: block; columns: 16rem; column-gap: 2rem; }

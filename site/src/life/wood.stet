@@ -10,7 +10,11 @@ pub const rustle_seconds: F32 = 3.2
 // A few leaves on their way down from a shaken oak.
 pub data Rustle { oak: Oak, number: Int, age: F32 = 0 }
 
-pub type Wood { pub readonly oaks: List<Oak>, pub readonly rustles: List<Rustle> = [], next_id: Int }
+pub type Wood {
+  pub readonly oaks: List<Oak>,
+  pub readonly rustles: List<Rustle> = [],
+  next_id: Int,
+}
 
 pub fn Wood.new() -> Wood {
   Wood {
@@ -46,7 +50,10 @@ pub fn Wood.sway(edit self, seconds: F32) -> List<Oak> {
 
   for edit rustle in @rustles { rustle.age += seconds }
   @rustles.retain(rustle => rustle.age < rustle_seconds)
-  for oak in shaken { @rustles.push(Rustle { oak, number: (@rustles.last()?.number else oak.id) + 1 }) }
+  for oak in shaken {
+    @rustles.push(Rustle { oak, number: (@rustles.last()?.number else oak.id) + 1 })
+  }
+
   shaken
 }
 

@@ -27,8 +27,8 @@ pub live cursor = cursor_for(@tool, @hovered)
 table cursor_for(chosen: Tool, thing: Thing) -> Literal {
   :touch | :jay(_) => "pointer"
   :touch | :oak(_) => "grab"
-  :touch | :grass => "default"
-  _ | _ => "crosshair"
+  :touch | :grass  => "default"
+  _      | _       => "crosshair"
 }
 
 pub fn choose(chosen: Tool) { @tool = chosen }

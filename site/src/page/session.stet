@@ -1,6 +1,6 @@
 // The page's state: the world, and how the viewer is looking at it.
-import extra/gestures { Motion }
 import shading { Vec2 }
+import extra/gestures { Motion }
 import ../life/crop
 import ../life/world { World, step_seconds }
 import ../rules/acorns { JayId, jay_count }

@@ -2,7 +2,7 @@
 import gpu
 import graphics { RenderPass }
 import math { tau }
-import shading { Quad, Rgb, Rgba, Vec2, direction, fract, mix, smoothstep, srgb, vec2 }
+import shading { Quad, Rgb, Rgba, Vec2, direction, fract, mix, rgb, smoothstep, srgb, vec2, white }
 import ../life/insight { Kind, insights }
 import ../life/jay { Jay }
 import ../life/sight
@@ -12,7 +12,8 @@ import ./paint { Paint, stroke }
 import ./threads { Thread }
 
 const ray_count = 720
-const dusk = srgb(0x0d3a70)
+const dusk_tint = rgb(0.11, 0.26, 0.42)
+const dusk_glow = rgb(0.004, 0.018, 0.11)
 const paper = srgb(0xfffaee)
 const ink = srgb(0x33283a)
 const truth_color = srgb(0xff9df0)
@@ -58,13 +59,20 @@ pub fn draw_veil(edit pass: RenderPass, jay: Jay, world: World) {
     nearby.clear_distance(eye, direction(F32(ray) / F32(ray_count) * tau), range)
   }))
 
-  pass.fill_with_alpha(:alpha, pixel => {
-    offset = pixel.position_2d() - eye
-    turn = fract(offset.y.atan2(offset.x + 0.0001) / tau) * F32(ray_count)
-    ray = turn.to_int_clamped(0, ray_count - 1)
-    reach = mix(reaches.items()[ray], reaches.items()[ray + 1], fract(turn))
-    dusk.with_alpha(smoothstep(-0.3, 0.3, offset.length() - reach) * 0.74)
+  pass.fill_with_alpha(:multiply, pixel => {
+    white.mix(dusk_tint, unseen(pixel.position_2d() - eye, reaches.items())).opaque()
   })
+
+  pass.fill_with_alpha(:add, pixel => {
+    dusk_glow.with_alpha(unseen(pixel.position_2d() - eye, reaches.items()))
+  })
+}
+
+// This is 0 within the reach of the rays on either side of `offset`, and 1 beyond it.
+fn unseen(offset: Vec2, reaches: [F32]) -> F32 {
+  turn = fract(offset.y.atan2(offset.x + 0.0001) / tau) * F32(ray_count)
+  ray = turn.to_int_clamped(0, ray_count - 1)
+  smoothstep(-0.3, 0.3, offset.length() - mix(reaches[ray], reaches[ray + 1], fract(turn)))
 }
 
 // The view closes in as a jay puts its head into a hole, and opens as it comes up again.

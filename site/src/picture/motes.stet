@@ -1,6 +1,9 @@
 // Small things in the air: leaves, snow, flying earth and butterflies. None has any state of its
 // own, since the time says where each one is.
-import shading {  Quad, Rgb, Rgba, Vec2, abs, direction, fract, mix, noise, random, sin, smoothstep, srgb, vec2, white }
+import shading {
+  Quad, Rgb, Rgba, Vec2, abs, direction, fract, mix, noise, random, sin, smoothstep, srgb, vec2,
+  white,
+}
 import ../life/jay { Jay }
 import ../life/meadow
 import ../life/oak { Oak }
@@ -38,25 +41,46 @@ pub fn in_the_air(world: World, weather: Weather) -> List<Mote> {
 
   for oak in world.wood.fruitful() { add_leaf_fall(edit motes, oak, weather) }
   for jay in world.flock.jays.filter(jay => jay.is_digging()) { add_earth(edit motes, jay) }
-  if weather.snow > 0 { motes.append(List.filled_by(snowflakes, seed => snowflake(seed, weather))) }
-  if weather.bloom > 0 { motes.append(List.filled_by(butterflies, seed => butterfly(seed, weather))) }
+  if weather.snow > 0 {
+    motes.append(List.filled_by(snowflakes, seed => snowflake(seed, weather)))
+  }
+
+  if weather.bloom > 0 {
+    motes.append(List.filled_by(butterflies, seed => butterfly(seed, weather)))
+  }
+
   motes
 }
 
 // A leaf, or in winter a lump of snow, whose `progress` from the crown to the ground runs to 1.
 pub fn shed(oak: Oak, seed: Int, progress: F32, weather: Weather) -> Mote {
   luck = random(seed * 2)
-  start = oak.crown() + direction(luck * 90) * vec2(1.2, 0.6) * oak.radius() * random(seed * 2 + 1).sqrt()
+  start =
+    oak.crown() + direction(luck * 90) * vec2(1.2, 0.6) * oak.radius() * random(seed * 2 + 1).sqrt()
   swing = sin(progress * 9 + luck * 40)
   x = start.x + progress * (luck * 16 - 5) + swing * 1.3
   center = vec2(x, mix(start.y, oak.root.y + fract(luck * 13) * 7, progress))
   opacity = smoothstep(0, 0.05, progress) * smoothstep(1, 0.85, progress)
   if luck >= weather.leaves {
-    return Mote { kind: :speck, center, radius: 0.45, color: white, opacity: opacity * weather.snow }
+    return Mote {
+      kind: :speck,
+      center,
+      radius: 0.45,
+      color: white,
+      opacity: opacity * weather.snow,
+    }
   }
 
   color = trees.leaf_color(oak, luck, weather) * 1.15
-  Mote { kind: :leaf, center, radius: 0.85, color, opacity, tilt: swing, width: 1 - abs(swing) * 0.4 }
+  Mote {
+    kind: :leaf,
+    center,
+    radius: 0.85,
+    color,
+    opacity,
+    tilt: swing,
+    width: 1 - abs(swing) * 0.4,
+  }
 }
 
 fn add_leaf_fall(edit motes: List<Mote>, oak: Oak, weather: Weather) {
@@ -80,7 +104,13 @@ pub fn snowflake(seed: Int, weather: Weather) -> Mote {
   nearness = random(seed * 3)
   x = random(seed * 3 + 1) * 280 - 50 + sin(weather.time * 0.9 + nearness * 70) * 2
   y = fract(random(seed * 3 + 2) + weather.time * (0.03 + nearness * 0.04)) * 122 - 30
-  Mote { kind: :speck, center: vec2(x, y), radius: 0.18 + nearness * 0.25, color: white, opacity: weather.snow }
+  Mote {
+    kind: :speck,
+    center: vec2(x, y),
+    radius: 0.18 + nearness * 0.25,
+    color: white,
+    opacity: weather.snow,
+  }
 }
 
 pub fn butterfly(seed: Int, weather: Weather) -> Mote {

@@ -52,7 +52,12 @@ fn hanging(twig: Twig, luck: F32, world: World, weather: Weather) -> Figure {
   color = unripe.mix(ripe, weather.gold)
   Figure {
     depth: oak.root.y,
-    shape: :nut(Nut { center: oak.bough(twig.number), radius: 0.6 + oak.growth * 0.2, tilt, color }),
+    shape: :nut(Nut {
+      center: oak.bough(twig.number),
+      radius: 0.6 + oak.growth * 0.2,
+      tilt,
+      color,
+    }),
   }
 }
 

@@ -66,7 +66,9 @@ fn bird_of(jay: Jay, world: World, weather: Weather) -> Bird {
 // Drawing the jays again, faintly, lets them show through whatever is in front of them.
 fn draw_hidden_jays(edit pass: RenderPass, world: World, weather: Weather, pixel_size: F32) {
   pass.draw_quads(
-    gpu.Buffer.of(world.flock.jays.sorted_by(jay => jay.at.y).map(jay => bird_of(jay, world, weather))),
+    gpu.Buffer.of(
+      world.flock.jays.sorted_by(jay => jay.at.y).map(jay => bird_of(jay, world, weather))
+    ),
     :premultiplied,
     bird => bird.quad(),
     (pixel, bird) => bird.color_at(pixel.position_2d(), pixel_size) * 0.8,

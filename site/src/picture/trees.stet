@@ -1,7 +1,7 @@
 // Oaks, which are put together from limbs and clumps of leaves.
 import shading {
-  Quad, Rgb, Rgba, Vec2, abs, clamp, cos, direction, noise, rgb, saturate, sin, smoothstep, srgb, vec2,
-  white,
+  Quad, Rgb, Rgba, Vec2, abs, clamp, cos, direction, noise, rgb, saturate, sin, smoothstep, srgb,
+  vec2, white,
 }
 import ../life/oak { Oak, bough_count, fruiting_growth }
 import ./figure { Figure }
@@ -122,7 +122,11 @@ pub fn Foliage.color_at(self, at: Vec2, pixel: F32, weather: Weather) -> Rgba {
   }
 
   shade = @color * rgb(0.5, 0.45, 0.55)
-  paint.coat(circle(local, Vec2.zero(), 0.62 + noise(local * 5 + @luck * 40) * 0.25), shade, smoothstep(0.8, 1, @fullness))
+  paint.coat(
+    circle(local, Vec2.zero(), 0.62 + noise(local * 5 + @luck * 40) * 0.25),
+    shade,
+    smoothstep(0.8, 1, @fullness),
+  )
 
   for layer in 0..3 {
     turn = direction(@luck * 20 + F32(layer) * 2.1)
