@@ -25,7 +25,7 @@ const compass: List<Vec2> = List.filled_by(8, eighth => direction(F32(eighth) * 
 pub data Neighbor { id: JayId, at: Vec2, is_carrying: Bool }
 
 // All that a jay has to go on. It says nothing of what's really under the ground, or of what other
-// jays believe or intend, so no decision can rest on those.
+// jays believe, so no decision can rest on those.
 pub data Outlook {
   me: Jay,
   now: Int,

@@ -1,7 +1,7 @@
 // The acorns and the jays' minds together. Other modules can change them only through these
 // methods, so the rules here hold however the jays behave.
 import ./acorns { Acorns, JayId, Place, Spot, Twig, jay_count }
-import ./mind { Belief, Mind }
+import ./mind { Belief, Mind, only_makes_room }
 
 // A jay remembers its own work for longer than another's, and longest if it was watched.
 const seconds_for_others = 75
@@ -31,10 +31,10 @@ spec fn saw_used(history: [Burial], jay: JayId, spot: Spot) -> Bool {
   }
 }
 
-// Every buried acorn is still where it was, and no other has been buried.
-spec fn is_undisturbed(before: Acorns, after: Acorns) -> Bool {
-  every spot: Spot {
-    after.held.get(:buried(spot)) == before.held.get(:buried(spot))
+// Nothing has changed under the ground, or in any jay's mind.
+spec fn keeps_secrets(before: Hoard, after: Hoard) -> Bool {
+  after.minds == before.minds and after.history == before.history and every spot: Spot {
+    after.acorns.held.get(:buried(spot)) == before.acorns.held.get(:buried(spot))
   }
 }
 
@@ -49,25 +49,25 @@ pub fn Hoard.is_remembered(self, spot: Spot) -> Bool { @minds.any(mind => mind.k
 // ## Above the ground
 
 pub fn Hoard.grow(edit self, twig: Twig) {
-  claim @minds == old @minds and is_undisturbed(old @acorns, @acorns)
+  claim keeps_secrets(old self, self)
 
   @acorns.grow(twig)
 }
 
 pub fn Hoard.drop(edit self, twig: Twig, spot: Spot) -> Bool {
-  claim @minds == old @minds and is_undisturbed(old @acorns, @acorns)
+  claim keeps_secrets(old self, self)
 
   @acorns.move(:hanging(twig), :fallen(spot))
 }
 
 pub fn Hoard.pick_up(edit self, jay: JayId, spot: Spot) -> Bool {
-  claim @minds == old @minds and is_undisturbed(old @acorns, @acorns)
+  claim keeps_secrets(old self, self)
 
   @acorns.move(:fallen(spot), :carried(jay))
 }
 
 pub fn Hoard.eat(edit self, jay: JayId) -> Bool {
-  claim @minds == old @minds and is_undisturbed(old @acorns, @acorns)
+  claim keeps_secrets(old self, self)
 
   @acorns.use_up(:carried(jay), :eaten)
 }
@@ -98,6 +98,12 @@ pub fn Hoard.bury(edit self, burial: Burial) -> Bool {
     }
   }
 
+  claim every jay in 0..jay_count {
+    only_makes_room((old @minds)[jay].beliefs, @minds[jay].beliefs, burial.spot)
+  }
+
+  claim if result { @history == old @history + [burial] } else { identical(self, old self) }
+
   Burial { hider, spot, onlookers, noticed } = burial
   acorn = @acorns.held.get(:carried(hider)) else return false
   if not @acorns.move(:carried(hider), :buried(spot)) { return false }
@@ -123,6 +129,7 @@ pub fn Hoard.dig(edit self, digger: JayId, spot: Spot, onlookers: [JayId]) -> Di
   // A jay digs only at a hiding place that it remembers, and so at one that it saw being used.
   claim (result != :refused) == (old @minds[digger].knows(spot) and not old @is_carrying(digger))
   claim if result != :refused { saw_used(old @history, digger, spot) }
+  claim @history == old @history
 
   // It gets what's really there, whatever it expected.
   claim (result == :found) == (result != :refused and (old @acorns).has(hole))
@@ -168,7 +175,7 @@ pub fn Hoard.sprout(edit self, spot: Spot) -> Bool {
       or @acorns.held.get(:buried(other)) == (old @acorns).held.get(:buried(other))
   }
 
-  claim @minds == old @minds
+  claim @minds == old @minds and @history == old @history
 
   if @is_remembered(spot) { return false }
   @acorns.use_up(:buried(spot), :sprouted)
@@ -176,7 +183,7 @@ pub fn Hoard.sprout(edit self, spot: Spot) -> Bool {
 
 // A second passes. What a jay forgets depends on the time alone, and not on where the acorns are.
 pub fn Hoard.tick(edit self) {
-  claim @now == old @now + 1 and identical(@acorns, old @acorns)
+  claim @now == old @now + 1 and identical(@acorns, old @acorns) and @history == old @history
   claim every jay in 0..jay_count {
     @minds[jay].beliefs == (old @minds)[jay].beliefs.filter(belief => belief.until > @now)
   }

@@ -31,9 +31,7 @@ pub fn Mind.remember(edit self, news: Belief) {
   claim @beliefs.has(news)
   claim every belief in @beliefs { belief == news or (old @beliefs).has(belief) }
   claim @beliefs.size >= old @beliefs.size
-  claim if old @beliefs.size < capacity {
-    every belief in old @beliefs { belief.spot == news.spot or @beliefs.has(belief) }
-  }
+  claim only_makes_room(old @beliefs, @beliefs, news.spot)
 
   if @beliefs.find_where(belief => belief.spot == news.spot) is some(outdated) {
     @beliefs[outdated] = news
@@ -41,6 +39,16 @@ pub fn Mind.remember(edit self, news: Belief) {
     @beliefs.push(news)
   } else {
     @beliefs[faintest(@beliefs)] = news
+  }
+}
+
+// A belief is lost only if it's about the spot that there's news of, or the faintest in a full
+// mind.
+pub spec fn only_makes_room(before: [Belief], after: [Belief], spot: Spot) -> Bool {
+  every belief in before {
+    after.has(belief)
+      or belief.spot == spot
+      or (before.size == capacity and before.all(other => belief.until <= other.until))
   }
 }
 
