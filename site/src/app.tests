@@ -1,11 +1,14 @@
 import shading { Vec2 }
-import test_tabs { open_tab }
-import ./life/jay { Mood }
+import test_tabs { css, open_tab }
+import ./life/crop
+import ./life/jay { Jay, Mood }
 import ./life/meadow { center_of }
 import ./life/world { World }
 import ./picture/bubbles { Bubble }
 import ./picture/motes
 import ./picture/threads
+import ./picture/trees
+import ./rules/acorns { Twig }
 import ./viewer {
   Viewer, is_blue, is_brown, is_golden, is_green, is_holly, is_in_the_open, is_red, is_white,
 }
@@ -174,4 +177,77 @@ fn plain_hole(world: World) -> Vec2? {
     .filter(event => event.deed is :robbed(_) and world.time() < event.time + 5.0)
     .map(event => center_of(event.spot))
     .first_where(at => is_in_the_open(world, at))
+}
+
+test "acorns hang on a bare oak until a drag shakes them off, and then show in the jays' beaks" {
+  set_time_limit(8m)
+  var viewer = Viewer()
+  viewer.hurry()
+  viewer.pass(20s)
+  viewer.look()
+  oak = viewer.twin.wood.oaks.max_by(oak => crop.laden_twigs(oak, viewer.twin.hoard).size)
+    else panic("there are four oaks")
+  hanging = crop.laden_twigs(oak, viewer.twin.hoard)
+  expect hanging.size >= 5 and hanging.all(twig => shows_acorn(viewer, twig))
+
+  (trunk, pull) = (oak.root - vec2(0, 2), vec2(20, 0))
+  viewer.drag(trunk, trunk - pull)
+  viewer.twin.shake(oak.id, 1)
+  viewer.twin.shake(oak.id, -3)
+  viewer.pass(500ms)
+  viewer.look()
+  bare = hanging.filter(twig => not viewer.twin.hoard.acorns.has(:hanging(twig)))
+  expect bare.size >= 3
+  for twig in hanging { expect shows_acorn(viewer, twig) == not bare.has(twig) }
+
+  viewer.look_when(world => lone_carrier(world) is not none)
+  jay = lone_carrier(viewer.twin) else panic("look_when found one")
+  expect viewer.finds(jay.body() + vec2(jay.facing * 3.3, 0.3), 0.3, is_golden)
+}
+
+fn shows_acorn(viewer: Viewer, twig: Twig) -> Bool {
+  oak = trees.in_the_wind(viewer.twin.wood.oaks[twig.oak], viewer.weather())
+  viewer.finds(oak.bough(twig.number) + vec2(0, 0.2), 0.15, is_golden)
+}
+
+fn lone_carrier(world: World) -> Jay? {
+  world.flock.jays.first_where(jay => {
+    is_alone = world.flock.jays.count(other => (other.body() - jay.body()).length() < 9) == 1
+    is_alone and world.hoard.is_carrying(jay.id) and jay.velocity.length() > 20
+  })
+}
+
+test "a thief's bubble has a mask, and a baffled jay's has a question mark" {
+  set_time_limit(8m)
+  var viewer = Viewer()
+  (edge_of_mask, dot) = (vec2(1.2, -0.1), vec2(0, 0.95))
+  viewer.shake_oak()
+  viewer.hurry()
+  for mood in [Mood.gleeful, Mood.baffled] {
+    viewer.look_when(world => has_plain_bubble(world, mood))
+    center = plain_bubbles(viewer.twin, mood)[0].center
+    expect is_white(viewer.color_at(center + edge_of_mask)) == (mood == :baffled)
+    expect is_white(viewer.color_at(center + dot)) == (mood == :gleeful)
+  }
+}
+
+test "the world is drawn again, as it was, after the GPU has been lost" {
+  set_time_limit(8m)
+  var viewer = Viewer()
+  viewer.tab.click("Hedge")
+  viewer.drag(vec2(10, 64), vec2(20, 64))
+  viewer.tab.lose_gpu(missing_for: 1s)
+  viewer.pass(4s)
+  viewer.look()
+  expect viewer.finds(vec2(15, 64), 0.6, is_holly)
+}
+
+test "the buttons and a jay's beliefs fit on a phone" {
+  tab = open_tab("/")
+  tab.resize(360, 740)
+  tab.click("Next jay")
+  for part in [css(".buttons"), css(".mind")] {
+    box = tab.bounding_box(part)
+    expect box.x >= 0.0 and box.x + box.width <= 360.0 and not tab.overflows_horizontally(part)
+  }
 }
