@@ -113,6 +113,18 @@ test "hedges make for fewer thefts, and far fewer acorns to move" {
 
 // ## Whatever the viewer does
 
+test "shaking every oak for years fills the meadow with acorns, but only so far" {
+  set_time_limit(8m)
+  var world = World(), most = 0
+  for _ in 0..900 {
+    for oak in world.wood.fruitful() { world.shake(oak.id, 1) }
+    run_for(edit world, 1s)
+    most = max(most, world.hoard.acorns.held.size)
+  }
+
+  expect most == 500
+}
+
 data Meddling { oak: u8, from: (u8, u8), to: (u8, u8), is_cutting: Bool }
 
 fn meddle(edit world: World, meddling: Meddling) {
