@@ -35,6 +35,8 @@ pub fn Acorns.new() -> Acorns { Acorns {} }
 pub fn Acorns.has(self, place: Place) -> Bool { @held.has(place) }
 
 pub fn Acorns.hiding_places(self) -> List<Spot> {
+  claim every spot: Spot { result.has(spot) == @held.has(:buried(spot)) }
+
   @held.keys().filter_map(place => if place is :buried(spot) { spot } else { none })
 }
 
@@ -55,6 +57,11 @@ pub fn Acorns.grow(edit self, twig: Twig) {
   claim @has(:hanging(twig))
   claim every place, acorn in old @held { @held.get(place) == acorn }
   claim every place, _ in @held { place == :hanging(twig) or (old @held).has(place) }
+  claim if old @has(:hanging(twig)) {
+    identical(self, old self)
+  } else {
+    grew(old self, self, twig)
+  }
 
   if @has(:hanging(twig)) { return }
   @held[:hanging(twig)] = @grown
@@ -64,11 +71,7 @@ pub fn Acorns.grow(edit self, twig: Twig) {
 // Returns false if there's nothing to move, or no room for it.
 pub fn Acorns.move(edit self, from: Place, to: Place) -> Bool {
   claim result == (old @has(from) and not old @has(to))
-  claim if result { @held.get(to) == (old @held).get(from) and not @has(from) }
-  claim if not result { identical(self, old self) }
-  claim every place: Place {
-    place == from or place == to or @held.get(place) == (old @held).get(place)
-  }
+  claim if result { moved(old self, self, from, to) } else { identical(self, old self) }
 
   if @has(to) { return false }
   acorn = @held.swap_remove(from) else return false
@@ -79,8 +82,7 @@ pub fn Acorns.move(edit self, from: Place, to: Place) -> Bool {
 // Takes an acorn out of the world. Returns false if there's none in that place.
 pub fn Acorns.use_up(edit self, from: Place, fate: Fate) -> Bool {
   claim result == old @has(from)
-  claim not @has(from)
-  claim every place: Place { place == from or @held.get(place) == (old @held).get(place) }
+  claim if result { used_up(old self, self, from, fate) } else { identical(self, old self) }
 
   if @held.swap_remove(from) is none { return false }
   match fate {
@@ -89,4 +91,35 @@ pub fn Acorns.use_up(edit self, from: Place, fate: Fate) -> Bool {
   }
 
   true
+}
+
+// ## The three things that can happen to an acorn
+// Each of these also says that nothing else has changed.
+
+pub spec fn grew(before: Acorns, after: Acorns, twig: Twig) -> Bool {
+  after.held.get(:hanging(twig)) == before.grown
+    and after.grown == before.grown + 1
+    and (after.eaten, after.sprouted) == (before.eaten, before.sprouted)
+    and every place: Place {
+      place == :hanging(twig) or after.held.get(place) == before.held.get(place)
+    }
+}
+
+pub spec fn moved(before: Acorns, after: Acorns, from: Place, to: Place) -> Bool {
+  after.held.get(to) == before.held.get(from)
+    and not after.held.has(from)
+    and (after.grown, after.eaten, after.sprouted) == (before.grown, before.eaten, before.sprouted)
+    and every place: Place {
+      place == from or place == to or after.held.get(place) == before.held.get(place)
+    }
+}
+
+pub spec fn used_up(before: Acorns, after: Acorns, from: Place, fate: Fate) -> Bool {
+  not after.held.has(from)
+    and after.grown == before.grown
+    and after.eaten == before.eaten + (if fate == :eaten { 1 } else { 0 })
+    and after.sprouted == before.sprouted + (if fate == :sprouted { 1 } else { 0 })
+    and every place: Place {
+      place == from or after.held.get(place) == before.held.get(place)
+    }
 }

@@ -1,6 +1,6 @@
 // The acorns and the jays' minds together. Other modules can change them only through these
 // methods, so the rules here hold however the jays behave.
-import ./acorns { Acorns, JayId, Place, Spot, Twig, jay_count }
+import ./acorns { Acorns, JayId, Place, Spot, Twig, grew, jay_count, moved, used_up }
 import ./mind { Belief, Mind, only_makes_room }
 
 // A jay remembers its own work for longer than another's, and longest if it was watched.
@@ -31,18 +31,25 @@ spec fn saw_used(history: [Burial], jay: JayId, spot: Spot) -> Bool {
   }
 }
 
-// Nothing has changed under the ground, or in any jay's mind.
+// No time has passed, and nothing has changed under the ground or in any jay's mind.
 spec fn keeps_secrets(before: Hoard, after: Hoard) -> Bool {
-  after.minds == before.minds and after.history == before.history and every spot: Spot {
-    after.acorns.held.get(:buried(spot)) == before.acorns.held.get(:buried(spot))
-  }
+  after.now == before.now
+    and after.minds == before.minds
+    and after.history == before.history
+    and every spot: Spot {
+      after.acorns.held.get(:buried(spot)) == before.acorns.held.get(:buried(spot))
+    }
 }
 
 pub fn Hoard.new() -> Hoard {
   Hoard { acorns: Acorns(), minds: List.filled(jay_count, Mind()) }
 }
 
-pub fn Hoard.is_carrying(self, jay: JayId) -> Bool { @acorns.has(:carried(jay)) }
+pub fn Hoard.is_carrying(self, jay: JayId) -> Bool {
+  claim result == @acorns.held.has(:carried(jay))
+
+  @acorns.has(:carried(jay))
+}
 
 pub fn Hoard.is_remembered(self, spot: Spot) -> Bool { @minds.any(mind => mind.knows(spot)) }
 
@@ -50,24 +57,38 @@ pub fn Hoard.is_remembered(self, spot: Spot) -> Bool { @minds.any(mind => mind.k
 
 pub fn Hoard.grow(edit self, twig: Twig) {
   claim keeps_secrets(old self, self)
+  claim if old @acorns.has(:hanging(twig)) {
+    identical(@acorns, old @acorns)
+  } else {
+    grew(old @acorns, @acorns, twig)
+  }
 
   @acorns.grow(twig)
 }
 
 pub fn Hoard.drop(edit self, twig: Twig, spot: Spot) -> Bool {
   claim keeps_secrets(old self, self)
+  claim result == (old @acorns.has(:hanging(twig)) and not old @acorns.has(:fallen(spot)))
+  claim if result { moved(old @acorns, @acorns, :hanging(twig), :fallen(spot)) }
+  claim if not result { identical(self, old self) }
 
   @acorns.move(:hanging(twig), :fallen(spot))
 }
 
 pub fn Hoard.pick_up(edit self, jay: JayId, spot: Spot) -> Bool {
   claim keeps_secrets(old self, self)
+  claim result == (old @acorns.has(:fallen(spot)) and not old @is_carrying(jay))
+  claim if result { moved(old @acorns, @acorns, :fallen(spot), :carried(jay)) }
+  claim if not result { identical(self, old self) }
 
   @acorns.move(:fallen(spot), :carried(jay))
 }
 
 pub fn Hoard.eat(edit self, jay: JayId) -> Bool {
   claim keeps_secrets(old self, self)
+  claim result == old @is_carrying(jay)
+  claim if result { used_up(old @acorns, @acorns, :carried(jay), :eaten) }
+  claim if not result { identical(self, old self) }
 
   @acorns.use_up(:carried(jay), :eaten)
 }
@@ -79,10 +100,8 @@ pub fn Hoard.bury(edit self, burial: Burial) -> Bool {
   spec hole = Place.buried(burial.spot)
 
   claim result == (old @is_carrying(burial.hider) and not (old @acorns).has(hole))
-  claim if result {
-    @acorns.held.get(hole) == (old @acorns).held.get(:carried(burial.hider))
-  }
-
+  claim if result { moved(old @acorns, @acorns, :carried(burial.hider), hole) }
+  claim @now == old @now
   claim every spot: Spot {
     if (old @acorns).held.get(:buried(spot)) is some(acorn) {
       @acorns.held.get(:buried(spot)) == acorn
@@ -129,12 +148,12 @@ pub fn Hoard.dig(edit self, digger: JayId, spot: Spot, onlookers: [JayId]) -> Di
   // A jay digs only at a hiding place that it remembers, and so at one that it saw being used.
   claim (result != :refused) == (old @minds[digger].knows(spot) and not old @is_carrying(digger))
   claim if result != :refused { saw_used(old @history, digger, spot) }
-  claim @history == old @history
+  claim @history == old @history and @now == old @now
 
   // It gets what's really there, whatever it expected.
   claim (result == :found) == (result != :refused and (old @acorns).has(hole))
   claim if result == :found {
-    @acorns.held.get(:carried(digger)) == (old @acorns).held.get(hole) and not @acorns.has(hole)
+    moved(old @acorns, @acorns, hole, :carried(digger))
   } else {
     identical(@acorns, old @acorns)
   }
@@ -169,13 +188,9 @@ pub fn Hoard.sprout(edit self, spot: Spot) -> Bool {
   }
 
   claim result == (is_forgotten and old @acorns.has(:buried(spot)))
-  claim if result { not @acorns.has(:buried(spot)) }
-  claim every other: Spot {
-    (result and other == spot)
-      or @acorns.held.get(:buried(other)) == (old @acorns).held.get(:buried(other))
-  }
-
-  claim @minds == old @minds and @history == old @history
+  claim if result { used_up(old @acorns, @acorns, :buried(spot), :sprouted) }
+  claim if not result { identical(self, old self) }
+  claim @minds == old @minds and @history == old @history and @now == old @now
 
   if @is_remembered(spot) { return false }
   @acorns.use_up(:buried(spot), :sprouted)
