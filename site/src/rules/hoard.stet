@@ -1,7 +1,7 @@
 // The acorns and the jays' minds together. Other modules can change them only through these
 // methods, so the rules here hold however the jays behave.
-import ./acorns { Acorns, JayId, Place, Spot, Twig, grew, jay_count, moved, used_up }
-import ./mind { Belief, Mind, only_makes_room }
+import ./acorns { AcornId, Acorns, JayId, Place, Spot, Twig, grew, jay_count, moved, used_up }
+import ./mind { Belief, Mind, learned, only_makes_room }
 
 // A jay remembers its own work for longer than another's, and longest if it was watched.
 const seconds_for_others = 75
@@ -11,6 +11,9 @@ const seconds_for_watched = 120
 // `onlookers` are all those who saw it, whether or not the hider noticed them.
 pub data Burial { hider: JayId, spot: Spot, onlookers: List<JayId> = [], noticed: JayId? = none }
 
+// A burial as it turned out.
+data PastBurial { burial: Burial, acorn: AcornId, time: Int }
+
 pub type Dig = found | empty | refused
 
 // `history` has every burial that ever happened. It's only for the proofs, and takes no memory.
@@ -18,17 +21,41 @@ pub type Hoard {
   pub readonly acorns: Acorns,
   pub readonly minds: List<Mind>,
   pub readonly now: Int = 0,
-  history: ProofOnly<List<Burial>> = proof_only([]),
+  history: ProofOnly<List<PastBurial>> = proof_only([]),
 } where minds.size == jay_count
   // A jay believes only in hiding places that it saw being used.
   claim every jay in 0..jay_count {
     every belief in @minds[jay].beliefs { saw_used(@history, jay, belief.spot) }
   }
-
-spec fn saw_used(history: [Burial], jay: JayId, spot: Spot) -> Bool {
-  any burial in history {
-    burial.spot == spot and (burial.hider == jay or burial.onlookers.has(jay))
+  // A belief may be out of date, but it's never made up, garbled or given longer to live.
+  claim every jay in 0..jay_count {
+    every belief in @minds[jay].beliefs { was_witnessed(@history, jay, belief) }
   }
+  // No memory lasts more than two minutes, so none can keep an acorn from sprouting for good.
+  claim every jay in 0..jay_count {
+    every belief in @minds[jay].beliefs {
+      belief.since <= @now < belief.until <= belief.since + 120
+    }
+  }
+
+spec fn saw(jay: JayId, burial: Burial) -> Bool { burial.hider == jay or burial.onlookers.has(jay) }
+
+spec fn saw_used(history: [PastBurial], jay: JayId, spot: Spot) -> Bool {
+  any past in history { past.burial.spot == spot and saw(jay, past.burial) }
+}
+
+spec fn was_witnessed(history: [PastBurial], jay: JayId, belief: Belief) -> Bool {
+  any past in history { saw(jay, past.burial) and is_memory_of(past, jay, belief) }
+}
+
+// Every part of what a jay takes away from a burial. Only the hider knows whom it noticed.
+spec fn is_memory_of(past: PastBurial, jay: JayId, belief: Belief) -> Bool {
+  Burial { hider, spot, noticed, .. } = past.burial
+  seconds = if jay != hider { 75 } else if noticed is none { 90 } else { 120 }
+  (belief.spot, belief.acorn, belief.hider) == (spot, past.acorn, hider)
+    and belief.spectator == (if jay == hider { noticed } else { none })
+    and belief.since == past.time
+    and belief.until == past.time + seconds
 }
 
 // No time has passed, and nothing has changed under the ground or in any jay's mind.
@@ -108,10 +135,13 @@ pub fn Hoard.bury(edit self, burial: Burial) -> Bool {
     }
   }
 
-  // Those who were there now know the place, and nobody else learns anything.
+  // Those who were there now remember just what happened, and nobody else learns anything.
   claim every jay in 0..jay_count {
-    if result and (jay == burial.hider or burial.onlookers.has(jay)) {
-      @minds[jay].knows(burial.spot)
+    if result and saw(jay, burial) {
+      @acorns.held.get(hole) is some(buried)
+        and @minds[jay].belief_about(burial.spot) is some(news)
+        and is_memory_of(PastBurial { burial, acorn: buried, time: @now }, jay, news)
+        and learned((old @minds)[jay].beliefs, @minds[jay].beliefs, news)
     } else {
       @minds[jay] == (old @minds)[jay]
     }
@@ -121,13 +151,18 @@ pub fn Hoard.bury(edit self, burial: Burial) -> Bool {
     only_makes_room((old @minds)[jay].beliefs, @minds[jay].beliefs, burial.spot)
   }
 
-  claim if result { @history == old @history + [burial] } else { identical(self, old self) }
+  claim if result {
+    @acorns.held.get(hole) is some(buried)
+      and @history == old @history + [PastBurial { burial, acorn: buried, time: @now }]
+  } else {
+    identical(self, old self)
+  }
 
   Burial { hider, spot, onlookers, noticed } = burial
   acorn = @acorns.held.get(:carried(hider)) else return false
   if not @acorns.move(:carried(hider), :buried(spot)) { return false }
 
-  @history = proof_only(@history + [burial])
+  @history = proof_only(@history + [PastBurial { burial, acorn, time: @now }])
   seen = Belief { spot, acorn, hider, since: @now, until: @now + seconds_for_others }
   own_seconds = if noticed is none { seconds_for_own } else { seconds_for_watched }
   for jay in 0..jay_count {

@@ -53,6 +53,34 @@ test "a jay that happens on a used spot neither buries there nor learns of it" {
   expect hoard.is_carrying(stranger)
 }
 
+test "each witness remembers the acorn and its hider, and only the owner knows whom it noticed" {
+  var hoard = Hoard()
+  give_acorn(edit hoard, stranger)
+  give_acorn(edit hoard, owner)
+  for _ in 0..5 { hoard.tick() }
+  expect hoard.bury(Burial {
+    hider: owner,
+    spot: cache,
+    onlookers: [thief, bystander],
+    noticed: bystander,
+  })
+
+  seen = Belief { spot: cache, acorn: 1, hider: owner, since: 5, until: 80 }
+  expect hoard.minds[thief].beliefs == [seen] and hoard.minds[bystander].beliefs == [seen]
+  expect hoard.minds[owner].beliefs == [Belief { ..seen, spectator: bystander, until: 125 }]
+}
+
+test "an owner whose hiding place was robbed and used again digs up another's acorn" {
+  var hoard = watched_hoard()
+  expect hoard.dig(thief, cache, []) == :found
+  give_acorn(edit hoard, stranger)
+  expect hoard.bury(Burial { hider: stranger, spot: cache, onlookers: [bystander] })
+  expect hoard.minds[owner].beliefs.map(belief => belief.acorn) == [0]
+  expect hoard.minds[bystander].beliefs.map(belief => belief.acorn) == [1]
+  expect hoard.dig(owner, cache, []) == :found
+  expect hoard.acorns.place_of(1) == Place.carried(owner)
+}
+
 test "an acorn sprouts only when the last jay has forgotten it" {
   var hoard = watched_hoard()
   for _ in 0..89 { hoard.tick() }

@@ -16,21 +16,30 @@ pub data Belief {
 
 pub type Mind { pub readonly beliefs: List<Belief> = [] }
   claim @beliefs.size <= capacity
+  // It's never in two minds about one spot.
+  claim every later in 0..@beliefs.size {
+    every earlier in 0..later { @beliefs[earlier].spot != @beliefs[later].spot }
+  }
 
 pub fn Mind.new() -> Mind { Mind {} }
 
-pub fn Mind.knows(self, spot: Spot) -> Bool { @beliefs.any(belief => belief.spot == spot) }
+pub fn Mind.knows(self, spot: Spot) -> Bool {
+  claim result == (@belief_about(spot) is not none)
+
+  @beliefs.any(belief => belief.spot == spot)
+}
 
 pub fn Mind.belief_about(self, spot: Spot) -> Belief? {
+  claim every belief in @beliefs { (belief.spot == spot) == (result == belief) }
+  claim if result is some(belief) { @beliefs.has(belief) }
+
   @beliefs.first_where(belief => belief.spot == spot)
 }
 
 // A new belief replaces any other about the same spot. In a full mind, it pushes out the one that
 // would have faded first.
 pub fn Mind.remember(edit self, news: Belief) {
-  claim @beliefs.has(news)
-  claim every belief in @beliefs { belief == news or (old @beliefs).has(belief) }
-  claim @beliefs.size >= old @beliefs.size
+  claim learned(old @beliefs, @beliefs, news)
   claim only_makes_room(old @beliefs, @beliefs, news.spot)
 
   if @beliefs.find_where(belief => belief.spot == news.spot) is some(outdated) {
@@ -40,6 +49,14 @@ pub fn Mind.remember(edit self, news: Belief) {
   } else {
     @beliefs[faintest(@beliefs)] = news
   }
+}
+
+// The news is believed, and nothing else is new. It takes the place of one old belief at most.
+pub spec fn learned(before: [Belief], after: [Belief], news: Belief) -> Bool {
+  is_new_spot = before.all(belief => belief.spot != news.spot)
+  after.has(news)
+    and after.all(belief => belief == news or before.has(belief))
+    and after.size == (if is_new_spot { min(before.size + 1, 6) } else { before.size })
 }
 
 // A belief is lost only if it's about the spot that there's news of, or the faintest in a full
