@@ -1,11 +1,5 @@
 import shading { direction, vec2 }
-
-fn grown_hedge(from: Vec2, to: Vec2) -> Hedges {
-  var hedges = Hedges()
-  hedges.plant(from, to)
-  hedges.step(2)
-  hedges
-}
+import ./trials { grown_hedge }
 
 test "a hedge has no gaps, but can be seen around" {
   hedges = grown_hedge(vec2(50, 10), vec2(50, 40))

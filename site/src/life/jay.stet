@@ -56,6 +56,9 @@ pub fn Jay.body(self) -> Vec2 { vec2(@at.x, @at.y - @at.z - 1.9) }
 pub fn Jay.has_landed(self) -> Bool { @at == @plan.goal }
 
 pub fn Jay.is_digging(self) -> Bool {
+  spec keeps_head_up = @plan.errand is :rest | :eat | :ponder | :spy(_) | :fetch(_)
+  claim result == (@at == @plan.goal and not keeps_head_up)
+
   @has_landed() and (@plan.errand is :hide(_) | :rehide(_, _) or @plan.errand.cache() is not none)
 }
 

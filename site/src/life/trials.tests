@@ -1,6 +1,7 @@
 // Helpers for the tests that run a world without drawing it.
 import shading { Vec2, Vec3 }
 import ../rules/acorns { JayId }
+import ./hedges { Hedges }
 import ./jay { Jay, Plan }
 import ./world { World, steps_per_second }
 
@@ -12,4 +13,11 @@ pub fn run_for(edit world: World, time: Duration) {
 pub fn standing(id: JayId, ground: Vec2) -> Jay {
   at = Vec3.of(ground, 0)
   Jay { id, at, plan: Plan { errand: :rest, goal: at, seconds: 9999 } }
+}
+
+pub fn grown_hedge(from: Vec2, to: Vec2) -> Hedges {
+  var hedges = Hedges()
+  hedges.plant(from, to)
+  hedges.step(2)
+  hedges
 }
