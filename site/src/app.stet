@@ -3,12 +3,18 @@ import browser
 import gpu
 import graphics
 import shading { vec2 }
+import ./life/flock { Flock }
 import ./page/hand
 import ./page/masthead { Gossip, Masthead }
 import ./page/mind_panel { MindPanel }
 import ./page/session
 import ./page/toolbar { Toolbar }
 import ./picture/scene
+import ./rules/hoard { Hoard }
+
+// Nothing goes around the two methods that are proved to tell just the jays that were watching.
+claim never uses Hoard.bury except [Flock.bury]
+claim never uses Hoard.dig except [Flock.dig]
 
 var screen: HTMLCanvasElement? = none
 var has_gpu: Bool? = none

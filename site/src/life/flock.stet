@@ -1,7 +1,7 @@
 // The jays together. This carries out their plans, through the hoard's rules.
 import random { Rng }
 import shading { Vec2, Vec3, direction, vec2 }
-import ../rules/acorns { JayId, Spot, jay_count }
+import ../rules/acorns { JayId, Spot, jay_count, moved }
 import ../rules/hoard { Burial, Hoard }
 import ./calendar { Season }
 import ./chance { between }
@@ -12,9 +12,10 @@ import ./jay { Jay, Plan }
 import ./meadow
 import ./oak { Oak }
 import ./plans { Neighbor, Outlook }
-import ./sight
+import ./sight { gives_itself_away, has_view }
 
 pub type Flock { pub readonly jays: List<Jay>, pub readonly chronicle: Chronicle = Chronicle() }
+  claim @jays.size == jay_count and every id, jay in @jays { jay.id == id }
 
 // The parts of the world that jays go by, and don't change.
 pub data Habitat { time: F64, season: Season, oaks: [Oak], crop: read Crop, hedges: read Hedges }
@@ -113,6 +114,36 @@ fn Flock.finish(edit self, id: JayId, habitat: Habitat, edit hoard: Hoard) {
 }
 
 fn Flock.bury(edit self, id: JayId, spot: Spot, habitat: Habitat, edit hoard: Hoard) {
+  spec is_buried = old hoard.is_carrying(id) and not old hoard.acorns.has(:buried(spot))
+  claim if is_buried {
+    moved(old hoard.acorns, hoard.acorns, :carried(id), :buried(spot))
+  }
+
+  claim if not is_buried { identical(hoard, old hoard) }
+
+  // The hider and every jay with a view learn of the place, and no other jay learns anything.
+  claim every jay in old @jays {
+    if is_buried and (jay.id == id or watches(jay, id, spot, habitat.hedges)) {
+      hoard.minds[jay.id].belief_about(spot) is some(news)
+        and news.hider == id
+        and hoard.acorns.held.get(:buried(spot)) == news.acorn
+    } else {
+      hoard.minds[jay.id] == (old hoard.minds)[jay.id]
+    }
+  }
+
+  // The hider remembers a spectator just when one gave itself away, and never blames another jay.
+  spec hider = old @jays[id]
+  claim if is_buried and hoard.minds[id].belief_about(spot) is some(own) {
+    every jay in old @jays {
+      if watches(jay, id, spot, habitat.hedges) and gives_itself_away(jay, hider, habitat.hedges) {
+        own.spectator is not none
+      } else {
+        own.spectator != jay.id
+      }
+    }
+  }
+
   onlookers = sight.onlookers(@jays[id], meadow.center_of(spot), @jays, habitat.hedges)
   noticed = sight.noticed(@jays[id], onlookers, habitat.hedges)?.id
   if not hoard.bury(Burial { hider: id, spot, onlookers: ids(onlookers), noticed }) { return }
@@ -129,6 +160,24 @@ fn Flock.bury(edit self, id: JayId, spot: Spot, habitat: Habitat, edit hoard: Ho
 }
 
 fn Flock.dig(edit self, id: JayId, spot: Spot, habitat: Habitat, edit hoard: Hoard) {
+  spec is_dug = old hoard.minds[id].knows(spot) and not old hoard.is_carrying(id)
+  spec is_taken = is_dug and old hoard.acorns.has(:buried(spot))
+  claim if is_taken {
+    moved(old hoard.acorns, hoard.acorns, :buried(spot), :carried(id))
+  }
+
+  claim if not is_taken { identical(hoard.acorns, old hoard.acorns) }
+
+  // The digger crosses the place off, and so does every jay with a view of the acorn being taken.
+  // No other jay learns anything.
+  claim every jay in old @jays {
+    if (is_dug and jay.id == id) or (is_taken and watches(jay, id, spot, habitat.hedges)) {
+      not hoard.minds[jay.id].knows(spot)
+    } else {
+      hoard.minds[jay.id] == (old hoard.minds)[jay.id]
+    }
+  }
+
   hider = hoard.minds[id].belief_about(spot)?.hider else return
   onlookers = sight.onlookers(@jays[id], meadow.center_of(spot), @jays, habitat.hedges)
   is_owner_watching = onlookers.any(jay => jay.id == hider) and hoard.minds[hider].knows(spot)
@@ -148,4 +197,12 @@ fn Flock.dig(edit self, id: JayId, spot: Spot, habitat: Habitat, edit hoard: Hoa
   @chronicle.record(Event { jay: id, deed, spot, time: habitat.time })
 }
 
-fn ids(jays: [Jay]) -> List<JayId> { jays.map(jay => jay.id) }
+spec fn watches(jay: Jay, actor: JayId, spot: Spot, hedges: Hedges) -> Bool {
+  jay.id != actor and has_view(jay, meadow.center_of(spot), hedges)
+}
+
+fn ids(jays: [Jay]) -> List<JayId> {
+  claim every id: JayId { result.has(id) == jays.any(jay => jay.id == id) }
+
+  jays.map(jay => jay.id)
+}

@@ -35,6 +35,11 @@ fn Stage.bury(edit self) {
 
 fn Stage.hold(edit self, jay: JayId, at: Vec2) { @flock.jays[jay] = standing(jay, at) }
 
+fn Stage.keep_digging(edit self, jay: JayId, spot: Spot) {
+  @hold(jay, meadow.center_of(spot) - vec2(2.2, 0))
+  @flock.jays[jay].plan.errand = :hide(spot)
+}
+
 fn Stage.release(edit self, jay: JayId, hunger: F32 = 0) {
   @flock.jays[jay].plan.seconds = 0
   @flock.jays[jay].hunger = hunger
@@ -97,8 +102,28 @@ test "an owner that watches the theft doesn't go to look" (seed: u8) {
   stage.bury()
   stage.release(spectator, hunger: 1)
   expect stage.next_deed() == Deed.robbed(owner)
+  expect not stage.hoard.minds[owner].knows(cache)
+  expect stage.flock.jays[owner].mood is some(:alarmed)
   stage.release(owner, hunger: 1)
   expect stage.next_deed() is none
+}
+
+test "an owner with its head in a hole misses a theft right beside it" (seed: u8) {
+  var stage = Stage(behind, seed)
+  stage.bury()
+  stage.keep_digging(owner, Spot { x: 50, y: 44 })
+  stage.release(spectator, hunger: 1)
+  expect stage.next_deed() == Deed.robbed(owner)
+  expect stage.hoard.minds[owner].knows(cache)
+  expect stage.flock.jays[owner].mood is none
+}
+
+test "a jay with its head in a hole misses a burial, and isn't taken for a spectator" {
+  var stage = Stage(in_front, 1)
+  stage.keep_digging(spectator, Spot { x: 58, y: 40 })
+  stage.bury()
+  expect not stage.hoard.minds[spectator].knows(cache)
+  expect stage.hoard.minds[owner].belief_about(cache) is some(own) and own.spectator is none
 }
 
 test "a hedge keeps a hiding place from a hungry jay close by" (seed: u8) {

@@ -23,6 +23,10 @@ pub fn is_clear(from: Vec2, to: Vec2, hedges: Hedges) -> Bool {
 
 // The other jays that can see what `actor` is doing at this place.
 pub fn onlookers(actor: Jay, at: Vec2, jays: [Jay], hedges: Hedges) -> List<Jay> {
+  claim every onlooker in result {
+    any jay in jays { identical(jay, onlooker) }
+  }
+
   claim every id: JayId {
     result.any(jay => jay.id == id)
       == (id != actor.id and jays.any(jay => jay.id == id and has_view(jay, at, hedges)))
