@@ -8,7 +8,7 @@ import ./chance { between }
 import ./chronicle { Chronicle, Deed, Event }
 import ./crop { Crop }
 import ./hedges { Hedges }
-import ./jay { Jay, Plan }
+import ./jay { Jay, Plan, is_beside, is_within_reach }
 import ./meadow
 import ./oak { Oak }
 import ./plans { Neighbor, Outlook }
@@ -16,6 +16,7 @@ import ./sight { gives_itself_away, has_view }
 
 pub type Flock { pub readonly jays: List<Jay>, pub readonly chronicle: Chronicle = Chronicle() }
   claim @jays.size == jay_count and every id, jay in @jays { jay.id == id }
+  claim every jay in @jays { is_within_reach(jay.plan) }
 
 // The parts of the world that jays go by, and don't change.
 pub data Habitat { time: F64, season: Season, oaks: [Oak], crop: read Crop, hedges: read Hedges }
@@ -104,6 +105,9 @@ fn Flock.outlook(self, id: JayId, habitat: Habitat, hoard: Hoard) -> Outlook {
 }
 
 fn Flock.finish(edit self, id: JayId, habitat: Habitat, edit hoard: Hoard) {
+  proved require @jays[id].has_landed()
+  claim before Hoard.pick_up(_, jay, spot) { is_beside((old @jays)[jay].at, spot) }
+
   match @jays[id].plan.errand {
     :rest | :ponder | :spy(_) => return
     :eat => if hoard.eat(id) { @jays[id].hunger = 0 }
@@ -114,6 +118,8 @@ fn Flock.finish(edit self, id: JayId, habitat: Habitat, edit hoard: Hoard) {
 }
 
 fn Flock.bury(edit self, id: JayId, spot: Spot, habitat: Habitat, edit hoard: Hoard) {
+  proved require is_beside(@jays[id].at, spot)
+
   spec is_buried = old hoard.is_carrying(id) and not old hoard.acorns.has(:buried(spot))
   claim if is_buried {
     moved(old hoard.acorns, hoard.acorns, :carried(id), :buried(spot))
@@ -160,6 +166,8 @@ fn Flock.bury(edit self, id: JayId, spot: Spot, habitat: Habitat, edit hoard: Ho
 }
 
 fn Flock.dig(edit self, id: JayId, spot: Spot, habitat: Habitat, edit hoard: Hoard) {
+  proved require is_beside(@jays[id].at, spot)
+
   spec is_dug = old hoard.minds[id].knows(spot) and not old hoard.is_carrying(id)
   spec is_taken = is_dug and old hoard.acorns.has(:buried(spot))
   claim if is_taken {

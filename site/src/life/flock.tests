@@ -5,6 +5,7 @@ import ./trials { standing }
 const owner: JayId = 0
 const spectator: JayId = 1
 const cache = Spot { x: 52, y: 40 }
+const beside_cache = vec2(49.8, 40)
 const in_front = vec2(68, 40)
 const behind = vec2(35, 40)
 const far_corner = vec2(175, 5)
@@ -17,7 +18,7 @@ fn Stage.new(spectator_at: Vec2, seed: u8) -> Stage {
   var jays = List<Jay>(), hoard = Hoard()
   for id in 0..jay_count { jays.push(standing(id, far_corner)) }
   jays[spectator] = standing(spectator, spectator_at)
-  jays[owner] = standing(owner, vec2(50, 40))
+  jays[owner] = standing(owner, beside_cache)
 
   twig = Twig { oak: 0, number: 0 }
   hoard.grow(twig)
@@ -30,7 +31,7 @@ fn Stage.bury(edit self) {
   @flock.jays[owner].plan.errand = :hide(cache)
   @release(owner)
   _ = @next_deed()
-  @flock.jays[owner].begin(standing(owner, vec2(50, 40)).plan)
+  @flock.jays[owner].begin(standing(owner, beside_cache).plan)
 }
 
 fn Stage.hold(edit self, jay: JayId, at: Vec2) { @flock.jays[jay] = standing(jay, at) }
@@ -140,7 +141,7 @@ test "a spy follows a jay to a hiding place that was out of its sight" {
   distant = Spot { x: 110, y: 30 }
   stage.flock.jays[owner].begin(Plan {
     errand: :hide(distant),
-    goal: vec3(108, 30, 0),
+    goal: vec3(107.8, 30, 0),
     seconds: 1.8,
   })
 

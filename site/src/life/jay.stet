@@ -33,6 +33,21 @@ pub fn Errand.cache(self) -> Spot? {
 // A jay flies to `goal`, turns to `facing`, spends `seconds` there, and has then done its errand.
 pub data Plan { errand: Errand, goal: Vec3, seconds: F32, facing: F32? = none }
 
+// The plan isn't to pick up, bury or dig from afar.
+pub spec fn is_within_reach(plan: Plan) -> Bool {
+  match plan.errand {
+    :rest | :eat | :ponder | :spy(_) => true
+    :fetch(spot) | :hide(spot) | :rehide(spot, _) => is_beside(plan.goal, spot)
+    :recover(spot) | :raid(spot) | :rescue(spot, _) => is_beside(plan.goal, spot)
+  }
+}
+
+// On the ground, with the spot a beak's reach to the left or right.
+pub spec fn is_beside(at: Vec3, spot: Spot) -> Bool {
+  center = center_of(spot)
+  at.z == 0 and at.y == center.y and any reach in [F32(2.2), -2.2] { at.x == center.x - reach }
+}
+
 // `facing` is 1 for right and -1 for left. A jay wants a meal once its `hunger` reaches 1.
 pub data Jay {
   id: JayId,

@@ -6,7 +6,7 @@ import ../rules/acorns { JayId, Spot }
 import ../rules/mind { Belief }
 import ./chance { around, between }
 import ./hedges { Hedges }
-import ./jay { Errand, Jay, Plan }
+import ./jay { Errand, Jay, Plan, is_beside, is_within_reach }
 import ./meadow { center_of, distance, spot_near }
 import ./oak { Oak, bough_count }
 import ./sight
@@ -38,6 +38,8 @@ pub data Outlook {
 }
 
 pub fn Outlook.choose(self, edit rng: Rng) -> Plan {
+  claim is_within_reach(result)
+
   if @is_carrying { return @rehide(edit rng) else @eat() else @hide(edit rng) }
   if @me.plan.errand.cache() is not none and @me.has_landed() { return @ponder() }
   if @me.is_hungry() {
@@ -49,6 +51,8 @@ pub fn Outlook.choose(self, edit rng: Rng) -> Plan {
 
 // A jay lands a little short of a spot, so that its beak reaches it.
 fn Outlook.visit(self, spot: Spot, errand: Errand, seconds: F32) -> Plan {
+  claim result.errand == errand and is_beside(result.goal, spot)
+
   at = center_of(spot)
   facing: F32 = if at.x < @me.at.x { -1 } else { 1 }
   Plan { errand, goal: vec3(at.x - facing * 2.2, at.y, 0), seconds, facing }

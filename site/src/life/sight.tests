@@ -9,7 +9,7 @@ test "distance, a hedge or a head in a hole stops a jay from seeing" {
   expect can_see(standing(1, vec2(76, 40)), hole, hedges)
   expect not can_see(standing(1, vec2(78, 40)), hole, hedges)
 
-  var busy = standing(1, vec2(60, 40))
+  var busy = standing(1, vec2(59.8, 40))
   busy.plan.errand = :hide(Spot { x: 62, y: 40 })
   expect not can_see(busy, hole, hedges)
 
