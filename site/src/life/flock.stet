@@ -186,20 +186,21 @@ fn Flock.dig(edit self, id: JayId, spot: Spot, habitat: Habitat, edit hoard: Hoa
     }
   }
 
-  hider = hoard.minds[id].belief_about(spot)?.hider else return
+  // The hole may have been used again, so the acorn needn't be whose the digger thinks it is.
+  hider = @chronicle.hiders.get(spot)
   onlookers = sight.onlookers(@jays[id], meadow.center_of(spot), @jays, habitat.hedges)
-  is_owner_watching = onlookers.any(jay => jay.id == hider) and hoard.minds[hider].knows(spot)
+  is_owner_watching = onlookers.any(jay => jay.id == hider and hoard.minds[jay.id].knows(spot))
   deed: Deed = match hoard.dig(id, spot, ids(onlookers)) {
     :found if hider == id => :dug_up_own
-    :found => :robbed(hider)
+    :found => :robbed(hider else panic("only jays bury acorns"))
     :empty => :found_nothing
     :refused => return
   }
 
   if deed == :found_nothing { @jays[id].feel(:baffled) }
-  if deed is :robbed(_) {
+  if deed is :robbed(victim) {
     @jays[id].feel(:gleeful)
-    if is_owner_watching { @jays[hider].feel(:alarmed) }
+    if is_owner_watching { @jays[victim].feel(:alarmed) }
   }
 
   @chronicle.record(Event { jay: id, deed, spot, time: habitat.time })

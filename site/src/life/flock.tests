@@ -20,11 +20,15 @@ fn Stage.new(spectator_at: Vec2, seed: u8) -> Stage {
   jays[spectator] = standing(spectator, spectator_at)
   jays[owner] = standing(owner, beside_cache)
 
+  give_acorn(edit hoard, owner)
+  Stage { flock: Flock { jays }, hoard, rng: random.new(seed) }
+}
+
+fn give_acorn(edit hoard: Hoard, jay: JayId) {
   twig = Twig { oak: 0, number: 0 }
   hoard.grow(twig)
   expect hoard.drop(twig, cache)
-  expect hoard.pick_up(owner, cache)
-  Stage { flock: Flock { jays }, hoard, rng: random.new(seed) }
+  expect hoard.pick_up(jay, cache)
 }
 
 fn Stage.bury(edit self) {
@@ -125,6 +129,27 @@ test "a jay with its head in a hole misses a burial, and isn't taken for a spect
   stage.bury()
   expect not stage.hoard.minds[spectator].knows(cache)
   expect stage.hoard.minds[owner].belief_about(cache) is some(own) and own.spectator is none
+}
+
+test "a raid on a hole that's been used again robs its new owner" (seed: u8) {
+  newcomer: JayId = 2
+  var stage = Stage(behind, seed)
+  stage.bury()
+
+  // While the spectator is away, the owner takes its acorn back, and the newcomer uses the hole.
+  stage.hold(spectator, far_corner)
+  stage.release(owner, hunger: 1)
+  expect stage.next_deed() == Deed.dug_up_own
+  stage.hold(owner, far_corner)
+  give_acorn(edit stage.hoard, newcomer)
+  stage.keep_digging(newcomer, cache)
+  stage.release(newcomer)
+  expect stage.next_deed() == Deed.hid(none)
+
+  stage.hold(newcomer, in_front)
+  stage.release(spectator, hunger: 1)
+  expect stage.next_deed() == Deed.robbed(newcomer)
+  expect stage.flock.jays[newcomer].mood is some(:alarmed)
 }
 
 test "a hedge keeps a hiding place from a hungry jay close by" (seed: u8) {

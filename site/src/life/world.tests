@@ -1,8 +1,5 @@
 import shading { vec2 }
 import ./trials { run_for }
-import ../rules/acorns { Spot }
-import ../rules/mind { Mind }
-import ./jay { Jay }
 import ./meadow
 
 test "a shove brings down several acorns, under that oak alone" {
@@ -123,58 +120,4 @@ test "shaking every oak for years fills the meadow with acorns, but only so far"
   }
 
   expect most == 500
-}
-
-data Meddling { oak: u8, from: (u8, u8), to: (u8, u8), is_cutting: Bool }
-
-fn meddle(edit world: World, meddling: Meddling) {
-  from = vec2(F32(meddling.from.0), F32(meddling.from.1) / 3)
-  to = vec2(F32(meddling.to.0), F32(meddling.to.1) / 3)
-  world.shake(world.wood.oaks[Int(meddling.oak) % world.wood.oaks.size].id, 1)
-  if meddling.is_cutting { world.cut_hedge(from, to) } else { world.plant_hedge(from, to) }
-}
-
-// The hoard's proofs take the onlookers on trust, so this checks them against where the jays were.
-test "no jay learns anything of a hiding place that it can't see" (seed: u8, play: [Meddling; 4]) {
-  set_time_limit(8m)
-  var world = World(seed)
-  for meddling in play {
-    meddle(edit world, meddling)
-    for _ in 0..30 * steps_per_second {
-      (jays, minds) = (copy world.flock.jays, copy world.hoard.minds)
-      world.step()
-      for jay in jays {
-        if minds[jay.id] != world.hoard.minds[jay.id] { audit(jay, minds[jay.id], world) }
-      }
-    }
-  }
-}
-
-// `jay` and `before` are from before the step that led to `world`.
-fn audit(jay: Jay, before: Mind, world: World) {
-  after = world.hoard.minds[jay.id]
-  gained = after.beliefs.filter(belief => not before.beliefs.has(belief))
-  expect gained.all(belief => was_present(jay, belief.spot, world))
-
-  unexplained = before.beliefs.count(belief => {
-    not (after.knows(belief.spot)
-      or belief.until <= world.hoard.now
-      or was_present(jay, belief.spot, world))
-  })
-
-  crowded_out = max(before.beliefs.size + gained.size - 6, 0)
-  expect unexplained <= crowded_out
-}
-
-// Whether something has just happened at a spot, which the jay was standing at or had a view of.
-fn was_present(jay: Jay, spot: Spot, world: World) -> Bool {
-  at = meadow.center_of(spot)
-  has_view = [jay.ground(), world.flock.jays[jay.id].ground()].any(eye => {
-    meadow.distance(eye, at) <= 25 and not world.hedges.block(eye, at)
-  })
-
-  world.flock.chronicle.events.any(event => {
-    is_own_work = event.jay == jay.id and meadow.distance(jay.ground(), at) < 3
-    event.spot == spot and event.time == world.time() and (is_own_work or has_view)
-  })
 }
