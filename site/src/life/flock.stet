@@ -42,6 +42,11 @@ pub fn Flock.jay_near(self, at: Vec2) -> JayId? {
 }
 
 pub fn Flock.step(edit self, seconds: F32, habitat: Habitat, edit hoard: Hoard, edit rng: Rng) {
+  // Jays make no acorns, and lose only those that they eat.
+  claim hoard.acorns.grown == old hoard.acorns.grown
+  claim hoard.acorns.sprouted == old hoard.acorns.sprouted
+  claim hoard.acorns.eaten >= old hoard.acorns.eaten
+
   seconds_between_meals: F32 = if habitat.season == :winter { 11 } else { 80 }
   for id in 0..jay_count {
     if @jays[id].plan.errand is :spy(mark) { @jays[id].tail(@jays[mark].ground()) }

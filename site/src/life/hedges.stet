@@ -16,6 +16,7 @@ pub data Bush { at: Vec2, growth: F32 = 0, is_cut: Bool = false }
 pub fn Bush.radius(self) -> F32 { full_radius * @growth * (2 - @growth) }
 
 pub type Hedges { pub readonly bushes: List<Bush> = [] }
+  claim @bushes.size <= 300
 
 pub fn Hedges.new() -> Hedges { Hedges {} }
 

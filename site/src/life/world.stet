@@ -27,6 +27,8 @@ pub type World {
   steps: Int = 0,
   rng: Rng,
 }
+  // However the viewer shakes the oaks, the meadow isn't buried in acorns.
+  claim @hoard.acorns.held.size <= 500
 
 pub fn World.new(seed: Int = 1) -> World {
   var rng = random.new(seed)
