@@ -39,6 +39,7 @@ pub data Outlook {
 
 pub fn Outlook.choose(self, edit rng: Rng) -> Plan {
   claim is_within_reach(result)
+  claim has_grounds(result.errand, @me.id, @beliefs)
 
   if @is_carrying { return @rehide(edit rng) else @eat() else @hide(edit rng) }
   if @me.plan.errand.cache() is not none and @me.has_landed() { return @ponder() }
@@ -47,6 +48,16 @@ pub fn Outlook.choose(self, edit rng: Rng) -> Plan {
   }
 
   @rescue() else @make_mischief(edit rng) else @fetch() else @rest(edit rng)
+}
+
+// A jay sets out to dig only where it believes there's an acorn, and for a reason that fits.
+spec fn has_grounds(errand: Errand, me: JayId, beliefs: [Belief]) -> Bool {
+  match errand {
+    :recover(spot) => beliefs.any(belief => belief.spot == spot and belief.hider == me)
+    :raid(spot) => beliefs.any(belief => belief.spot == spot and belief.hider != me)
+    :rescue(spot, from) => beliefs.any(belief => belief.spot == spot and belief.spectator == from)
+    else => true
+  }
 }
 
 // A jay lands a little short of a spot, so that its beak reaches it.
