@@ -11,6 +11,22 @@ test "a hedge has no gaps, but can be seen around" {
   expect not hedges.block(vec2(30, 20), vec2(46, 20))
 }
 
+// The proofs about sight rest on `block`, so this checks it by walking along the line.
+test "a bush blocks a line just when it touches it" (from: (u8, u8), to: (u8, u8)) {
+  root = vec2(12, 12)
+  hedges = grown_hedge(root, root)
+  (eye, target) = (vec2(F32(from.0), F32(from.1)) / 10, vec2(F32(to.0), F32(to.1)) / 10)
+  gaps = List.filled_by(501, step => (eye + (target - eye) * F32(step) / 500 - root).length())
+  if gaps.any(gap => gap < 2.29) { expect hedges.block(eye, target) }
+  if gaps.all(gap => gap > 2.31) { expect not hedges.block(eye, target) }
+}
+
+test "a hedge blocks nothing until it has begun to grow" {
+  var hedges = Hedges()
+  hedges.plant(vec2(50, 10), vec2(50, 40))
+  expect not hedges.block(vec2(40, 10), vec2(60, 10))
+}
+
 test "cutting opens a gap, and leaves the rest" {
   var hedges = grown_hedge(vec2(50, 10), vec2(50, 40))
   hedges.cut(vec2(50, 25), vec2(50, 25))

@@ -11,6 +11,25 @@ pub type Kind = secret | exposed | spied
 pub data Insight { belief: Belief, kind: Kind, truth: Place? }
 
 pub fn insights(world: World, jay: JayId) -> List<Insight> {
+  claim result.map(insight => insight.belief) == world.hoard.minds[jay].beliefs
+  claim every insight in result {
+    is_own = insight.belief.hider == jay
+    (insight.kind == :spied) == not is_own
+      and (insight.kind == :exposed) == (is_own and insight.belief.spectator is not none)
+  }
+
+  // A belief is right only if that very acorn is in that hole, and its truth is wherever it is.
+  spec held = world.hoard.acorns.held
+  claim every insight in result {
+    insight.is_right() == (held.get(:buried(insight.belief.spot)) == insight.belief.acorn)
+  }
+
+  claim every insight in result {
+    every place: Place {
+      (insight.truth == place) == (held.get(place) == insight.belief.acorn)
+    }
+  }
+
   world.hoard.minds[jay].beliefs.map(belief => Insight {
     belief,
     kind: if belief.hider != jay {

@@ -7,3 +7,5 @@ test "the spot near any place is on dry land" {
 }
 
 expect spot_near(vec2(10.4, 20.6)) == Spot { x: 10, y: 21 }
+expect center_of(Spot { x: 10, y: 21 }) == vec2(10, 21)
+expect distance(vec2(1, 2), vec2(4, -2)) == 5
