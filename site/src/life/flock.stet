@@ -69,6 +69,11 @@ pub fn Flock.credit_seedling(edit self, spot: Spot, time: F64) {
 }
 
 fn Flock.is_distracted(self, id: JayId, habitat: Habitat, hoard: Hoard, edit rng: Rng) -> Bool {
+  // A jay turns back because of what it believes, whatever is really in the hole.
+  claim if @jays[id].plan.errand is :recover(spot) | :raid(spot) | :rescue(spot, _) {
+    result == not hoard.minds[id].knows(spot)
+  }
+
   errand = @jays[id].plan.errand
 
   // On its way to a hiding place, a jay may forget it, or see another get there first.
@@ -89,6 +94,8 @@ fn Flock.unclaimed(self, habitat: Habitat, hoard: Hoard) -> List<Spot> {
 }
 
 fn Flock.outlook(self, id: JayId, habitat: Habitat, hoard: Hoard) -> Outlook {
+  claim result.me.id == id and result.beliefs == hoard.minds[id].beliefs
+
   me = @jays[id]
   seen = @jays.filter(
     other => other.id != id and sight.is_clear(me.ground(), other.ground(), habitat.hedges)
