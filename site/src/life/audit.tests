@@ -80,11 +80,14 @@ fn spectator_of(hider: Jay, watchers: [Jay], hedges: Hedges) -> JayId? {
 
 data Cache { acorn: AcornId, hider: JayId }
 
-// What should be in each mind and under the ground.
+// What should be in each mind, under the ground and in the totals.
 data Audit {
   minds: List<Mind> = List.filled(jay_count, Mind()),
   caches: Map<Spot, Cache> = Map(),
   steps: Int = 0,
+  thefts: Int = 0,
+  moves: Int = 0,
+  seedlings: Int = 0,
   met: Set<(Work, View)> = Set(),
 }
 
@@ -103,6 +106,7 @@ fn Audit.step(edit self, edit world: World) {
       :hid(_) | :moved(_) => {
         acorn = beaks[event.jay] else panic("a jay buried what it wasn't carrying")
         @bury(event, acorn, jays, world.hedges)
+        if before[event.jay].plan.errand is :rehide(_, _) { @moves += 1 }
       }
       :robbed(_) | :dug_up_own | :found_nothing => @dig(event, jays, world.hedges)
       :planted_oak => continue
@@ -116,6 +120,8 @@ fn Audit.step(edit self, edit world: World) {
   for event in events.filter(event => event.deed == :planted_oak) { @sprout(event, world) }
 
   expect world.hoard.minds == @minds
+  expect (world.flock.chronicle.thefts, world.flock.chronicle.moves) == (@thefts, @moves)
+  expect world.hoard.acorns.sprouted == @seedlings
   expect world.hoard.acorns.hiding_places().size == @caches.size
   for spot, cache in @caches {
     expect world.hoard.acorns.held.get(:buried(spot)) == cache.acorn
@@ -156,6 +162,7 @@ fn Audit.dig(edit self, event: Event, jays: [Jay], hedges: Hedges) {
   }
 
   expect event.deed == if cache.hider == event.jay { Deed.dug_up_own } else { :robbed(cache.hider) }
+  if cache.hider != event.jay { @thefts += 1 }
   for jay in @watchers(:removal, event, jays, hedges) { @minds[jay.id].cross_off(event.spot) }
 }
 
@@ -164,4 +171,5 @@ fn Audit.sprout(edit self, event: Event, world: World) {
   expect @minds.all(mind => not mind.knows(event.spot))
   expect @caches.swap_remove(event.spot)?.hider == event.jay
   expect world.wood.oaks.count(oak => oak.age == 0 and oak.root == center_of(event.spot)) == 1
+  @seedlings += 1
 }

@@ -1,5 +1,6 @@
 import shading { Vec2, vec3 }
 import ../rules/acorns { Twig }
+import ./jay { Mood }
 import ./trials { grown_hedge, standing }
 
 const owner: JayId = 0
@@ -129,8 +130,7 @@ test "until it digs, a jay acts the same whether or not the acorn has gone" (see
   }
 
   expect emptied.flock.jays[believer].mood is some(:baffled)
-  expect intact.flock.jays[believer].mood
-    == if trip == :raid { some(jay.Mood.gleeful) } else { none }
+  expect intact.flock.jays[believer].mood == if trip == :raid { some(Mood.gleeful) } else { none }
 }
 
 test "a jay that's on its way to an acorn turns back when it sees it taken" (seed: u8) {

@@ -1,5 +1,6 @@
 import shading { vec2 }
 import ./trials { run_for }
+import ./calendar { Season, year_seconds }
 import ./meadow
 
 test "a shove brings down several acorns, under that oak alone" {
@@ -23,6 +24,53 @@ test "an oak that's been stripped grows more acorns in the autumn" {
   grown = world.hoard.acorns.grown
   run_for(edit world, 30s)
   expect world.hoard.acorns.grown > grown + 8
+}
+
+test "acorns ripen only in summer and autumn, and the wind rests only in winter" {
+  var world = World(), ripening = Set<Season>(), windy = Set<Season>()
+  for _ in 0..3 * year_seconds * steps_per_second {
+    grown = world.hoard.acorns.grown
+    still = world.wood.oaks.filter(oak => oak.lean_speed.abs() < 0.1).map(oak => oak.id)
+    world.step()
+    if world.hoard.acorns.grown > grown { ripening.add(world.date().season) }
+    if world.wood.oaks.any(oak => still.has(oak.id) and oak.lean_speed > 1) {
+      windy.add(world.date().season)
+    }
+  }
+
+  expect ripening == Set.of([Season.summer, :autumn])
+  expect windy == Set.of([Season.spring, :summer, :autumn])
+}
+
+test "no jay goes for an acorn that's still falling" (seed: u8) {
+  var world = World(seed)
+  world.shake(0, 1)
+  for _ in 0..3 * steps_per_second {
+    world.step()
+    for fall in world.crop.falls {
+      expect world.flock.jays.all(jay => jay.plan.errand != :fetch(fall.to))
+    }
+  }
+}
+
+// The picture would panic at an acorn that hung on no oak.
+test "a dead oak stands until it has shed its last acorn" {
+  // This one grows up in the shade of the largest, and withers with its twigs full.
+  var world = World()
+  world.wood.plant(world.wood.oaks[0].root + vec2(1, 0))
+  world.wood.grow(8, 1)
+  for twig in crop.twigs(world.wood.oaks[4]) { world.hoard.grow(twig) }
+  world.wood.thin()
+  world.wood.grow(60, 0)
+  dead = copy world.wood.oaks[4]
+  expect dead.decay == 1 and crop.laden_twigs(dead, world.hoard).size > 6
+
+  for _ in 0..20 {
+    run_for(edit world, 1s)
+    expect (world.wood.find(dead.id) is none) == crop.laden_twigs(dead, world.hoard).is_empty()
+  }
+
+  expect world.wood.find(dead.id) is none
 }
 
 test "a crowd of jays carries off the acorns of a shaken oak, and buries them" {
