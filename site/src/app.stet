@@ -12,7 +12,8 @@ import ./page/toolbar { Toolbar }
 import ./picture/scene
 import ./rules/hoard { Hoard }
 
-// Nothing goes around the two methods that are proved to tell just the jays that were watching.
+// Nothing goes around the flock's methods, which prove where a jay stood and who was watching.
+claim never uses Hoard.pick_up except [Flock.finish]
 claim never uses Hoard.bury except [Flock.bury]
 claim never uses Hoard.dig except [Flock.dig]
 
