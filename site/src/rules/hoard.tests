@@ -81,6 +81,23 @@ test "an owner whose hiding place was robbed and used again digs up another's ac
   expect hoard.acorns.place_of(1) == Place.carried(owner)
 }
 
+test "an owner that missed the theft doesn't learn of it when a stranger tries the same hole" {
+  var hoard = watched_hoard()
+  believed = copy hoard.minds[owner]
+  expect hoard.dig(thief, cache, []) == :found
+  give_acorn(edit hoard, stranger)
+  _ = hoard.bury(Burial { hider: stranger, spot: cache, onlookers: [owner] })
+  expect hoard.minds[owner] == believed
+}
+
+test "an old memory doesn't let a jay steal an acorn that was hidden out of its sight" {
+  var hoard = watched_hoard()
+  expect hoard.dig(owner, cache, []) == :found
+  give_acorn(edit hoard, stranger)
+  _ = hoard.bury(Burial { hider: stranger, spot: cache })
+  expect hoard.dig(thief, cache, []) == :empty
+}
+
 test "an acorn sprouts only when the last jay has forgotten it" {
   var hoard = watched_hoard()
   for _ in 0..89 { hoard.tick() }
