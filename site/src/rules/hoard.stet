@@ -31,6 +31,12 @@ pub type Hoard {
   claim every jay in 0..jay_count {
     every belief in @minds[jay].beliefs { was_witnessed(@history, jay, belief) }
   }
+  // A place that a jay remembers has the acorn that it saw go in, or else nothing.
+  claim every jay in 0..jay_count {
+    every belief in @minds[jay].beliefs {
+      if @acorns.held.get(:buried(belief.spot)) is some(acorn) { acorn == belief.acorn }
+    }
+  }
   // No memory lasts more than two minutes, so none can keep an acorn from sprouting for good.
   claim every jay in 0..jay_count {
     every belief in @minds[jay].beliefs {
@@ -147,8 +153,9 @@ pub fn Hoard.bury(edit self, burial: Burial) -> Bool {
     }
   }
 
+  // A burial never tells a jay that another acorn has gone.
   claim every jay in 0..jay_count {
-    only_makes_room((old @minds)[jay].beliefs, @minds[jay].beliefs, burial.spot)
+    only_makes_room((old @minds)[jay].beliefs, @minds[jay].beliefs)
   }
 
   claim if result {
@@ -184,6 +191,15 @@ pub fn Hoard.dig(edit self, digger: JayId, spot: Spot, onlookers: [JayId]) -> Di
   claim (result != :refused) == (old @minds[digger].knows(spot) and not old @is_carrying(digger))
   claim if result != :refused { saw_used(old @history, digger, spot) }
   claim @history == old @history and @now == old @now
+
+  // It never comes away with an acorn that it didn't see being buried there.
+  claim if result == :found {
+    any past in @history {
+      saw(digger, past.burial)
+        and past.burial.spot == spot
+        and @acorns.held.get(:carried(digger)) == past.acorn
+    }
+  }
 
   // It gets what's really there, whatever it expected.
   claim (result == :found) == (result != :refused and (old @acorns).has(hole))

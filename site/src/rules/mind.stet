@@ -40,7 +40,7 @@ pub fn Mind.belief_about(self, spot: Spot) -> Belief? {
 // would have faded first.
 pub fn Mind.remember(edit self, news: Belief) {
   claim learned(old @beliefs, @beliefs, news)
-  claim only_makes_room(old @beliefs, @beliefs, news.spot)
+  claim only_makes_room(old @beliefs, @beliefs)
 
   if @beliefs.find_where(belief => belief.spot == news.spot) is some(outdated) {
     @beliefs[outdated] = news
@@ -59,12 +59,10 @@ pub spec fn learned(before: [Belief], after: [Belief], news: Belief) -> Bool {
     and after.size == (if is_new_spot { min(before.size + 1, 6) } else { before.size })
 }
 
-// A belief is lost only if it's about the spot that there's news of, or the faintest in a full
-// mind.
-pub spec fn only_makes_room(before: [Belief], after: [Belief], spot: Spot) -> Bool {
+// A belief is lost only if it's the faintest in a full mind.
+pub spec fn only_makes_room(before: [Belief], after: [Belief]) -> Bool {
   every belief in before {
     after.has(belief)
-      or belief.spot == spot
       or (before.size == capacity and before.all(other => belief.until <= other.until))
   }
 }
