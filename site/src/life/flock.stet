@@ -132,7 +132,7 @@ fn Flock.finish(edit self, id: JayId, habitat: Habitat, edit hoard: Hoard) {
 fn Flock.bury(edit self, id: JayId, spot: Spot, habitat: Habitat, edit hoard: Hoard) {
   proved require is_beside(@jays[id].at, spot)
 
-  spec is_buried = old hoard.is_carrying(id) and not old hoard.acorns.has(:buried(spot))
+  spec is_buried = old hoard.is_carrying(id) and old hoard.is_free(spot)
   claim if is_buried {
     moved(old hoard.acorns, hoard.acorns, :carried(id), :buried(spot))
   }
@@ -198,13 +198,12 @@ fn Flock.dig(edit self, id: JayId, spot: Spot, habitat: Habitat, edit hoard: Hoa
     }
   }
 
-  // The hole may have been used again, so the acorn needn't be whose the digger thinks it is.
-  hider = @chronicle.hiders.get(spot)
+  hider = hoard.minds[id].belief_about(spot)?.hider else return
   onlookers = sight.onlookers(@jays[id], meadow.center_of(spot), @jays, habitat.hedges)
   is_owner_watching = onlookers.any(jay => jay.id == hider and hoard.minds[jay.id].knows(spot))
   deed: Deed = match hoard.dig(id, spot, ids(onlookers)) {
     :found if hider == id => :dug_up_own
-    :found => :robbed(hider else panic("only jays bury acorns"))
+    :found => :robbed(hider)
     :empty => :found_nothing
     :refused => return
   }

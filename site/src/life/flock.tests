@@ -187,12 +187,12 @@ test "a jay with its head in a hole misses a burial, and isn't taken for a spect
   expect stage.hoard.minds[owner].belief_about(cache) is some(own) and own.spectator is none
 }
 
-test "a raid on a hole that's been used again robs its new owner" (seed: u8) {
+test "a jay that starts on a hole that's still remembered hides its acorn elsewhere" (seed: u8) {
   newcomer: JayId = 2
   var stage = Stage(behind, seed)
   stage.bury()
 
-  // While the spectator is away, the owner takes its acorn back, and the newcomer uses the hole.
+  // While the spectator is away, the owner takes its acorn back, and the newcomer tries the hole.
   stage.hold(spectator, far_corner)
   stage.release(owner, hunger: 1)
   expect stage.next_deed() == Deed.dug_up_own
@@ -201,11 +201,11 @@ test "a raid on a hole that's been used again robs its new owner" (seed: u8) {
   stage.keep_digging(newcomer, cache)
   stage.release(newcomer)
   expect stage.next_deed() == Deed.hid(none)
+  expect stage.hoard.acorns.place_of(1) is some(:buried(spot)) and spot != cache
 
   stage.hold(newcomer, in_front)
   stage.release(spectator, hunger: 1)
-  expect stage.next_deed() == Deed.robbed(newcomer)
-  expect stage.flock.jays[newcomer].mood is some(:alarmed)
+  expect stage.next_deed() == Deed.found_nothing
 }
 
 test "a hedge keeps a hiding place from a hungry jay close by" (seed: u8) {

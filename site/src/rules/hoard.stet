@@ -128,11 +128,23 @@ pub fn Hoard.eat(edit self, jay: JayId) -> Bool {
 
 // ## Below the ground
 
-// Returns false if the hider has no acorn, or the spot already has one.
+// Even an empty hole is left alone until it's forgotten. A new acorn there would tell whoever saw
+// it that the old one had gone, and could be stolen by whoever didn't.
+pub fn Hoard.is_free(self, spot: Spot) -> Bool {
+  spec is_forgotten = every mind in @minds {
+    every belief in mind.beliefs { belief.spot != spot }
+  }
+
+  claim result == (is_forgotten and not @acorns.held.has(:buried(spot)))
+
+  not @acorns.has(:buried(spot)) and not @is_remembered(spot)
+}
+
+// Returns false if the hider has no acorn, or the spot isn't free.
 pub fn Hoard.bury(edit self, burial: Burial) -> Bool {
   spec hole = Place.buried(burial.spot)
 
-  claim result == (old @is_carrying(burial.hider) and not (old @acorns).has(hole))
+  claim result == (old @is_carrying(burial.hider) and old @is_free(burial.spot))
   claim if result { moved(old @acorns, @acorns, :carried(burial.hider), hole) }
   claim @now == old @now
   claim every spot: Spot {
@@ -167,7 +179,7 @@ pub fn Hoard.bury(edit self, burial: Burial) -> Bool {
 
   Burial { hider, spot, onlookers, noticed } = burial
   acorn = @acorns.held.get(:carried(hider)) else return false
-  if not @acorns.move(:carried(hider), :buried(spot)) { return false }
+  if not @is_free(spot) or not @acorns.move(:carried(hider), :buried(spot)) { return false }
 
   @history = proof_only(@history + [PastBurial { burial, acorn, time: @now }])
   seen = Belief { spot, acorn, hider, since: @now, until: @now + seconds_for_others }
@@ -201,7 +213,7 @@ pub fn Hoard.dig(edit self, digger: JayId, spot: Spot, onlookers: [JayId]) -> Di
     }
   }
 
-  // It gets what's really there, whatever it expected.
+  // It gets the acorn just if that's still there.
   claim (result == :found) == (result != :refused and (old @acorns).has(hole))
   claim if result == :found {
     moved(old @acorns, @acorns, hole, :carried(digger))

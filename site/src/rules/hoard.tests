@@ -70,15 +70,17 @@ test "each witness remembers the acorn and its hider, and only the owner knows w
   expect hoard.minds[owner].beliefs == [Belief { ..seen, spectator: bystander, until: 125 }]
 }
 
-test "an owner whose hiding place was robbed and used again digs up another's acorn" {
+test "an empty hole can be used again once the last jay has forgotten it" {
   var hoard = watched_hoard()
   expect hoard.dig(thief, cache, []) == :found
   give_acorn(edit hoard, stranger)
-  expect hoard.bury(Burial { hider: stranger, spot: cache, onlookers: [bystander] })
-  expect hoard.minds[owner].beliefs.map(belief => belief.acorn) == [0]
+  burial = Burial { hider: stranger, spot: cache, onlookers: [bystander] }
+  for _ in 0..89 { hoard.tick() }
+  expect not hoard.bury(burial)
+  hoard.tick()
+  expect hoard.bury(burial)
   expect hoard.minds[bystander].beliefs.map(belief => belief.acorn) == [1]
-  expect hoard.dig(owner, cache, []) == :found
-  expect hoard.acorns.place_of(1) == Place.carried(owner)
+  expect hoard.dig(owner, cache, []) == :refused
 }
 
 test "an owner that missed the theft doesn't learn of it when a stranger tries the same hole" {

@@ -36,27 +36,20 @@ pub fn Mind.belief_about(self, spot: Spot) -> Belief? {
   @beliefs.first_where(belief => belief.spot == spot)
 }
 
-// A new belief replaces any other about the same spot. In a full mind, it pushes out the one that
-// would have faded first.
+// In a full mind, a new belief pushes out the one that would have faded first.
 pub fn Mind.remember(edit self, news: Belief) {
+  require not @knows(news.spot)
   claim learned(old @beliefs, @beliefs, news)
   claim only_makes_room(old @beliefs, @beliefs)
 
-  if @beliefs.find_where(belief => belief.spot == news.spot) is some(outdated) {
-    @beliefs[outdated] = news
-  } else if @beliefs.size < capacity {
-    @beliefs.push(news)
-  } else {
-    @beliefs[faintest(@beliefs)] = news
-  }
+  if @beliefs.size < capacity { @beliefs.push(news) } else { @beliefs[faintest(@beliefs)] = news }
 }
 
 // The news is believed, and nothing else is new. It takes the place of one old belief at most.
 pub spec fn learned(before: [Belief], after: [Belief], news: Belief) -> Bool {
-  is_new_spot = before.all(belief => belief.spot != news.spot)
   after.has(news)
     and after.all(belief => belief == news or before.has(belief))
-    and after.size == (if is_new_spot { min(before.size + 1, 6) } else { before.size })
+    and after.size == min(before.size + 1, 6)
 }
 
 // A belief is lost only if it's the faintest in a full mind.

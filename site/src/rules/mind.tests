@@ -14,12 +14,6 @@ test "a seventh hiding place pushes out the faintest memory" {
   expect columns(mind_with([50, 60, 20, 70, 80, 90, 10])) == [0, 1, 3, 4, 5, 6]
 }
 
-test "a hiding place that's used twice takes up one memory" {
-  var mind = mind_with([50, 60])
-  mind.remember(belief_at(0, 99))
-  expect mind.beliefs.map(belief => belief.until) == [99, 60]
-}
-
 test "a memory fades when its time is up" {
   var mind = mind_with([49, 50, 51])
   mind.fade(50)
