@@ -1,4 +1,5 @@
 import shading { vec2 }
+import ../rules/acorns { Spot }
 import ./trials { run_for }
 import ./calendar { Season, year_seconds }
 import ./meadow
@@ -71,6 +72,22 @@ test "a dead oak stands until it has shed its last acorn" {
   }
 
   expect world.wood.find(dead.id) is none
+}
+
+test "acorns come down from an oak even if the ground beneath it is covered" {
+  var world = World()
+  oak = copy world.wood.oaks[3]
+  twig = crop.twigs(oak)[0]
+  for x in 36..=72 {
+    for y in 69..=78 {
+      expect world.hoard.drop(twig, Spot { x, y })
+      world.hoard.grow(twig)
+    }
+  }
+
+  world.shake(oak.id, 1)
+  run_for(edit world, 900ms)
+  expect world.crop.falls.size >= 6
 }
 
 test "a crowd of jays carries off the acorns of a shaken oak, and buries them" {
