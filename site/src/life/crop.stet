@@ -1,7 +1,7 @@
 // The acorns on the oaks: how they ripen, and how they're shaken down.
 import random { Rng }
 import shading { Vec2, vec2 }
-import ../rules/acorns { Spot, Twig }
+import ../rules/acorns { Spot, Twig, moved }
 import ../rules/hoard { Hoard }
 import ./chance { between }
 import ./meadow
@@ -38,6 +38,13 @@ pub fn ripen(oak: Oak, edit hoard: Hoard, edit rng: Rng) {
 
 // The acorn stays on its twig if it would land on another.
 pub fn Crop.drop_one(edit self, oak: Oak, edit hoard: Hoard, edit rng: Rng) {
+  // An oak that has acorns always lets one go, whatever lies beneath it.
+  spec laden = laden_twigs(oak, old hoard)
+  claim if not laden.is_empty() {
+    @falls.last() is some(fall)
+      and any twig in laden { moved(old hoard.acorns, hoard.acorns, :hanging(twig), :fallen(fall.to)) }
+  }
+
   twig = rng.choice(laden_twigs(oak, hoard)) else return
   from = oak.bough(twig.number)
   bounce = vec2(between(edit rng, -7, 7), between(edit rng, 1, 12))

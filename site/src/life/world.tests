@@ -186,3 +186,22 @@ test "shaking every oak for years fills the meadow with acorns, but only so far"
 
   expect most == 500
 }
+
+// The picture begins to fade an oak out at a decay of 0.8.
+test "however the oaks are shaken, no acorn hangs on one that has faded or gone" {
+  set_time_limit(8m)
+  var world = World(each(1, 2))
+  seconds_between_shakes = each(2, 30)
+  for second in 0..8 * year_seconds {
+    if second % seconds_between_shakes == 0 {
+      for oak in world.wood.fruitful() { world.shake(oak.id, 1) }
+    }
+
+    run_for(edit world, 1s)
+    for place, _ in world.hoard.acorns.held {
+      if place is :hanging(twig) {
+        expect world.wood.find(twig.oak) is some(oak) and oak.decay <= 0.8
+      }
+    }
+  }
+}
