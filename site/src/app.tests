@@ -185,8 +185,12 @@ test "acorns hang on a bare oak until a drag shakes them off, and then show in t
   viewer.hurry()
   viewer.pass(20s)
   viewer.look()
-  oak = viewer.twin.wood.oaks.max_by(oak => crop.laden_twigs(oak, viewer.twin.hoard).size)
-    else panic("there are four oaks")
+
+  // A jay would be drawn over the acorns.
+  oak = viewer.twin.wood.oaks
+      .filter(oak => viewer.twin.flock.jays.all(jay => (jay.body() - oak.crown()).length() > 25))
+      .max_by(oak => crop.laden_twigs(oak, viewer.twin.hoard).size)
+    else panic("every oak has a jay in the way")
   hanging = crop.laden_twigs(oak, viewer.twin.hoard)
   expect hanging.size >= 5 and hanging.all(twig => shows_acorn(viewer, twig))
 

@@ -3,7 +3,7 @@ import random { Rng }
 import shading { Vec2, vec2 }
 import ../rules/acorns { Spot, Twig, moved }
 import ../rules/hoard { Hoard }
-import ./chance { between }
+import ./chance { around, between }
 import ./meadow
 import ./oak { Oak, bough_count }
 
@@ -36,20 +36,26 @@ pub fn ripen(oak: Oak, edit hoard: Hoard, edit rng: Rng) {
   if rng.choice(twigs(oak)) is some(twig) { hoard.grow(twig) }
 }
 
-// The acorn stays on its twig if it would land on another.
+// An acorn that lands on another rolls on until it finds room.
 pub fn Crop.drop_one(edit self, oak: Oak, edit hoard: Hoard, edit rng: Rng) {
   // An oak that has acorns always lets one go, whatever lies beneath it.
   spec laden = laden_twigs(oak, old hoard)
   claim if not laden.is_empty() {
-    @falls.last() is some(fall)
-      and any twig in laden { moved(old hoard.acorns, hoard.acorns, :hanging(twig), :fallen(fall.to)) }
+    @falls.last() is some(fall) and any twig in laden {
+      moved(old hoard.acorns, hoard.acorns, :hanging(twig), :fallen(fall.to))
+    }
   }
 
   twig = rng.choice(laden_twigs(oak, hoard)) else return
   from = oak.bough(twig.number)
   bounce = vec2(between(edit rng, -7, 7), between(edit rng, 1, 12))
-  to = meadow.spot_near(vec2(from.x, oak.root.y) + bounce)
-  if hoard.drop(twig, to) { @falls.push(Fall { from, to }) }
+  var to = meadow.spot_near(vec2(from.x, oak.root.y) + bounce)
+  while hoard.acorns.has(:fallen(to)) {
+    to = meadow.spot_near(around(edit rng, meadow.center_of(to), 1, 2))
+  }
+
+  _ = hoard.drop(twig, to)
+  @falls.push(Fall { from, to })
 }
 
 pub fn Crop.step(edit self, seconds: F32) {
