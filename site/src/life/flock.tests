@@ -144,6 +144,16 @@ test "a jay that's on its way to an acorn turns back when it sees it taken" (see
   expect stage.flock.jays[spectator].plan.errand == :rest
 }
 
+test "a jay that forgets its acorn as it digs doesn't stare at an empty hole" {
+  var stage = Stage(behind, 1)
+  stage.bury()
+  for _ in 0..89 { stage.hoard.tick() }
+  stage.release(owner, hunger: 1)
+  for _ in 0..70 { stage.step() }
+  expect stage.hoard.acorns.has(:buried(cache))
+  expect stage.flock.jays[owner].plan.errand == :rest
+}
+
 test "an owner isn't alarmed by the theft of an acorn that it has forgotten" {
   var stage = Stage(behind, 1)
   stage.bury()
