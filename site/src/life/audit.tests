@@ -78,6 +78,16 @@ fn spectator_of(hider: Jay, watchers: [Jay], hedges: Hedges) -> JayId? {
   none
 }
 
+// What the panel says that a jay is doing is true.
+fn check_errand(jay: Jay, before: Jay, events: [Event], world: World) {
+  is_new = jay.plan.errand != before.plan.errand
+  found_nothing = events.any(event => event.jay == jay.id and event.deed == :found_nothing)
+  expect (is_new and jay.plan.errand == :ponder) == found_nothing
+  expect (jay.plan.errand is :eat | :hide(_) | :rehide(_, _)) == world.hoard.is_carrying(jay.id)
+  if jay.plan.errand is :fetch(spot) { expect world.hoard.acorns.has(:fallen(spot)) }
+  if jay.plan.errand is :eat | :recover(_) { expect jay.is_hungry() }
+}
+
 data Cache { acorn: AcornId, hider: JayId }
 
 // What should be in each mind, under the ground and in the totals.
@@ -112,6 +122,8 @@ fn Audit.step(edit self, edit world: World) {
       :planted_oak => continue
     }
   }
+
+  for jay in world.flock.jays { check_errand(jay, before[jay.id], events, world) }
 
   // An acorn may sprout in the very second in which it's forgotten.
   @steps += 1
