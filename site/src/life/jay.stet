@@ -85,6 +85,8 @@ pub fn Jay.begin(edit self, plan: Plan) { (@plan, @seconds_there) = (plan, 0) }
 
 pub fn Jay.feel(edit self, mood: Mood) { (@mood, @mood_age) = (mood, 0) }
 
+pub fn Jay.has_just_felt(self, mood: Mood) -> Bool { @mood == mood and @mood_age == 0 }
+
 // A spy keeps its distance, and stays put unless its mark moves away.
 pub fn Jay.tail(edit self, mark: Vec2) {
   away = @ground() - mark

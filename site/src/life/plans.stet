@@ -42,7 +42,7 @@ pub fn Outlook.choose(self, edit rng: Rng) -> Plan {
   claim has_grounds(result.errand, @me.id, @beliefs)
 
   if @is_carrying { return @rehide(edit rng) else @eat() else @hide(edit rng) }
-  if @me.plan.errand.cache() is not none and @me.has_landed() { return @ponder() }
+  if @me.has_just_felt(:baffled) { return @ponder() }
   if @me.is_hungry() {
     return @fetch() else @dig_for_food(edit rng) else @rest(edit rng)
   }
