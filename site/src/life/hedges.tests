@@ -35,6 +35,27 @@ test "cutting opens a gap, and leaves the rest" {
   expect hedges.block(vec2(40, 35), vec2(60, 35))
 }
 
+test "a hedge that's cut and drawn again during a pause grows back" {
+  var hedges = grown_hedge(vec2(50, 10), vec2(50, 40))
+  hedges.cut(vec2(50, 10), vec2(50, 40))
+  hedges.plant(vec2(50, 10), vec2(50, 40))
+  hedges.step(2)
+  expect hedges.block(vec2(40, 25), vec2(60, 25))
+}
+
+test "cutting makes room at once, so that the oldest hedge is spared" {
+  var hedges = Hedges()
+  for row in 0..3 {
+    hedges.plant(vec2(0, F32(row) * 10), vec2(180, F32(row) * 10))
+  }
+
+  hedges.step(2)
+  hedges.cut(vec2(0, 20), vec2(180, 20))
+  hedges.plant(vec2(0, 30), vec2(180, 30))
+  hedges.step(2)
+  expect hedges.block(vec2(1, -5), vec2(1, 5))
+}
+
 test "nothing grows in the pond or the sky" {
   expect grown_hedge(meadow.pond_center, meadow.pond_center + vec2(9, 0)).bushes.is_empty()
   expect grown_hedge(vec2(0, -10), vec2(90, -10)).bushes.is_empty()
