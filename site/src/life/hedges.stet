@@ -27,6 +27,13 @@ pub fn Hedges.plant(edit self, from: Vec2, to: Vec2) {
 
 // Once there are too many bushes, the oldest makes way for each new one.
 fn Hedges.plant_bush(edit self, at: Vec2) {
+  // No standing bush is lost unless 300 are standing.
+  claim if (old @bushes).size < 300 or (old @bushes).any(bush => bush.is_cut) {
+    every bush in old @bushes {
+      bush.is_cut or any kept in @bushes { identical(kept, bush) }
+    }
+  }
+
   if not meadow.is_dry_land(at) or @is_within(spacing, at) { return }
   if @bushes.size >= most_bushes { _ = @bushes.remove(0) }
   @bushes.push(Bush { at })

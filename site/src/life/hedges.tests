@@ -1,4 +1,4 @@
-import shading { direction, vec2 }
+import shading { Vec2, direction, vec2 }
 import ./trials { grown_hedge }
 
 test "a hedge has no gaps, but can be seen around" {
@@ -54,6 +54,37 @@ test "cutting makes room at once, so that the oldest hedge is spared" {
   hedges.plant(vec2(0, 30), vec2(180, 30))
   hedges.step(2)
   expect hedges.block(vec2(1, -5), vec2(1, 5))
+}
+
+// A stroke of the pointer, anywhere above the pond.
+data Stroke { from: (u8, u8), to: (u8, u8), is_cutting: Bool, is_paused: Bool }
+
+fn Stroke.at(self, share: F32) -> Vec2 {
+  vec2(F32(@from.0), F32(@from.1)).mix(vec2(F32(@to.0), F32(@to.1)), share) * vec2(0.5, 0.1)
+}
+
+fn Stroke.places(self) -> List<Vec2> { List.filled_by(201, step => @at(F32(step) / 200)) }
+
+// Five strokes can't reach the limit on bushes.
+test "a hedge stands wherever one was drawn and not cut since" (strokes: [Stroke; 5]) {
+  var hedges = Hedges(), hedged = List<Vec2>()
+  for stroke in strokes {
+    places = stroke.places()
+    if stroke.is_cutting {
+      hedges.cut(stroke.at(0), stroke.at(1))
+
+      // The shears reach 4 paces, and a bush covers 2.3 more.
+      hedged.retain(at => places.all(cut => distance(cut, at) > 6.4))
+    } else {
+      hedges.plant(stroke.at(0), stroke.at(1))
+      hedged.extend(places)
+    }
+
+    if not stroke.is_paused { hedges.step(2) }
+  }
+
+  hedges.step(2)
+  for at in hedged { expect hedges.block(at, at) }
 }
 
 test "nothing grows in the pond or the sky" {
