@@ -25,7 +25,7 @@ pub fn Hedges.plant(edit self, from: Vec2, to: Vec2) {
   for step in 0..=steps { @plant_bush(from.mix(to, F32(step) / F32(steps))) }
 }
 
-// Once there are too many bushes, the oldest makes way for each new one.
+// Once there are too many bushes, one that's been cut makes way, or else the oldest.
 fn Hedges.plant_bush(edit self, at: Vec2) {
   // No standing bush is lost unless 300 are standing.
   claim if (old @bushes).size < 300 or (old @bushes).any(bush => bush.is_cut) {
@@ -35,7 +35,10 @@ fn Hedges.plant_bush(edit self, at: Vec2) {
   }
 
   if not meadow.is_dry_land(at) or @is_within(spacing, at) { return }
-  if @bushes.size >= most_bushes { _ = @bushes.remove(0) }
+  if @bushes.size >= most_bushes {
+    _ = @bushes.remove(@bushes.find_where(bush => bush.is_cut) else 0)
+  }
+
   @bushes.push(Bush { at })
 }
 
@@ -54,9 +57,9 @@ pub fn Hedges.step(edit self, seconds: F32) {
   @bushes.retain(bush => bush.growth > 0)
 }
 
-// Whether any bush is rooted within `reach` of this place.
+// Whether any uncut bush is rooted within `reach` of this place.
 pub fn Hedges.is_within(self, reach: F32, at: Vec2) -> Bool {
-  @bushes.any(bush => distance(bush.at, at) < reach)
+  @bushes.any(bush => not bush.is_cut and distance(bush.at, at) < reach)
 }
 
 pub fn Hedges.block(self, from: Vec2, to: Vec2) -> Bool {
