@@ -107,6 +107,16 @@ pub fn Viewer.drag(self, from: Vec2, to: Vec2) {
   @tab.pointer_up()
 }
 
+pub fn Viewer.finger_down(self, finger: Int, at: Vec2) {
+  pixel = @camera.to_window(at).to_f64()
+  @tab.finger_down(css("canvas"), pixel.x, pixel.y, finger: finger)
+}
+
+pub fn Viewer.finger_move(self, finger: Int, at: Vec2) {
+  pixel = @camera.to_window(at).to_f64()
+  @tab.finger_move(css("canvas"), pixel.x, pixel.y, finger: finger)
+}
+
 pub fn Viewer.shake_oak(edit self) {
   @click_at(@twin.wood.oaks[0].crown())
   @twin.shake(0, 1)
