@@ -33,3 +33,51 @@ test "a pinch over a hedge doesn't cut it down" {
   viewer.look()
   expect viewer.finds(on_hedge, 0.6, is_holly)
 }
+
+test "a pinch changes nothing in the world, whatever the tool and wherever it reaches" {
+  set_time_limit(8m)
+  var viewer = hedged_viewer()
+  viewer.tab.click(each("Touch", "Hedge", "Shears"))
+  for at in [on_hedge, viewer.twin.wood.oaks[0].crown(), viewer.twin.flock.jays[5].body()] {
+    for last in 0..2 { pinch(viewer, [on_grass, at], last: last) }
+  }
+
+  expect viewer.tab.count(css(".mind")) == 0
+  viewer.pass(9s)
+  viewer.look()
+  expect viewer.finds(on_hedge, 0.6, is_holly) and not viewer.finds(on_grass, 0.6, is_holly)
+  expect viewer.tab.is_visible("{viewer.twin.hoard.acorns.hiding_places().size} hidden")
+}
+
+test "a drag goes on with the tool that it began with" {
+  set_time_limit(8m)
+  var viewer = hedged_viewer()
+  viewer.tab.press("1")
+  viewer.point_at(on_grass)
+  viewer.tab.pointer_down()
+  viewer.tab.press("3")
+  viewer.point_at(on_hedge)
+  viewer.tab.pointer_up()
+  viewer.pass(1s)
+  viewer.look()
+  expect viewer.finds(on_hedge, 0.6, is_holly)
+}
+
+test "a pinch zooms in, and a drag on the grass then moves the view" {
+  set_time_limit(8m)
+  var viewer = hedged_viewer()
+  canvas = css("canvas")
+  viewer.tab.click("Touch")
+  viewer.tab.finger_down(canvas, 600, 500, finger: 1)
+  viewer.tab.finger_down(canvas, 700, 500, finger: 2)
+  viewer.tab.finger_move(canvas, 800, 500, finger: 2)
+  for finger in 1..=2 { viewer.tab.finger_up(finger: finger) }
+  viewer.camera.follow(gestures.Motion { x: 600, y: 500, scale: 2 })
+
+  viewer.drag(viewer.camera.to_meadow(vec2(600, 500)), viewer.camera.to_meadow(vec2(700, 460)))
+  viewer.camera.follow(gestures.Motion { x: 700, y: 460, dx: 100, dy: -40 })
+  viewer.pass(1s)
+  viewer.look()
+  expect viewer.finds(on_hedge, 0.6, is_holly)
+  expect not viewer.finds(on_hedge + vec2(0, 8), 0.6, is_holly)
+}
