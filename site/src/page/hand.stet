@@ -13,14 +13,15 @@ pub table Tool | hint: Str {
 
 type Thing = grass | oak(Int) | jay(JayId)
 
+// What a gesture is for. That's settled at the press, and only a second finger changes it.
+type Grip = touching(Thing) | planting | cutting | pinching
+
 // A bush's leaves are about this far above its root, and it's those that the viewer points at.
 const to_root = vec2(0, 2)
 
 pub var tool = Tool.touch
 var pointers = gestures.Pointers.new()
-
-// What the Touch tool last pressed on.
-var held = Thing.grass
+var held = Grip.touching(:grass)
 var hovered = Thing.grass
 pub live cursor = cursor_for(@tool, @hovered)
 
@@ -38,17 +39,18 @@ fn place_at(x: F64, y: F64) -> Vec2 { session.camera.to_meadow(vec2(F32(x), F32(
 pub fn press(event: PointerEvent) {
   if event.button != 0 { return }
   @pointers.press(event)
-  if @tool == :touch { grab(place_at(event.x, event.y)) }
+  @held = if @pointers.count() > 1 { :pinching } else { grab(place_at(event.x, event.y)) }
 }
 
 // A jay is chosen at the press, since it may have flown on by the time that the pointer is lifted.
-fn grab(at: Vec2) {
-  @held = thing_at(at)
-  match @held {
-    :jay(jay) => session.select(jay)
-    :oak(oak) => session.shake(oak, 1)
-    :grass => return
-  }
+fn grab(at: Vec2) -> Grip {
+  if @tool == :hedge { return :planting }
+  if @tool == :shears { return :cutting }
+
+  thing = thing_at(at)
+  if thing is :jay(jay) { session.select(jay) }
+  if thing is :oak(oak) { session.shake(oak, 1) }
+  :touching(thing)
 }
 
 fn thing_at(at: Vec2) -> Thing {
@@ -59,10 +61,10 @@ fn thing_at(at: Vec2) -> Thing {
 pub fn move(event: PointerEvent) {
   @hovered = thing_at(place_at(event.x, event.y))
   motion = @pointers.move(event) else return
-  if motion.pointer_count > 1 or (@tool == :touch and @held == :grass) {
+  if @held is :pinching | :touching(:grass) {
     session.move_camera(motion)
   } else {
-    drag(place_at(motion.x - motion.dx, motion.y - motion.dy), place_at(motion.x, motion.y))
+    drag(@held, place_at(motion.x - motion.dx, motion.y - motion.dy), place_at(motion.x, motion.y))
   }
 }
 
@@ -72,19 +74,20 @@ pub fn turn_wheel(event: PointerEvent) {
 }
 
 pub fn lift(event: PointerEvent) {
-  if @pointers.lift(event) { tap(place_at(event.x, event.y)) }
+  if @pointers.lift(event) { tap(@held, place_at(event.x, event.y)) }
 }
 
 pub fn cancel(event: PointerEvent) { @pointers.cancel(event) }
 
-fn tap(at: Vec2) {
-  if @tool == :touch and @held == :grass { session.select(none) } else { drag(at, at) }
+fn tap(grip: Grip, at: Vec2) {
+  if grip == :touching(:grass) { session.select(none) } else { drag(grip, at, at) }
 }
 
-fn drag(from: Vec2, to: Vec2) {
-  match @tool {
-    :touch => if @held is :oak(oak) { session.shake(oak, (to - from).dot(vec2(0.15, 0.1))) }
-    :hedge => session.plant_hedge(from + to_root, to + to_root)
-    :shears => session.cut_hedge(from + to_root, to + to_root)
+fn drag(grip: Grip, from: Vec2, to: Vec2) {
+  match grip {
+    :touching(:oak(oak)) => session.shake(oak, (to - from).dot(vec2(0.15, 0.1)))
+    :planting => session.plant_hedge(from + to_root, to + to_root)
+    :cutting => session.cut_hedge(from + to_root, to + to_root)
+    :touching(_) | :pinching => return
   }
 }
