@@ -1,5 +1,6 @@
 import shading { vec2 }
-import test_tabs
+import test_tabs { css }
+import ../life/characters { names }
 import ../viewer { Viewer, is_blue }
 
 with test_tabs
@@ -21,4 +22,28 @@ test "on a phone, the view goes to a jay that's chosen during a pause" {
   viewer.pause()
   viewer.tab.click("Next jay")
   expect shows_jay(edit viewer, 0)
+}
+
+type Way = pointer | key | gossip
+
+test "the view goes to a chosen jay, whichever way it's chosen" {
+  set_time_limit(8m)
+  var viewer = Viewer()
+  viewer.shake_oak()
+  viewer.pass(12s)
+  viewer.pause()
+  for _ in 0..8 { viewer.tab.scroll_by(css("canvas"), 0.0, -100.0) }
+  viewer.camera.follow(Motion { x: 480, y: 300, scale: 4 })
+
+  middle = viewer.camera.to_meadow(vec2(480, 300))
+  bodies = viewer.twin.flock.jays.map(jay => jay.body()).sorted_by(at => (at - middle).length())
+  match each(Way.pointer, :key, :gossip) {
+    :pointer => viewer.click_at(bodies[0])
+    :key => viewer.tab.press("j")
+    :gossip => viewer.tab.click(css(".gossip li:first-child button"))
+  }
+
+  id = names.find_where(name => viewer.tab.has_text(css(".mind h2"), name))
+    else panic("no jay was chosen")
+  expect shows_jay(edit viewer, JayId(id))
 }
