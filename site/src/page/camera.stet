@@ -37,9 +37,14 @@ pub fn Camera.follow(edit self, motion: Motion) {
 }
 
 // Eases toward a place that has left the middle of the window. Call it at each step.
-pub fn Camera.track(edit self, at: Vec2) {
+pub fn Camera.track(edit self, at: Vec2) { @approach(at, 0.06) }
+
+// Goes straight to where tracking this place would end.
+pub fn Camera.jump_to(edit self, at: Vec2) { @approach(at, 1) }
+
+fn Camera.approach(edit self, at: Vec2, share: F32) {
   offset = at - @center
-  @move_to(@center + (offset - limited(offset, @size() * 0.12)) * 0.06)
+  @move_to(@center + (offset - limited(offset, @size() * 0.12)) * share)
 }
 
 // The window can't be moved past the scene's edges.

@@ -27,10 +27,14 @@ pub fn resize(window: Vec2) { @camera.resize(window) }
 
 pub fn move_camera(motion: Motion) { @camera.follow(motion) }
 
-pub fn select(jay: JayId?) { @selected = jay }
+// The view follows a jay step by step, so during a pause it has to jump.
+pub fn select(jay: JayId?) {
+  @selected = jay
+  if @pace == :paused and jay is some(id) { @camera.jump_to(@world.flock.jays[id].body()) }
+}
 
 pub fn select_next() {
-  @selected = if @selected is some(jay) { (jay + 1) % jay_count } else { 0 }
+  select(if @selected is some(jay) { (jay + 1) % jay_count } else { 0 })
 }
 
 pub fn toggle_pace(chosen: Pace) {
