@@ -1,5 +1,5 @@
 import shading { vec2 }
-import test_tabs { TestColor, css }
+import test_tabs { TestColor, css, open_tab }
 import ../life/sight
 import ../life/world { World }
 import ../viewer { Viewer, is_blue, is_golden, is_red }
@@ -69,4 +69,11 @@ test "clicking a jay dims what it can't see, and clicking the grass lets it go" 
 
   viewer.click_at(vec2(10, 70))
   expect viewer.tab.count(css(".mind")) == 0
+}
+
+test "a jay's beliefs leave the meadow in view on a phone that's held sideways" {
+  tab = open_tab("/")
+  tab.resize(667, 375)
+  tab.click("Next jay")
+  expect tab.bounding_box(css(".mind")).height < 150.0
 }
