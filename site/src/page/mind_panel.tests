@@ -77,3 +77,24 @@ test "a jay's beliefs leave the meadow in view on a phone that's held sideways" 
   tab.click("Next jay")
   expect tab.bounding_box(css(".mind")).height < 150.0
 }
+
+// The view keeps a chosen jay near the middle of the window.
+test "on any screen, a full mind's cards end above the middle" {
+  set_time_limit(8m)
+  var viewer = Viewer()
+  viewer.shake_oak()
+  viewer.hurry()
+  viewer.pass(12s)
+  viewer.pause()
+  id = viewer.twin.hoard.minds.find_where(mind => mind.beliefs.size == 6)
+    else panic("no mind is full")
+  for _ in 0..=id { viewer.tab.press("j") }
+  for (short, long) in [(360, 640), (375, 667), (360, 740), (390, 844), (768, 1024), (1080, 1920)] {
+    for (width, height) in [(short, long), (long, short)] {
+      viewer.tab.resize(width, height)
+      box = viewer.tab.bounding_box(css(".mind"))
+      expect box.y + box.height < F64(height) / 2.0
+      expect not viewer.tab.overflows_horizontally(css(".mind"))
+    }
+  }
+}
