@@ -35,7 +35,13 @@ progress::-moz-progress-bar { background: var(--kind); }
 
 .pin-number { position: fixed; translate: 25% -40%; pointer-events: none; }
 
-@media (max-width: 700px) {
+@media (max-height: 450px) {
+  li { padding: 0.2rem 0.3rem; font-size: 0.72rem; line-height: 1.15; }
+  .memory b { grid-row: auto; }
+  .memory small { grid-column: span 2; font-size: inherit; }
+}
+
+@media (max-width: 700px) and (min-height: 451px) {
   header { grid-template-columns: 1fr auto; }
   .doing { grid-area: 2 / 1 / auto / span 2; }
   ol { grid-template-columns: repeat(2, 1fr); }
