@@ -1,5 +1,6 @@
+import shading { vec2 }
 import test_tabs { css, open_tab }
-import ../viewer { Viewer }
+import ../viewer { Viewer, is_holly }
 
 with test_tabs
 
@@ -30,4 +31,13 @@ test "an oak can be shaken from the keyboard" {
   viewer.pass(10s)
   hidden = viewer.twin.hoard.acorns.hiding_places().size
   expect hidden >= 5 and viewer.tab.is_visible("{hidden} hidden")
+}
+
+test "a hedge can be grown from the keyboard" {
+  set_time_limit(8m)
+  var viewer = Viewer()
+  for key in ["2", "u"] { viewer.tab.press(key) }
+  viewer.pass(1s)
+  viewer.look()
+  expect viewer.finds(viewer.camera.to_meadow(vec2(488, 300)), 0.4, is_holly)
 }
