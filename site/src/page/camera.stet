@@ -23,6 +23,13 @@ pub fn Camera.to_window(self, at: Vec2) -> Vec2 { ((at - @center) / @size() + 0.
 
 pub fn Camera.to_meadow(self, pixel: Vec2) -> Vec2 { @center + (pixel / @window - 0.5) * @size() }
 
+pub fn Camera.middle(self) -> Vec2 { @window / 2 }
+
+// The nearest pixel that's at least `margin` inside the window.
+pub fn Camera.inside(self, pixel: Vec2, margin: F32) -> Vec2 {
+  @middle() + limited(pixel - @middle(), @middle() - margin)
+}
+
 pub fn Camera.resize(edit self, window: Vec2) {
   @window = window.max(vec2(1, 1))
   @move_to(@center)

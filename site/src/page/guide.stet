@@ -24,6 +24,7 @@ pub view Guide(on.close) {
     </p>
     <h3>"Getting about"</h3>
     <p>"Scroll or pinch to zoom, and drag the grass to move. The view follows a chosen jay."</p>
+    <p>"The arrow keys move a ring that stands in for the pointer. Hold Shift to drag with it."</p>
     <shortcuts.Sheet commands={toolbar.commands}/>
     <button type="button" class="primary" on.click={on.close()}>"Back to the meadow"</button>
   </Dialog>

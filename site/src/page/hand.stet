@@ -1,4 +1,4 @@
-// What the pointer does to the world.
+// What the pointer does to the world, and the ring that stands in for it on a keyboard.
 import browser
 import shading { Vec2, vec2 }
 import extra/gestures
@@ -38,6 +38,7 @@ fn place_at(x: F64, y: F64) -> Vec2 { session.camera.to_meadow(vec2(F32(x), F32(
 
 pub fn press(event: PointerEvent) {
   if event.button != 0 { return }
+  @aim = none
   @pointers.press(event)
   @held = if @pointers.count() > 1 { :pinching } else { grab(place_at(event.x, event.y)) }
 }
@@ -90,4 +91,42 @@ fn drag(grip: Grip, from: Vec2, to: Vec2) {
     :cutting => session.cut_hedge(from + to_root, to + to_root)
     :touching(_) | :pinching => return
   }
+}
+
+// ## The ring
+
+// These are in the page's pixels. The ring shows from the first key until the pointer is pressed.
+const ring_step: F32 = 16
+var aim: Vec2? = none
+pub live ring = @aim.map(pixel => session.camera.inside(pixel, ring_step))
+
+fn show_ring() -> Vec2 {
+  pixel = @ring else session.camera.middle()
+  @aim = pixel
+  pixel
+}
+
+pub fn tap_at_ring() {
+  at = session.camera.to_meadow(show_ring())
+  tap(grab(at), at)
+}
+
+// At the window's edge, the view moves in its place.
+pub fn move_ring(heading: Vec2) {
+  wanted = show_ring() + heading * ring_step
+  pixel = session.camera.inside(wanted, ring_step)
+  @aim = pixel
+  (at, push) = (pixel.to_f64(), (pixel - wanted).to_f64())
+  session.move_camera(gestures.Motion { x: at.x, y: at.y, dx: push.x, dy: push.y })
+}
+
+pub fn drag_ring(heading: Vec2) {
+  from = session.camera.to_meadow(show_ring())
+  move_ring(heading)
+  drag(grab(from), from, session.camera.to_meadow(show_ring()))
+}
+
+pub fn zoom_at_ring(scale: F64) {
+  at = show_ring().to_f64()
+  session.move_camera(gestures.Motion { x: at.x, y: at.y, scale })
 }

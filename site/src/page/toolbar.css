@@ -20,6 +20,17 @@
 .buttons button[aria-pressed="true"] { color: white; background: var(--primary); }
 .buttons hr { width: 1px; height: auto; margin: 0.3rem 0.2rem; border: 0; background: #d9ccb0; }
 
+.ring {
+  position: fixed;
+  width: 28px;
+  height: 28px;
+  border: 3px solid white;
+  border-radius: 50%;
+  box-shadow: 0 0 0 2px var(--ink), inset 0 0 0 2px var(--ink);
+  translate: -50% -50%;
+  pointer-events: none;
+}
+
 /* A phone has room only for the icons, but a screen reader still needs the words. */
 @media (max-width: 700px) {
   .label { position: absolute; width: 1px; overflow: hidden; clip-path: inset(50%); }

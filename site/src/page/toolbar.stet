@@ -1,17 +1,34 @@
 // The buttons along the bottom of the window, and the keys that do the same.
 import browser
 import icons { Icon }
+import shading { Vec2, vec2 }
 import widgets/shortcuts { Command }
 import ./guide { Guide }
 import ./hand { Tool }
 import ./session
 
-pub type Action = choose(Tool) | shake | next_jay | leave_jay | pause | hurry | guide
+const zoom_step = 1.25
+
+pub type Action =
+  | choose(Tool)
+  | move_ring(Vec2)
+  | drag_ring(Vec2)
+  | tap
+  | zoom(F64)
+  | shake
+  | next_jay
+  | leave_jay
+  | pause
+  | hurry
+  | guide
 
 pub const commands: List<Command<Action>> = [
   Command { id: :choose(:touch), label: "Touch", keys: "1" },
   Command { id: :choose(:hedge), label: "Hedge", keys: "2" },
   Command { id: :choose(:shears), label: "Shears", keys: "3" },
+  Command { id: :tap, label: "Use the tool at the ring", keys: "u" },
+  Command { id: :zoom(zoom_step), label: "Zoom in", keys: "plus" },
+  Command { id: :zoom(1.0 / zoom_step), label: "Zoom out", keys: "-" },
   Command { id: :shake, label: "Shake the fullest oak", keys: "s" },
   Command { id: :next_jay, label: "Next jay", keys: "j" },
   Command { id: :leave_jay, label: "Leave the jay", keys: "escape" },
@@ -20,16 +37,33 @@ pub const commands: List<Command<Action>> = [
   Command { id: :guide, label: "Guide", keys: "?" },
 ]
 
+// The guide's list leaves these out. Most keyboards need Shift for a plus.
+const unlisted: List<Command<Action>> = [
+  Command { id: :zoom(zoom_step), label: "Zoom in", keys: "shift+plus" },
+  Command { id: :move_ring(vec2(-1, 0)), label: "Move left", keys: "left" },
+  Command { id: :move_ring(vec2(1, 0)), label: "Move right", keys: "right" },
+  Command { id: :move_ring(vec2(0, -1)), label: "Move up", keys: "up" },
+  Command { id: :move_ring(vec2(0, 1)), label: "Move down", keys: "down" },
+  Command { id: :drag_ring(vec2(-1, 0)), label: "Drag left", keys: "shift+left" },
+  Command { id: :drag_ring(vec2(1, 0)), label: "Drag right", keys: "shift+right" },
+  Command { id: :drag_ring(vec2(0, -1)), label: "Drag up", keys: "shift+up" },
+  Command { id: :drag_ring(vec2(0, 1)), label: "Drag down", keys: "shift+down" },
+]
+
 var listener = shortcuts.Listener()
 var shows_guide = false
 
 pub fn press_key(event: KeyEvent) {
-  if @listener.press(event, commands) is some(chosen) { perform(chosen) }
+  if @listener.press(event, commands + unlisted) is some(chosen) { perform(chosen) }
 }
 
 fn perform(chosen: Action) {
   match chosen {
     :choose(tool) => hand.choose(tool)
+    :move_ring(heading) => hand.move_ring(heading)
+    :drag_ring(heading) => hand.drag_ring(heading)
+    :tap => hand.tap_at_ring()
+    :zoom(scale) => hand.zoom_at_ring(scale)
     :shake => session.shake_fullest()
     :next_jay => session.select_next()
     :leave_jay => session.select(none)
@@ -53,6 +87,9 @@ pub view Toolbar() {
       <Button does={:guide} icon={icons.book_open}/>
     </div>
   </footer>
+  if hand.ring is some(pixel) {
+    <span class="ring" style.left="{F64(pixel.x)}px" style.top="{F64(pixel.y)}px"></span>
+  }
   if @shows_guide { <Guide on.close={@shows_guide = false}/> }
 }
 
