@@ -8,6 +8,7 @@ import ./picture/bubbles { Bubble }
 import ./picture/motes
 import ./picture/threads
 import ./picture/trees
+import ./picture/weather { Weather }
 import ./rules/acorns { Twig }
 import ./viewer {
   Viewer, is_blue, is_brown, is_golden, is_green, is_holly, is_in_the_open, is_red, is_white,
@@ -97,6 +98,21 @@ test "each jay is drawn where it is, and leaves a mound where it buries an acorn
     .filter(at => is_in_the_open(viewer.twin, at))
   expect mounds.size >= 3
   for at in mounds { expect is_brown(viewer.color_at(at)) }
+}
+
+test "earth flies as a jay digs" {
+  set_time_limit(8m)
+  var viewer = Viewer()
+  viewer.shake_oak()
+  viewer.look_when(world => plain_crumbs(world).size >= 2)
+  for at in plain_crumbs(viewer.twin) { expect is_brown(viewer.color_at(at)) }
+}
+
+fn plain_crumbs(world: World) -> List<Vec2> {
+  motes.in_the_air(world, Weather(world.time(), world.date().phase))
+    .filter(mote => mote.kind == :speck and mote.opacity == 1)
+    .map(mote => mote.center)
+    .filter(at => is_in_the_open(world, at))
 }
 
 test "a hedge grows where the pointer is dragged, and the shears cut a gap in it" {

@@ -47,6 +47,9 @@ pub fn Flock.step(edit self, seconds: F32, habitat: Habitat, edit hoard: Hoard, 
   claim hoard.acorns.sprouted == old hoard.acorns.sprouted
   claim hoard.acorns.eaten >= old hoard.acorns.eaten
 
+  // A jay takes up only a plan that it has just chosen.
+  claim before Jay.begin(_, plan) { last Outlook.choose returned plan }
+
   seconds_between_meals: F32 = if habitat.season == :winter { 11 } else { 80 }
   for id in 0..jay_count {
     if @jays[id].plan.errand is :spy(mark) { @jays[id].tail(@jays[mark].ground()) }
