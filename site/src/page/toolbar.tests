@@ -116,3 +116,22 @@ test "the keys zoom in on the ring, which pushes the view along at the window's 
   trunk = viewer.twin.wood.oaks[0].root - vec2(0, 3)
   expect is_brown(viewer.color_at(trunk)) and not is_brown(viewer.color_at(trunk + vec2(3, 0)))
 }
+
+test "holding P pauses the world once, and holding H hurries it once" {
+  tab = open_tab("/")
+  tab.key_down("p")
+  for _ in 0..3 {
+    tab.key_repeat("p")
+    expect tab.texts(css("[aria-pressed=true]")) == ["Touch", "Pause"]
+  }
+
+  tab.key_up("p")
+  expect tab.texts(css("[aria-pressed=true]")) == ["Touch", "Pause"]
+  tab.press("p")
+  expect tab.texts(css("[aria-pressed=true]")) == ["Touch"]
+
+  tab.key_down("h")
+  tab.key_repeat("h")
+  tab.key_up("h")
+  expect tab.texts(css("[aria-pressed=true]")) == ["Touch", "Hurry"]
+}
