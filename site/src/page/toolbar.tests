@@ -103,12 +103,24 @@ test "the keys can do with each tool whatever the pointer can" {
   expect viewer.tab.count(css(".ring")) == 0
 }
 
+fn strike(viewer: Viewer, key: Str, times: Int, is_held: Bool) {
+  if is_held {
+    viewer.tab.key_down(key)
+    for _ in 1..times { viewer.tab.key_repeat(key) }
+    viewer.tab.key_up(key)
+  } else {
+    for _ in 0..times { viewer.tab.press(key) }
+  }
+}
+
 test "the keys zoom in on the ring, which pushes the view along at the window's edge" {
   set_time_limit(8m)
   var viewer = Viewer()
-  for key in ["+", "+", "+", "-"] { viewer.tab.press(key) }
+  is_held = each(false, true)
+  strike(viewer, "+", 4, is_held)
+  strike(viewer, "-", 2, is_held)
   viewer.camera.follow(Motion { x: 480, y: 300, scale: 1.25 * 1.25 })
-  for _ in 0..39 { viewer.tab.press("left") }
+  strike(viewer, "left", 39, is_held)
   viewer.camera.follow(Motion { x: 16, y: 300, dx: 160 })
   expect ring_pixel(viewer) == vec2(16, 300)
 
@@ -134,4 +146,28 @@ test "holding P pauses the world once, and holding H hurries it once" {
   tab.key_repeat("h")
   tab.key_up("h")
   expect tab.texts(css("[aria-pressed=true]")) == ["Touch", "Hurry"]
+}
+
+// Enter clicks the button that has the focus, and the browser does that again at each repeat.
+test "no key switches a button on or off by repeating" {
+  tab = open_tab("/")
+  for button in tab.texts(css(".buttons [aria-pressed]")) {
+    for key in ["enter"] + commands.map(command => command.keys.replace("plus", "+")) {
+      tab.focus(button)
+      tab.key_down(key)
+      switched_on = tab.texts(css("[aria-pressed=true]"))
+      for _ in 0..2 {
+        tab.key_repeat(key)
+        expect tab.texts(css("[aria-pressed=true]")) == switched_on
+      }
+
+      tab.key_up(key)
+      tab.press("escape")
+    }
+  }
+
+  for is_on in ["true", "false"] {
+    tab.press_in("Pause", "enter")
+    expect tab.attribute("Pause", "aria-pressed") == is_on
+  }
 }
