@@ -22,6 +22,9 @@ pub type Action =
   | hurry
   | guide
 
+// Doing one of these again undoes it, so a key that's held mustn't repeat it.
+fn Action.is_toggle(self) -> Bool { self is :pause | :hurry }
+
 pub const commands: List<Command<Action>> = [
   Command { id: :choose(:touch), label: "Touch", keys: "1" },
   Command { id: :choose(:hedge), label: "Hedge", keys: "2" },
@@ -54,7 +57,8 @@ var listener = shortcuts.Listener()
 var shows_guide = false
 
 pub fn press_key(event: KeyEvent) {
-  if @listener.press(event, commands + unlisted) is some(chosen) { perform(chosen) }
+  chosen = @listener.press(event, commands + unlisted) else return
+  if not (event.repeat and chosen.is_toggle()) { perform(chosen) }
 }
 
 fn perform(chosen: Action) {

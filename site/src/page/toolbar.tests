@@ -148,7 +148,7 @@ test "holding P pauses the world once, and holding H hurries it once" {
   expect tab.texts(css("[aria-pressed=true]")) == ["Touch", "Hurry"]
 }
 
-// Enter clicks the button that has the focus, and the browser does that again at each repeat.
+// Enter clicks the button that has the focus.
 test "no key switches a button on or off by repeating" {
   tab = open_tab("/")
   for button in tab.texts(css(".buttons [aria-pressed]")) {
