@@ -1,5 +1,5 @@
 import test_tabs { css }
-import ../viewer { Viewer, is_holly }
+import ../viewer { Viewer, is_blue, is_holly }
 
 with test_tabs
 
@@ -32,6 +32,28 @@ test "a pinch over a hedge doesn't cut it down" {
   viewer.pass(1s)
   viewer.look()
   expect viewer.finds(on_hedge, 0.6, is_holly)
+}
+
+// Any shake would have sent the jays elsewhere by now. Call `look` first.
+fn expect_as_twin(viewer: Viewer) {
+  expect viewer.tab.is_visible("{viewer.twin.hoard.acorns.hiding_places().size} hidden")
+  jays = viewer.twin.flock.jays
+  alone = jays.filter(jay => jays.count(other => (other.body() - jay.body()).length() < 7) == 1)
+  expect alone.size >= 3
+  for jay in alone {
+    expect viewer.finds(jay.body(), 1.2, is_blue) or viewer.finds(jay.body(), 0.5, is_blue)
+  }
+}
+
+test "a pinch that begins on an oak or a jay leaves both alone" {
+  set_time_limit(8m)
+  var viewer = Viewer()
+  pinch(viewer, [viewer.twin.wood.oaks[0].crown(), on_grass])
+  pinch(viewer, [viewer.twin.flock.jays[5].body(), on_grass])
+  expect viewer.tab.count(css(".mind")) == 0
+  viewer.pass(10s)
+  viewer.look()
+  expect_as_twin(viewer)
 }
 
 test "a pinch changes nothing in the world, whatever the tool and wherever it reaches" {
