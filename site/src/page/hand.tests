@@ -56,19 +56,55 @@ test "a pinch that begins on an oak or a jay leaves both alone" {
   expect_as_twin(viewer)
 }
 
-test "a pinch changes nothing in the world, whatever the tool and wherever it reaches" {
+test "a pinch changes nothing in the world, whatever the tool and wherever each finger lands" {
   set_time_limit(8m)
   var viewer = hedged_viewer()
   viewer.tab.click(each("Touch", "Hedge", "Shears"))
-  for at in [on_hedge, viewer.twin.wood.oaks[0].crown(), viewer.twin.flock.jays[5].body()] {
-    for last in 0..2 { pinch(viewer, [on_grass, at], last: last) }
+  places = [on_grass, on_hedge, viewer.twin.wood.oaks[0].crown(), viewer.twin.flock.jays[5].body()]
+  for first in places {
+    for second in places.filter(at => at != first) {
+      for last in 0..2 { pinch(viewer, [first, second], last: last) }
+    }
   }
 
   expect viewer.tab.count(css(".mind")) == 0
   viewer.pass(9s)
   viewer.look()
   expect viewer.finds(on_hedge, 0.6, is_holly) and not viewer.finds(on_grass, 0.6, is_holly)
-  expect viewer.tab.is_visible("{viewer.twin.hoard.acorns.hiding_places().size} hidden")
+  expect_as_twin(viewer)
+}
+
+test "one finger shakes an oak by a tap or a drag, and the mouse does as it's pressed" {
+  set_time_limit(8m)
+  var viewer = Viewer()
+  crowns = viewer.twin.wood.oaks.map(oak => oak.crown())
+  viewer.finger_down(1, crowns[0])
+  viewer.tab.finger_up()
+  viewer.twin.shake(0, 1)
+
+  viewer.finger_down(1, crowns[1])
+  viewer.finger_move(1, crowns[1] + vec2(4, 0))
+  viewer.tab.finger_up()
+  for force in [F32(1), 0.6] { viewer.twin.shake(1, force) }
+
+  viewer.point_at(crowns[3])
+  viewer.tab.pointer_down()
+  viewer.twin.shake(3, 1)
+  viewer.pass(10s)
+  viewer.look()
+  expect_as_twin(viewer)
+}
+
+test "a tap picks the jay that the finger landed on, even if it has flown on" {
+  set_time_limit(8m)
+  var viewer = Viewer()
+  viewer.shake_oak()
+  landed_at = viewer.twin.flock.jays[5].body()
+  viewer.finger_down(1, landed_at)
+  viewer.pass(6s)
+  expect viewer.twin.flock.jay_near(landed_at) != 5 and viewer.tab.count(css(".mind")) == 0
+  viewer.tab.finger_up()
+  expect viewer.tab.has_text(css(".mind h2"), "Juniper")
 }
 
 test "a drag goes on with the tool that it began with" {
