@@ -13,8 +13,9 @@ pub table Tool | hint: Str {
 
 type Thing = grass | oak(Int) | jay(JayId)
 
-// What a gesture is for. That's settled at the press, and only a second finger changes it.
-type Grip = touching(Thing) | planting | cutting | pinching
+// What a gesture is for. That's settled at the press, and only a second finger changes it. So
+// a finger is only `poised` to touch something until it taps or drags, since it may begin a pinch.
+type Grip = poised(Thing) | touching(Thing) | planting | cutting | pinching
 
 // A bush's leaves are about this far above its root, and it's those that the viewer points at.
 const to_root = vec2(0, 2)
@@ -40,15 +41,21 @@ pub fn press(event: PointerEvent) {
   if event.button != 0 { return }
   @aim = none
   @pointers.press(event)
-  @held = if @pointers.count() > 1 { :pinching } else { grab(place_at(event.x, event.y)) }
+  @held = if @pointers.count() > 1 { :pinching } else { reach(place_at(event.x, event.y)) }
+  if not event.touch { @held = grab(@held) }
 }
 
-// A jay is chosen at the press, since it may have flown on by the time that the pointer is lifted.
-fn grab(at: Vec2) -> Grip {
-  if @tool == :hedge { return :planting }
-  if @tool == :shears { return :cutting }
+// A jay is singled out at the press, since it may have flown on by the time that a finger lifts.
+fn reach(at: Vec2) -> Grip {
+  match @tool {
+    :touch => :poised(thing_at(at))
+    :hedge => :planting
+    :shears => :cutting
+  }
+}
 
-  thing = thing_at(at)
+fn grab(grip: Grip) -> Grip {
+  :poised(thing) = grip else return grip
   if thing is :jay(jay) { session.select(jay) }
   if thing is :oak(oak) { session.shake(oak, 1) }
   :touching(thing)
@@ -62,6 +69,7 @@ fn thing_at(at: Vec2) -> Thing {
 pub fn move(event: PointerEvent) {
   @hovered = thing_at(place_at(event.x, event.y))
   motion = @pointers.move(event) else return
+  @held = grab(@held)
   if @held is :pinching | :touching(:grass) {
     session.move_camera(motion)
   } else {
@@ -75,7 +83,7 @@ pub fn turn_wheel(event: PointerEvent) {
 }
 
 pub fn lift(event: PointerEvent) {
-  if @pointers.lift(event) { tap(@held, place_at(event.x, event.y)) }
+  if @pointers.lift(event) { tap(grab(@held), place_at(event.x, event.y)) }
 }
 
 pub fn cancel(event: PointerEvent) { @pointers.cancel(event) }
@@ -89,7 +97,7 @@ fn drag(grip: Grip, from: Vec2, to: Vec2) {
     :touching(:oak(oak)) => session.shake(oak, (to - from).dot(vec2(0.15, 0.1)))
     :planting => session.plant_hedge(from + to_root, to + to_root)
     :cutting => session.cut_hedge(from + to_root, to + to_root)
-    :touching(_) | :pinching => return
+    :poised(_) | :touching(_) | :pinching => return
   }
 }
 
@@ -108,7 +116,7 @@ fn show_ring() -> Vec2 {
 
 pub fn tap_at_ring() {
   at = session.camera.to_meadow(show_ring())
-  tap(grab(at), at)
+  tap(grab(reach(at)), at)
 }
 
 // At the window's edge, the view moves in its place.
@@ -123,7 +131,7 @@ pub fn move_ring(heading: Vec2) {
 pub fn drag_ring(heading: Vec2) {
   from = session.camera.to_meadow(show_ring())
   move_ring(heading)
-  drag(grab(from), from, session.camera.to_meadow(show_ring()))
+  drag(grab(reach(from)), from, session.camera.to_meadow(show_ring()))
 }
 
 pub fn zoom_at_ring(scale: F64) {
