@@ -1,6 +1,6 @@
 // Helpers for the tests that open the page and look at it.
 import shading { Vec2, vec2 }
-import test_tabs { BrowserTab, TestColor, css, open_blank_tab, wait }
+import test_tabs { BoundingBox, BrowserTab, TestColor, css, open_blank_tab, wait }
 import ./life/trials { run_for }
 import ./life/world { World }
 import ./page/camera { Camera }
@@ -30,6 +30,11 @@ pub fn Viewer.new() -> Viewer {
 pub fn Viewer.pass(edit self, time: Duration) {
   wait(time)
   run_for(edit @twin, time * @pace.speed)
+}
+
+pub fn Viewer.resize(edit self, width: Int, height: Int) {
+  @tab.resize(width, height)
+  @camera.resize(vec2(F32(width), F32(height)))
 }
 
 pub fn Viewer.pause(edit self) {
@@ -87,6 +92,13 @@ pub fn is_in_the_open(world: World, at: Vec2) -> Bool {
     and world.wood.oaks.all(
       oak => at.y > oak.root.y + 1 or (oak.crown() - at).length() > oak.radius() * 1.6
     )
+}
+
+// Whether all of this box is in the window, below a chosen jay's cards and above the buttons.
+pub fn Viewer.is_clear(self, box: BoundingBox) -> Bool {
+  (cards, buttons) = (@tab.bounding_box(css(".mind")), @tab.bounding_box(css(".buttons")))
+  0.0 <= box.x <= @tab.bounding_box(css("canvas")).width - box.width
+    and cards.y + cards.height <= box.y <= buttons.y - box.height
 }
 
 pub fn Viewer.point_at(self, at: Vec2) {

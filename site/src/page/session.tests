@@ -1,5 +1,5 @@
 import shading { vec2 }
-import test_tabs { css }
+import test_tabs { BoundingBox, css }
 import ../life/characters { names }
 import ../viewer { Viewer, is_blue }
 
@@ -16,12 +16,35 @@ fn shows_jay(edit viewer: Viewer, id: JayId) -> Bool {
 test "on a phone, the view goes to a jay that's chosen during a pause" {
   set_time_limit(8m)
   var viewer = Viewer()
-  viewer.tab.resize(360, 740)
-  viewer.camera.resize(vec2(360, 740))
+  viewer.resize(360, 740)
   viewer.pass(500ms)
   viewer.pause()
   viewer.tab.click("Next jay")
   expect shows_jay(edit viewer, 0)
+}
+
+fn is_uncovered(viewer: Viewer, id: JayId) -> Bool {
+  body = viewer.twin.flock.jays[id].body()
+  (low, high) =
+    (viewer.camera.to_window(body - 3).to_f64(), viewer.camera.to_window(body + 3).to_f64())
+  viewer.is_clear(BoundingBox { x: low.x, y: low.y, width: high.x - low.x, height: high.y - low.y })
+}
+
+fn paused_phone() -> Viewer {
+  var viewer = Viewer()
+  viewer.resize(390, 780)
+  viewer.pass(35s)
+  viewer.pause()
+  viewer
+}
+
+test "on a phone, Burdock shows between its cards and the buttons" {
+  set_time_limit(8m)
+  var viewer = paused_phone()
+  for _ in 0..9 { viewer.tab.press("j") }
+  expect viewer.tab.has_text(css(".mind h2"), "Burdock")
+  expect shows_jay(edit viewer, 8)
+  expect is_uncovered(viewer, 8)
 }
 
 type Way = pointer | key | gossip
