@@ -1,4 +1,6 @@
 import test_tabs { css }
+import ../life/world { World, steps_per_second }
+import ../rules/acorns { jay_count }
 import ../viewer { Viewer, is_brown }
 
 test "zooming keeps the same place under the pointer" {
@@ -22,6 +24,57 @@ test "tracking brings a jay in the far corner into view" {
   for _ in 0..120 { camera.track(meadow.size) }
   at = camera.to_window(meadow.size)
   expect 0 < at.x < 960 and 0 < at.y < 600
+}
+
+// Any window, at any zoom, with cards that reach as far down as its middle.
+data Screen { width: u8, height: u8, cards: u8, zoom: u8, looks_at: (u8, u8) }
+
+fn Screen.window(self) -> Vec2 { vec2(F32(@width) * 8, F32(@height) * 4) + 360 }
+
+fn Screen.top(self) -> F32 { @window().y / 2 * (1 - F32(@cards) / 300) }
+
+fn Screen.bottom(self) -> F32 { @window().y - 55 }
+
+fn Screen.camera(self) -> Camera {
+  var camera = Camera()
+  camera.resize(@window())
+  at = (vec2(F32(@looks_at.0), F32(@looks_at.1)) / 255 * @window()).to_f64()
+  camera.follow(Motion { x: at.x, y: at.y, scale: 1.0 + F64(@zoom) / 85.0 })
+  camera
+}
+
+// A jay reaches 3 paces from the middle of its body.
+fn Screen.shows(self, camera: Camera, body: Vec2) -> Bool {
+  [body - 3, body + 3]
+    .map(corner => camera.to_window(corner))
+    .all(pixel => 0 <= pixel.x <= @window().x and @top() <= pixel.y <= @bottom())
+}
+
+// A jay can perch well beyond the meadow's edges.
+fn perch(x: u8, y: u8) -> Vec2 { vec2(F32(x) - 35, F32(y) / 2 - 45) }
+
+test "the view catches up with a jay anywhere, and has it in the clear" (
+  screen: Screen,
+  x: u8,
+  y: u8,
+) {
+  var jumped = screen.camera(), eased = screen.camera()
+  jumped.jump_to(perch(x, y))
+  for _ in 0..2 * steps_per_second { eased.track(perch(x, y)) }
+  expect screen.shows(jumped, perch(x, y)) and screen.shows(eased, perch(x, y))
+}
+
+test "once the view has caught up, a jay can't fly out of the clear" {
+  screen = Screen { width: 4, height: 105, cards: 60, zoom: each(0, 255), looks_at: (0, 0) }
+  var world = World(), camera = screen.camera()
+  for id in 0..jay_count {
+    for step in 0..12 * steps_per_second {
+      world.step()
+      body = world.flock.jays[id].body()
+      camera.track(body)
+      if step >= 2 * steps_per_second { expect screen.shows(camera, body) }
+    }
+  }
 }
 
 test "the wheel zooms in on the great oak" with test_tabs {
