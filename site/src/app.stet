@@ -2,8 +2,10 @@
 import browser
 import gpu
 import graphics
+import page
 import shading { vec2 }
 import ./life/flock { Flock }
+import ./page/camera { Band }
 import ./page/hand
 import ./page/masthead { Gossip, Masthead }
 import ./page/mind_panel { MindPanel }
@@ -41,12 +43,19 @@ task play {
   loop {
     now = await Window.next_frame()
     graphics.resize_to_display(canvas)
-    session.resize(vec2(F32(canvas.client_width), F32(canvas.client_height)))
+    session.resize(vec2(F32(canvas.client_width), F32(canvas.client_height)), clear_part())
     session.advance((now - last_frame) / 1000.0)
     selected = session.selected.map(id => session.world.flock.jays[id])
     scene.draw(canvas, session.world, session.camera.visible(), selected)
     last_frame = now
   }
+}
+
+// The cards are as tall as their words make them, so this is measured on each frame.
+fn clear_part() -> Band {
+  buttons = page.rect(".buttons") else panic("the buttons always show")
+  top = if page.rect(".mind") is some(cards) { cards.y + cards.height } else { 0.0 }
+  Band { top: F32(top), bottom: F32(buttons.y) }
 }
 
 view Page() {

@@ -3,7 +3,7 @@ import shading { Vec2, vec2 }
 import test_tabs { BoundingBox, BrowserTab, TestColor, css, open_blank_tab, wait }
 import ./life/trials { run_for }
 import ./life/world { World }
-import ./page/camera { Camera }
+import ./page/camera { Band, Camera }
 import ./page/session { Pace }
 import ./picture/weather { Weather }
 
@@ -34,7 +34,19 @@ pub fn Viewer.pass(edit self, time: Duration) {
 
 pub fn Viewer.resize(edit self, width: Int, height: Int) {
   @tab.resize(width, height)
-  @camera.resize(vec2(F32(width), F32(height)))
+  @measure()
+}
+
+// Tells the twin's camera how the page is laid out now.
+pub fn Viewer.measure(edit self) {
+  window = @tab.bounding_box(css("canvas"))
+  var clear = Band { top: 0, bottom: F32(@tab.bounding_box(css(".buttons")).y) }
+  if @tab.count(css(".mind")) > 0 {
+    cards = @tab.bounding_box(css(".mind"))
+    clear.top = F32(cards.y + cards.height)
+  }
+
+  @camera.resize(vec2(F32(window.width), F32(window.height)), clear)
 }
 
 pub fn Viewer.pause(edit self) {

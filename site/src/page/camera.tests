@@ -13,7 +13,7 @@ test "zooming keeps the same place under the pointer" {
 
 test "a phone can be dragged to the edge of the meadow, and no further" {
   var camera = Camera()
-  camera.resize(vec2(390, 800))
+  camera.resize(vec2(390, 800), Band { top: 0, bottom: 745 })
   camera.follow(Motion { x: 200, y: 400, dx: 9000, dy: 50 })
   expect (camera.visible().top_left - vec2(-3, -28)).length() < 0.001
 }
@@ -37,7 +37,7 @@ fn Screen.bottom(self) -> F32 { @window().y - 55 }
 
 fn Screen.camera(self) -> Camera {
   var camera = Camera()
-  camera.resize(@window())
+  camera.resize(@window(), Band { top: @top(), bottom: @bottom() })
   at = (vec2(F32(@looks_at.0), F32(@looks_at.1)) / 255 * @window()).to_f64()
   camera.follow(Motion { x: at.x, y: at.y, scale: 1.0 + F64(@zoom) / 85.0 })
   camera
@@ -75,6 +75,41 @@ test "once the view has caught up, a jay can't fly out of the clear" {
       if step >= 2 * steps_per_second { expect screen.shows(camera, body) }
     }
   }
+}
+
+test "a zoom about any point keeps a chosen jay in the clear" (
+  screen: Screen,
+  x: u8,
+  y: u8,
+  zooms: List<(u8, u8, u8)>,
+) {
+  var camera = screen.camera()
+  camera.jump_to(perch(x, y))
+  for (across, down, amount) in zooms {
+    camera.follow(Motion {
+      x: F64(across) * 8.0,
+      y: F64(down) * 4.0,
+      scale: (F64(amount) + 0.5) / 64.0,
+    })
+
+    expect screen.shows(camera, perch(x, y))
+  }
+}
+
+test "the view passes the scene's top only as far as a jay needs, and not at all without one" (
+  screen: Screen,
+  x: u8,
+  y: u8,
+) {
+  var camera = screen.camera()
+  camera.jump_to(perch(x, y))
+  camera.follow(Motion { x: 0, y: 0, dy: 9000 })
+  if camera.visible().top_left.y < -28.01 {
+    expect (camera.to_meadow(vec2(0, screen.top())).y + 6 - perch(x, y).y).abs() < 1.2
+  }
+
+  camera.leave_jay()
+  expect (camera.visible().top_left.y + 28).abs() < 0.01
 }
 
 test "the wheel zooms in on the great oak" with test_tabs {

@@ -4,7 +4,7 @@ import extra/gestures { Motion }
 import ../life/crop
 import ../life/world { World, step_seconds }
 import ../rules/acorns { JayId, jay_count }
-import ./camera { Camera }
+import ./camera { Band, Camera }
 
 // A hidden tab gets no frames, and the world shouldn't leap ahead when it comes back.
 const longest_frame = 0.3
@@ -23,14 +23,23 @@ pub var pace = Pace.usual
 // Starting part of a step ahead keeps a screen of 60 frames a second at one step for each frame.
 var unspent_seconds = step_seconds / 4.0
 
-pub fn resize(window: Vec2) { @camera.resize(window) }
+pub fn resize(window: Vec2, clear: Band) {
+  if window == @camera.window and clear == @camera.clear { return }
+  showed_jay = @camera.shows_jay()
+  @camera.resize(window, clear)
+  if @pace == :paused and showed_jay { @camera.uncover_jay() }
+}
 
 pub fn move_camera(motion: Motion) { @camera.follow(motion) }
 
 // The view follows a jay step by step, so during a pause it has to jump.
 pub fn select(jay: JayId?) {
   @selected = jay
-  if @pace == :paused and jay is some(id) { @camera.jump_to(@world.flock.jays[id].body()) }
+  match jay.map(id => @world.flock.jays[id].body()) {
+    none => @camera.leave_jay()
+    some(at) if @pace == :paused => @camera.jump_to(at)
+    some(at) => @camera.track(at)
+  }
 }
 
 pub fn select_next() {
@@ -39,6 +48,7 @@ pub fn select_next() {
 
 pub fn toggle_pace(chosen: Pace) {
   @pace = if @pace == chosen { :usual } else { chosen }
+  if @pace == :paused { @camera.uncover_jay() }
 }
 
 pub fn shake(oak: Int, force: F32) { @world.shake(oak, force) }

@@ -8,6 +8,7 @@ with test_tabs
 // Whether the view is where it would come to rest, if it had been following this jay.
 fn shows_jay(edit viewer: Viewer, id: JayId) -> Bool {
   body = viewer.twin.flock.jays[id].body()
+  viewer.measure()
   for _ in 0..600 { viewer.camera.track(body) }
   viewer.look()
   viewer.finds(body, 0.6, is_blue) and viewer.finds(body, 0.6, color => color.r > 100)
@@ -41,10 +42,34 @@ fn paused_phone() -> Viewer {
 test "on a phone, Burdock shows between its cards and the buttons" {
   set_time_limit(8m)
   var viewer = paused_phone()
-  for _ in 0..9 { viewer.tab.press("j") }
+  for id in 0..9 {
+    viewer.tab.press("j")
+    viewer.camera.jump_to(viewer.twin.flock.jays[id].body())
+  }
+
   expect viewer.tab.has_text(css(".mind h2"), "Burdock")
   expect shows_jay(edit viewer, 8)
   expect is_uncovered(viewer, 8)
+
+  // It stays there when the phone is turned on its side.
+  viewer.resize(780, 390)
+  expect shows_jay(edit viewer, 8) and is_uncovered(viewer, 8)
+}
+
+test "a pause finds a jay that the view hasn't caught up with" {
+  set_time_limit(8m)
+  var viewer = Viewer()
+  viewer.resize(360, 740)
+  viewer.pass(500ms)
+  body = viewer.twin.flock.jays[0].body()
+  expect viewer.camera.to_window(body).x > 360
+  viewer.tab.press("j")
+  viewer.pause()
+  viewer.look()
+  viewer.camera.track(body)
+  viewer.measure()
+  viewer.camera.uncover_jay()
+  expect viewer.finds(body, 0.6, color => color.r > 100) and is_uncovered(viewer, 0)
 }
 
 type Way = pointer | key | gossip
