@@ -17,6 +17,7 @@ import ./viewer {
 with test_tabs
 
 const open_grass = vec2(95, 84)
+const top_of_sky: F32 = -28
 
 test "a browser with no GPU is told what it needs" {
   expect open_tab("/").is_visible("This page needs WebGPU.")
@@ -34,7 +35,7 @@ test "the meadow has a sky and a pond, is white in winter and is green in spring
   viewer.pass(21s)
   viewer.look()
   expect is_white(viewer.color_at(open_grass))
-  flakes = List.filled_by(420, seed => motes.snowflake(seed, viewer.weather()))
+  flakes = List.filled_by(420, seed => motes.snowflake(seed, viewer.weather(), top_of_sky))
   against_the_hills = flakes.filter(
     flake => flake.radius > 0.3 and -14 < flake.center.y < -6 and 0 < flake.center.x < 180
   )
@@ -70,7 +71,7 @@ test "an oak has a trunk, a crown and a shadow, and a click brings its acorns do
 
   viewer.pass(500ms)
   viewer.look()
-  leaves = motes.in_the_air(viewer.twin, viewer.weather()).filter(mote => {
+  leaves = motes.in_the_air(viewer.twin, viewer.weather(), top_of_sky).filter(mote => {
     mote.kind == :leaf
       and mote.opacity == 1
       and viewer.twin.wood.oak_under(mote.center) is none
@@ -109,7 +110,7 @@ test "earth flies as a jay digs" {
 }
 
 fn plain_crumbs(world: World) -> List<Vec2> {
-  motes.in_the_air(world, Weather(world.time(), world.date().phase))
+  motes.in_the_air(world, Weather(world.time(), world.date().phase), top_of_sky)
     .filter(mote => mote.kind == :speck and mote.opacity == 1)
     .map(mote => mote.center)
     .filter(at => is_in_the_open(world, at))

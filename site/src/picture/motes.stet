@@ -1,8 +1,8 @@
 // Small things in the air: leaves, snow, flying earth and butterflies. None has any state of its
 // own, since the time says where each one is.
 import shading {
-  Quad, Rgb, Rgba, Vec2, abs, direction, fract, mix, noise, random, sin, smoothstep, srgb, vec2,
-  white,
+  Quad, Rgb, Rgba, Vec2, abs, direction, fract, mix, modulo, noise, random, sin, smoothstep, srgb,
+  vec2, white,
 }
 import ../life/jay { Jay }
 import ../life/meadow
@@ -15,6 +15,7 @@ import ./trees
 import ./weather { Weather }
 
 const snowflakes = 420
+const snow_height: F32 = 122  // This is a little more than any window shows.
 const butterflies = 9
 const brimstone = srgb(0xfff07a)
 
@@ -31,7 +32,8 @@ pub data Mote {
   width: F32 = 1,
 }
 
-pub fn in_the_air(world: World, weather: Weather) -> List<Mote> {
+// `top` is the y of the window's top edge.
+pub fn in_the_air(world: World, weather: Weather, top: F32) -> List<Mote> {
   var motes = List<Mote>()
   for rustle in world.wood.rustles {
     for leaf in 0..4 {
@@ -42,7 +44,7 @@ pub fn in_the_air(world: World, weather: Weather) -> List<Mote> {
   for oak in world.wood.fruitful() { add_leaf_fall(edit motes, oak, weather) }
   for jay in world.flock.jays.filter(jay => jay.is_digging()) { add_earth(edit motes, jay) }
   if weather.snow > 0 {
-    motes.append(List.filled_by(snowflakes, seed => snowflake(seed, weather)))
+    motes.append(List.filled_by(snowflakes, seed => snowflake(seed, weather, top)))
   }
 
   if weather.bloom > 0 {
@@ -100,13 +102,15 @@ fn add_earth(edit motes: List<Mote>, jay: Jay) {
   }
 }
 
-pub fn snowflake(seed: Int, weather: Weather) -> Mote {
+// A flake that falls out of the window comes in again at the top, wherever the view has gone.
+pub fn snowflake(seed: Int, weather: Weather, top: F32) -> Mote {
   nearness = random(seed * 3)
   x = random(seed * 3 + 1) * 280 - 50 + sin(weather.time * 0.9 + nearness * 70) * 2
-  y = fract(random(seed * 3 + 2) + weather.time * (0.03 + nearness * 0.04)) * 122 - 30
+  y = fract(random(seed * 3 + 2) + weather.time * (0.03 + nearness * 0.04)) * snow_height - 30
+  start = top - 2
   Mote {
     kind: :speck,
-    center: vec2(x, y),
+    center: vec2(x, start + modulo(y - start, snow_height)),
     radius: 0.18 + nearness * 0.25,
     color: white,
     opacity: weather.snow,

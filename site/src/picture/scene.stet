@@ -77,7 +77,7 @@ fn draw_hidden_jays(edit pass: RenderPass, world: World, weather: Weather, pixel
 
 fn draw_motes(edit pass: RenderPass, world: World, weather: Weather, pixel_size: F32) {
   pass.draw_quads(
-    gpu.Buffer.of(motes.in_the_air(world, weather)),
+    gpu.Buffer.of(motes.in_the_air(world, weather, pass.camera.top_left.y)),
     :premultiplied,
     mote => mote.quad(),
     (pixel, mote) => mote.color_at(pixel.position_2d(), pixel_size),
