@@ -33,7 +33,8 @@ progress::-moz-progress-bar { background: var(--kind); }
   font-weight: bold;
 }
 
-.pin-number { position: fixed; translate: 25% -40%; pointer-events: none; }
+/* pin_numbers.stet spaces these by their size in pixels. One at the bottom shows over the hint. */
+.pin-number { position: fixed; z-index: 1; width: 18px; height: 18px; translate: -50% -50%; pointer-events: none; }
 
 @media (max-height: 450px) {
   li { padding: 0.2rem 0.3rem; font-size: 0.72rem; line-height: 1.15; }

@@ -2,18 +2,20 @@
 import icons { Icon }
 import ../life/characters { names }
 import ../life/insight { Insight, insights }
-import ../picture/minds_eye { to_pin_head }
 import ../rules/acorns { JayId }
 import ../rules/mind { capacity }
+import ./pin_numbers
 import ./session
 import ./wording
 
 pub view MindPanel(id: JayId) {
   live jay = session.world.flock.jays[id]
   live known = insights(session.world, id)
+  live places =
+    pin_numbers.place(@known.map(insight => insight.believed_at()), @jay.body(), session.camera)
 
   for index, insight in @known key index {
-    at = session.camera.to_window(insight.believed_at() + to_pin_head * 1.55).to_f64()
+    at = @places[index].to_f64()
     <span
       class="pin-number {insight.kind.name}"
       aria-hidden="true"

@@ -2,6 +2,7 @@ import shading { vec2 }
 import test_tabs { TestColor, css, open_tab }
 import ../life/sight
 import ../life/world { World }
+import ../picture/minds_eye { to_pin_head }
 import ../viewer { Viewer, is_blue, is_golden, is_red }
 
 with test_tabs

@@ -1,7 +1,8 @@
 import shading { vec2 }
 import test_tabs { BoundingBox, css }
 import ../life/characters { names }
-import ../viewer { Viewer, is_blue }
+import ../life/meadow { center_of }
+import ../viewer { Viewer, frame_time, is_blue }
 
 with test_tabs
 
@@ -54,6 +55,37 @@ test "on a phone, Burdock shows between its cards and the buttons" {
   // It stays there when the phone is turned on its side.
   viewer.resize(780, 390)
   expect shows_jay(edit viewer, 8) and is_uncovered(viewer, 8)
+}
+
+test "on a phone, each jay in turn is in the clear, with a number for each of its beliefs" {
+  set_time_limit(8m)
+  var viewer = paused_phone(), out_of_view = 0
+  for id in 0..jay_count {
+    viewer.tab.press("j")
+    viewer.camera.jump_to(viewer.twin.flock.jays[id].body())
+    viewer.pass(frame_time)
+    viewer.measure()
+    viewer.camera.uncover_jay()
+    expect is_uncovered(viewer, id)
+
+    beliefs = viewer.twin.hoard.minds[id].beliefs
+    expect viewer.tab.texts(css(".pin-number"))
+      == List.filled_by(beliefs.size, index => "{index + 1}")
+    if beliefs.is_empty() { continue }
+    boxes = viewer.tab.bounding_boxes(css(".pin-number"))
+    for index, box in boxes {
+      expect viewer.is_clear(box)
+      pin = viewer.camera.to_window(center_of(beliefs[index].spot) - vec2(0, 6)).to_f64()
+      if viewer.is_clear(BoundingBox { x: pin.x, y: pin.y - 10.0, width: 26, height: 24 }) {
+        expect (box.x - pin.x).abs() < 9.0 and (box.y - pin.y).abs() < 9.0
+      } else {
+        out_of_view += 1
+        expect boxes.count(other => other.overlaps(box)) == 1
+      }
+    }
+  }
+
+  expect out_of_view >= 10
 }
 
 test "a pause finds a jay that the view hasn't caught up with" {
