@@ -20,6 +20,8 @@ pub type Hedges { pub readonly bushes: List<Bush> = [] }
 
 pub fn Hedges.new() -> Hedges { Hedges {} }
 
+pub fn Hedges.standing(self) -> Int { @bushes.count(bush => not bush.is_cut) }
+
 pub fn Hedges.plant(edit self, from: Vec2, to: Vec2) {
   steps = (distance(from, to) * 4).to_int_clamped(1, 2000)
   for step in 0..=steps { @plant_bush(from.mix(to, F32(step) / F32(steps))) }

@@ -4,12 +4,7 @@ import shading { Vec2, vec2 }
 import extra/gestures
 import ../rules/acorns { JayId }
 import ./session
-
-pub table Tool | hint: Str {
-  touch        | "Shake an oak for its acorns, or pick a jay to read its mind."
-  hedge        | "Drag to grow a hedge. No jay can see through it."
-  shears       | "Drag over a hedge to cut it down."
-}
+import ./tools { Tool }
 
 type Thing = grass | oak(Int) | jay(JayId)
 
@@ -20,11 +15,10 @@ type Grip = poised(Thing) | touching(Thing) | planting | cutting | pinching
 // A bush's leaves are about this far above its root, and it's those that the viewer points at.
 const to_root = vec2(0, 2)
 
-pub var tool = Tool.touch
 var pointers = gestures.Pointers.new()
 var held = Grip.touching(:grass)
 var hovered = Thing.grass
-pub live cursor = cursor_for(@tool, @hovered)
+pub live cursor = cursor_for(tools.tool, @hovered)
 
 table cursor_for(chosen: Tool, thing: Thing) -> Literal {
   :touch | :jay(_) => "pointer"
@@ -32,8 +26,6 @@ table cursor_for(chosen: Tool, thing: Thing) -> Literal {
   :touch | :grass  => "default"
   _      | _       => "crosshair"
 }
-
-pub fn choose(chosen: Tool) { @tool = chosen }
 
 fn place_at(x: F64, y: F64) -> Vec2 { session.camera.to_meadow(vec2(F32(x), F32(y))) }
 
@@ -47,7 +39,7 @@ pub fn press(event: PointerEvent) {
 
 // A jay is singled out at the press, since it may have flown on by the time that a finger lifts.
 fn reach(at: Vec2) -> Grip {
-  match @tool {
+  match tools.tool {
     :touch => :poised(thing_at(at))
     :hedge => :planting
     :shears => :cutting

@@ -5,6 +5,7 @@ import ../life/crop
 import ../life/world { World, step_seconds }
 import ../rules/acorns { JayId, jay_count }
 import ./camera { Band, Camera }
+import ./tools
 
 // A hidden tab gets no frames, and the world shouldn't leap ahead when it comes back.
 const longest_frame = 0.3
@@ -35,6 +36,7 @@ pub fn move_camera(motion: Motion) { @camera.follow(motion) }
 // The view follows a jay step by step, so during a pause it has to jump.
 pub fn select(jay: JayId?) {
   @selected = jay
+  if jay is not none { tools.note_use(:touch) }
   match jay.map(id => @world.flock.jays[id].body()) {
     none => @camera.leave_jay()
     some(at) if @pace == :paused => @camera.jump_to(at)
@@ -51,16 +53,27 @@ pub fn toggle_pace(chosen: Pace) {
   if @pace == :paused { @camera.uncover_jay() }
 }
 
-pub fn shake(oak: Int, force: F32) { @world.shake(oak, force) }
+pub fn shake(oak: Int, force: F32) {
+  @world.shake(oak, force)
+  tools.note_use(:touch)
+}
 
 pub fn shake_fullest() {
   fullest = @world.wood.oaks.max_by(oak => crop.laden_twigs(oak, @world.hoard).size) else return
   shake(fullest.id, 1)
 }
 
-pub fn plant_hedge(from: Vec2, to: Vec2) { @world.plant_hedge(from, to) }
+pub fn plant_hedge(from: Vec2, to: Vec2) {
+  before = @world.hedges.standing()
+  @world.plant_hedge(from, to)
+  if @world.hedges.standing() > before { tools.note_use(:hedge) }
+}
 
-pub fn cut_hedge(from: Vec2, to: Vec2) { @world.cut_hedge(from, to) }
+pub fn cut_hedge(from: Vec2, to: Vec2) {
+  before = @world.hedges.standing()
+  @world.cut_hedge(from, to)
+  if @world.hedges.standing() < before { tools.note_use(:shears) }
+}
 
 // Moves the world on by the time that a frame took.
 pub fn advance(frame_seconds: F64) {

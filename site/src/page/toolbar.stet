@@ -4,8 +4,9 @@ import icons { Icon }
 import shading { Vec2, vec2 }
 import widgets/shortcuts { Command }
 import ./guide { Guide }
-import ./hand { Tool }
+import ./hand
 import ./session
+import ./tools { Tool }
 
 const zoom_step = 1.25
 
@@ -63,7 +64,7 @@ pub fn press_key(event: KeyEvent) {
 
 fn perform(chosen: Action) {
   match chosen {
-    :choose(tool) => hand.choose(tool)
+    :choose(tool) => tools.choose(tool)
     :move_ring(heading) => hand.move_ring(heading)
     :drag_ring(heading) => hand.drag_ring(heading)
     :tap => hand.tap_at_ring()
@@ -79,11 +80,11 @@ fn perform(chosen: Action) {
 
 pub view Toolbar() {
   <footer class="toolbar">
-    <p class="hint">{hand.tool.hint}</p>
+    if tools.hint is some(hint) { <p class="hint">{hint}</p> }
     <div class="paper buttons">
-      <Button does={:choose(:touch)} icon={icons.hand} is_on={hand.tool == :touch}/>
-      <Button does={:choose(:hedge)} icon={icons.shrub} is_on={hand.tool == :hedge}/>
-      <Button does={:choose(:shears)} icon={icons.scissors} is_on={hand.tool == :shears}/>
+      <Button does={:choose(:touch)} icon={icons.hand} is_on={tools.tool == :touch}/>
+      <Button does={:choose(:hedge)} icon={icons.shrub} is_on={tools.tool == :hedge}/>
+      <Button does={:choose(:shears)} icon={icons.scissors} is_on={tools.tool == :shears}/>
       <hr/>
       <Button does={:next_jay} icon={icons.bird}/>
       <Button does={:pause} icon={icons.pause} is_on={session.pace == :paused}/>
