@@ -22,26 +22,43 @@ pub fn Hedges.new() -> Hedges { Hedges {} }
 
 pub fn Hedges.standing(self) -> Int { @bushes.count(bush => not bush.is_cut) }
 
-pub fn Hedges.plant(edit self, from: Vec2, to: Vec2) {
-  steps = (distance(from, to) * 4).to_int_clamped(1, 2000)
-  for step in 0..=steps { @plant_bush(from.mix(to, F32(step) / F32(steps))) }
+pub spec fn stands_at(at: Vec2, bushes: [Bush]) -> Bool {
+  any bush in bushes { identical(bush.at, at) and not bush.is_cut }
 }
 
-// Once there are too many bushes, one that's been cut makes way, or else the oldest.
-fn Hedges.plant_bush(edit self, at: Vec2) {
-  // No standing bush is lost unless 300 are standing.
-  claim if (old @bushes).size < 300 or (old @bushes).any(bush => bush.is_cut) {
-    every bush in old @bushes {
-      bush.is_cut or any kept in @bushes { identical(kept, bush) }
-    }
+pub spec fn still_stand(before: [Bush], after: [Bush]) -> Bool {
+  every bush in before { bush.is_cut or stands_at(bush.at, after) }
+}
+
+// Returns false if there wasn't room for all of it. The part that fitted stays.
+pub fn Hedges.plant(edit self, from: Vec2, to: Vec2) -> ignorable Bool {
+  claim still_stand(old @bushes, @bushes)
+  claim result or @standing() == 300
+
+  steps = (distance(from, to) * 4).to_int_clamped(1, 2000)
+  for step in 0..=steps {
+    at = from.mix(to, F32(step) / F32(steps))
+    if not meadow.is_dry_land(at) or @is_within(spacing, at) { continue }
+    if not @plant_bush(at) { return false }
   }
 
-  if not meadow.is_dry_land(at) or @is_within(spacing, at) { return }
+  true
+}
+
+// A bush that's been cut makes way for the new one, if it has to.
+fn Hedges.plant_bush(edit self, at: Vec2) -> Bool {
+  claim result == (old @standing() < 300)
+  claim if result { stands_at(at, @bushes) } else { identical(self, old self) }
+  claim every bush in old @bushes {
+    bush.is_cut or any kept in @bushes { identical(kept, bush) }
+  }
+
   if @bushes.size >= most_bushes {
-    _ = @bushes.remove(@bushes.find_where(bush => bush.is_cut) else 0)
+    _ = @bushes.remove(@bushes.find_where(bush => bush.is_cut) else return false)
   }
 
   @bushes.push(Bush { at })
+  true
 }
 
 pub fn Hedges.cut(edit self, from: Vec2, to: Vec2) {

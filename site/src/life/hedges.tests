@@ -51,7 +51,7 @@ test "cutting makes room at once, so that the oldest hedge is spared" {
 
   hedges.step(2)
   hedges.cut(vec2(0, 20), vec2(180, 20))
-  hedges.plant(vec2(0, 30), vec2(180, 30))
+  expect hedges.plant(vec2(0, 30), vec2(180, 30))
   hedges.step(2)
   expect hedges.block(vec2(1, -5), vec2(1, 5))
 }
@@ -92,11 +92,19 @@ test "nothing grows in the pond or the sky" {
   expect grown_hedge(vec2(0, -10), vec2(90, -10)).bushes.is_empty()
 }
 
-test "the oldest bushes make way when there are too many" {
+test "a stroke stops at the 300th bush, and the older ones all stay" {
   var hedges = Hedges()
-  for row in 0..8 { hedges.plant(vec2(0, F32(row) * 5), vec2(180, F32(row) * 5)) }
+  for row in 0..8 {
+    expect hedges.plant(vec2(0, F32(row) * 5), vec2(180, F32(row) * 5)) == (row < 3)
+  }
+
   expect hedges.bushes.size == 300
-  expect hedges.is_within(2, vec2(90, 35)) and not hedges.is_within(2, vec2(90, 0))
+  expect List.filled_by(5, row => hedges.bushes.count(bush => (bush.at.y - F32(row) * 5).abs() < 1))
+    == [81, 81, 81, 57, 0]
+
+  // Neither of these asks for a new bush.
+  expect hedges.plant(vec2(0, 0), vec2(180, 0))
+  expect hedges.plant(meadow.pond_center, meadow.pond_center)
 }
 
 test "the view that's drawn ends just where a jay's sight is blocked" (x: u8, y: u8, angle: u8) {

@@ -47,7 +47,10 @@ pub fn World.date(self) -> Date { calendar.date_at(@time()) }
 // A `force` of 1 is a good shove to the right.
 pub fn World.shake(edit self, oak: Int, force: F32) { @wood.push(oak, force) }
 
-pub fn World.plant_hedge(edit self, from: Vec2, to: Vec2) { @hedges.plant(from, to) }
+// Returns false if there wasn't room for all of it.
+pub fn World.plant_hedge(edit self, from: Vec2, to: Vec2) -> ignorable Bool {
+  @hedges.plant(from, to)
+}
 
 pub fn World.cut_hedge(edit self, from: Vec2, to: Vec2) { @hedges.cut(from, to) }
 

@@ -146,8 +146,8 @@ test "left alone for twenty years, a new woodland replaces the first oaks" {
 
 // Divides the meadow into fifteen fields.
 fn enclose(edit world: World) {
-  for y in [F32(26), 52] { world.plant_hedge(vec2(0, y), vec2(180, y)) }
-  for x in [F32(36), 72, 108, 144] { world.plant_hedge(vec2(x, 0), vec2(x, 78)) }
+  for y in [F32(26), 52] { expect world.plant_hedge(vec2(0, y), vec2(180, y)) }
+  for x in [F32(36), 72, 108, 144] { expect world.plant_hedge(vec2(x, 0), vec2(x, 78)) }
 }
 
 // The thefts and the moves in ten minutes of four different worlds.

@@ -65,7 +65,7 @@ pub fn shake_fullest() {
 
 pub fn plant_hedge(from: Vec2, to: Vec2) {
   before = @world.hedges.standing()
-  @world.plant_hedge(from, to)
+  if not @world.plant_hedge(from, to) { tools.note_refusal() }
   if @world.hedges.standing() > before { tools.note_use(:hedge) }
 }
 

@@ -6,13 +6,23 @@ pub table Tool | hint: Str {
   shears       | "Drag over a hedge to cut it down."
 }
 
-pub var tool = Tool.touch
-var is_used = false
-pub live hint: Text? = if @is_used { none } else { @tool.hint }
+// What has happened since a tool was last chosen.
+type Progress = unused | used | refused
 
-pub fn choose(chosen: Tool) { (@tool, @is_used) = (chosen, false) }
+pub var tool = Tool.touch
+var progress = Progress.unused
+
+pub live hint: Text? = match @progress {
+  :unused => @tool.hint
+  :used => none
+  :refused => "There's no room for more hedge. Cut some down first."
+}
+
+pub fn choose(chosen: Tool) { (@tool, @progress) = (chosen, :unused) }
 
 // Call this when the viewer has done what a tool is for, whether by the pointer, a key or a button.
 pub fn note_use(used: Tool) {
-  if used == @tool { @is_used = true }
+  if used == @tool and @progress == :unused { @progress = :used }
 }
+
+pub fn note_refusal() { @progress = :refused }

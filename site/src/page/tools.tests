@@ -1,6 +1,6 @@
 import shading { vec2 }
 import test_tabs { BrowserTab, css, open_tab }
-import ../viewer { Viewer }
+import ../viewer { Viewer, is_holly }
 
 with test_tabs
 
@@ -40,4 +40,34 @@ test "Touch's hint goes when a key shakes an oak or chooses a jay" {
     tab.press("1")
     expect hints(tab) == [Tool.touch.hint]
   }
+}
+
+test "a hedge stops at the 300th bush, and the hint says so until a tool is chosen" {
+  set_time_limit(8m)
+  var viewer = Viewer()
+  viewer.resize(1280, 760)
+  (tab, no_room) = (viewer.tab, "There's no room for more hedge. Cut some down first.")
+  rows = [F32(2), 12, 24, 35, 46]
+  tab.click("Hedge")
+  for index, y in rows {
+    viewer.drag(vec2(0, y), vec2(180, y))
+    if index < 3 { expect hints(tab).is_empty() } else { expect hints(tab) == [no_room] }
+  }
+
+  viewer.pass(1s)
+  viewer.look()
+  expect rows.map(y => viewer.finds(vec2(3, y), 0.6, is_holly)) == [true, true, true, true, false]
+  expect rows.map(y => viewer.finds(vec2(177, y), 0.6, is_holly))
+    == [true, true, true, false, false]
+  expect hints(tab) == [no_room]
+
+  tab.click("Shears")
+  expect hints(tab) == [Tool.shears.hint]
+  viewer.drag(vec2(0, rows[0]), vec2(180, rows[0]))
+  tab.click("Hedge")
+  viewer.drag(vec2(0, rows[4]), vec2(10, rows[4]))
+  expect hints(tab).is_empty()
+  viewer.pass(1s)
+  viewer.look()
+  expect rows.map(y => viewer.finds(vec2(3, y), 0.6, is_holly)) == [false, true, true, true, true]
 }
