@@ -61,10 +61,25 @@ fn Hedges.plant_bush(edit self, at: Vec2) -> Bool {
   true
 }
 
-pub fn Hedges.cut(edit self, from: Vec2, to: Vec2) {
+// Brings the hedge along this line to its full size, with any of it that was already on its way.
+pub fn Hedges.finish_growing(edit self, from: Vec2, to: Vec2) {
   for edit bush in @bushes {
-    if distance_to_line(bush.at, from, to) < shears_reach { bush.is_cut = true }
+    if not bush.is_cut and distance_to_line(bush.at, from, to) < spacing { bush.growth = 1 }
   }
+}
+
+pub fn Hedges.cut(edit self, from: Vec2, to: Vec2, at_once: Bool = false) {
+  if at_once {
+    @bushes.retain(bush => not bush.is_under_shears(from, to))
+  } else {
+    for edit bush in @bushes {
+      if bush.is_under_shears(from, to) { bush.is_cut = true }
+    }
+  }
+}
+
+fn Bush.is_under_shears(self, from: Vec2, to: Vec2) -> Bool {
+  distance_to_line(@at, from, to) < shears_reach
 }
 
 pub fn Hedges.step(edit self, seconds: F32) {

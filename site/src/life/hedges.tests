@@ -35,12 +35,25 @@ test "cutting opens a gap, and leaves the rest" {
   expect hedges.block(vec2(40, 35), vec2(60, 35))
 }
 
-test "a hedge that's cut and drawn again during a pause grows back" {
+test "a hedge that's cut and drawn again before the next step grows back" {
   var hedges = grown_hedge(vec2(50, 10), vec2(50, 40))
   hedges.cut(vec2(50, 10), vec2(50, 40))
   hedges.plant(vec2(50, 10), vec2(50, 40))
   hedges.step(2)
   expect hedges.block(vec2(40, 25), vec2(60, 25))
+}
+
+test "a stroke that acts at once finishes what it passes over, and leaves the rest half grown" {
+  var hedges = Hedges()
+  for x in [F32(20), 50, 80] { hedges.plant(vec2(x, 10), vec2(x, 25)) }
+  hedges.step(0.6)
+  hedges.plant(vec2(50, 10), vec2(50, 40))
+  hedges.finish_growing(vec2(50, 10), vec2(50, 40))
+  hedges.cut(vec2(80, 10), vec2(80, 25), at_once: true)
+  expect hedges.bushes.size == 7 + 14
+  for bush in hedges.bushes {
+    expect bush.growth == (if bush.at.x < 30 { F32(0.5) } else { 1 })
+  }
 }
 
 test "cutting makes room at once, so that the oldest hedge is spared" {

@@ -47,12 +47,17 @@ pub fn World.date(self) -> Date { calendar.date_at(@time()) }
 // A `force` of 1 is a good shove to the right.
 pub fn World.shake(edit self, oak: Int, force: F32) { @wood.push(oak, force) }
 
-// Returns false if there wasn't room for all of it.
-pub fn World.plant_hedge(edit self, from: Vec2, to: Vec2) -> ignorable Bool {
-  @hedges.plant(from, to)
+// With `at_once`, a hedge takes no time to grow or to go. Returns false if there wasn't room for
+// all of it.
+pub fn World.plant_hedge(edit self, from: Vec2, to: Vec2, at_once: Bool = false) -> ignorable Bool {
+  has_fitted = @hedges.plant(from, to)
+  if at_once { @hedges.finish_growing(from, to) }
+  has_fitted
 }
 
-pub fn World.cut_hedge(edit self, from: Vec2, to: Vec2) { @hedges.cut(from, to) }
+pub fn World.cut_hedge(edit self, from: Vec2, to: Vec2, at_once: Bool = false) {
+  @hedges.cut(from, to, at_once: at_once)
+}
 
 // ## The passing of time
 

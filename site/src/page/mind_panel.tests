@@ -3,7 +3,7 @@ import test_tabs { TestColor, css, open_tab }
 import ../life/sight
 import ../life/world { World }
 import ../picture/minds_eye { to_pin_head }
-import ../viewer { Viewer, is_blue, is_golden, is_red }
+import ../viewer { Viewer, is_blue, is_golden, is_holly, is_red }
 
 with test_tabs
 
@@ -70,6 +70,32 @@ test "clicking a jay dims what it can't see, and clicking the grass lets it go" 
 
   viewer.click_at(vec2(10, 70))
   expect viewer.tab.count(css(".mind")) == 0
+}
+
+test "during a pause, a hedge and the dark behind it come and go at once" {
+  set_time_limit(8m)
+  var viewer = Viewer()
+  juniper = viewer.twin.flock.jays[5]
+  (behind, in_front) = (juniper.ground() + vec2(8, -8), juniper.ground() + vec2(8, 8))
+  (along, beyond) = ([behind, behind.mix(in_front, 0.5), in_front], juniper.ground() + vec2(16, 0))
+  viewer.pause()
+  viewer.click_at(juniper.body())
+  viewer.look()
+  (grass, bright) = (along.map(at => viewer.color_at(at)), viewer.color_at(beyond))
+
+  viewer.tab.click("Hedge")
+  viewer.drag(behind, in_front)
+  viewer.look()
+  expect viewer.color_at(beyond).g < bright.g - 25
+  viewer.tab.press("escape")
+  viewer.look()
+  expect along.all(at => viewer.finds(at + vec2(1.5, 0), 0.3, is_holly))
+
+  for _ in 0..=5 { viewer.tab.press("j") }
+  viewer.tab.click("Shears")
+  viewer.drag(behind, in_front)
+  viewer.look()
+  expect along.map(at => viewer.color_at(at)) == grass and viewer.color_at(beyond) == bright
 }
 
 test "a jay's beliefs leave the meadow in view on a phone that's held sideways" {

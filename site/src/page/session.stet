@@ -65,13 +65,13 @@ pub fn shake_fullest() {
 
 pub fn plant_hedge(from: Vec2, to: Vec2) {
   before = @world.hedges.standing()
-  if not @world.plant_hedge(from, to) { tools.note_refusal() }
+  if not @world.plant_hedge(from, to, at_once: @pace == :paused) { tools.note_refusal() }
   if @world.hedges.standing() > before { tools.note_use(:hedge) }
 }
 
 pub fn cut_hedge(from: Vec2, to: Vec2) {
   before = @world.hedges.standing()
-  @world.cut_hedge(from, to)
+  @world.cut_hedge(from, to, at_once: @pace == :paused)
   if @world.hedges.standing() < before { tools.note_use(:shears) }
 }
 
