@@ -11,6 +11,7 @@ import ./page/masthead { Gossip, Masthead }
 import ./page/mind_panel { MindPanel }
 import ./page/session
 import ./page/toolbar { Toolbar }
+import ./page/tools
 import ./picture/scene
 import ./rules/hoard { Hoard }
 
@@ -46,7 +47,7 @@ task play {
     session.resize(vec2(F32(canvas.client_width), F32(canvas.client_height)), clear_part())
     session.advance((now - last_frame) / 1000.0)
     selected = session.selected.map(id => session.world.flock.jays[id])
-    scene.draw(canvas, session.world, session.camera.visible(), selected)
+    scene.draw(canvas, session.world, session.camera.visible(), selected, tools.tool.crowns)
     last_frame = now
   }
 }

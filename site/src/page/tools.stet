@@ -1,9 +1,10 @@
 // The tool that the viewer has chosen, and its hint.
+import ../picture/trees { Crowns }
 
-pub table Tool | hint: Str {
-  touch        | "Shake an oak for its acorns, or pick a jay to read its mind."
-  hedge        | "Drag to grow a hedge. No jay can see through it."
-  shears       | "Drag over a hedge to cut it down."
+pub table Tool | crowns: Crowns | hint: Str {
+  touch        | :solid         | "Shake an oak for its acorns, or pick a jay to read its mind."
+  hedge        | :see_through   | "Drag to grow a hedge. No jay can see through it."
+  shears       | :see_through   | "Drag over a hedge to cut it down."
 }
 
 // What has happened since a tool was last chosen.

@@ -71,3 +71,29 @@ test "a hedge stops at the 300th bush, and the hint says so until a tool is chos
   viewer.look()
   expect rows.map(y => viewer.finds(vec2(3, y), 0.6, is_holly)) == [false, true, true, true, true]
 }
+
+test "a hedge behind an oak shows through the leaves with Hedge or Shears, but not with Touch" {
+  set_time_limit(8m)
+  var viewer = Viewer()
+  crown = viewer.twin.wood.oaks[0].crown()
+  places = [F32(-3), -1.5, 0, 1.5, 3].map(x => crown + vec2(x, 0.5))
+  viewer.pause()
+  viewer.look()
+  leaves = places.map(at => viewer.color_at(at))
+  viewer.tab.click("Hedge")
+  viewer.look()
+  grass = places.map(at => viewer.color_at(at))
+
+  viewer.drag(crown - vec2(4, 0), crown + vec2(4, 0))
+  for button in ["Hedge", "Shears"] {
+    viewer.tab.click(button)
+    viewer.look()
+
+    // Autumn leaves redden both alike, so it's in green that the hedge is darker than the grass.
+    for index, at in places { expect viewer.color_at(at).g < grass[index].g - 25 }
+  }
+
+  viewer.tab.click("Touch")
+  viewer.look()
+  expect places.map(at => viewer.color_at(at)) == leaves
+}

@@ -9,7 +9,7 @@ import ../life/world { World }
 import ../rules/acorns { Spot, Twig }
 import ./figure { Figure }
 import ./paint { Paint, oval, stroke }
-import ./trees
+import ./trees { Crowns }
 import ./weather { Weather }
 
 pub const ripe = srgb(0xc9802f)
@@ -23,10 +23,10 @@ pub data Nut { center: Vec2, radius: F32, tilt: F32, color: Rgb }
 // The viewer can see the earth over a buried acorn, though it means nothing to a jay.
 pub data Mound { center: Vec2, is_open: Bool = false }
 
-pub fn add_acorns(edit figures: List<Figure>, world: World, weather: Weather) {
+pub fn add_acorns(edit figures: List<Figure>, world: World, weather: Weather, crowns: Crowns) {
   for place, acorn in world.hoard.acorns.held {
     match place {
-      :hanging(twig) => figures.push(hanging(twig, random(acorn), world, weather))
+      :hanging(twig) => figures.push(hanging(twig, random(acorn), world, weather, crowns))
       :fallen(spot) => figures.push(fallen(spot, random(acorn), world))
       :buried(spot) => figures.push(buried(spot))
       :carried(_) => continue  // It's painted as part of the bird.
@@ -45,13 +45,14 @@ pub fn add_holes(edit figures: List<Figure>, world: World) {
   }
 }
 
-fn hanging(twig: Twig, luck: F32, world: World, weather: Weather) -> Figure {
+fn hanging(twig: Twig, luck: F32, world: World, weather: Weather, crowns: Crowns) -> Figure {
   upright = world.wood.find(twig.oak) else panic("an acorn has outlived its oak")
   oak = trees.in_the_wind(upright, weather)
   tilt = (luck - 0.5) * 0.8 + oak.lean_speed * 0.5 - weather.wind(oak.root) * 0.3
   color = unripe.mix(ripe, weather.gold)
   Figure {
     depth: oak.root.y,
+    opacity: crowns.acorns,
     shape: :nut(Nut {
       center: oak.bough(twig.number),
       radius: 0.6 + oak.growth * 0.2,

@@ -15,10 +15,16 @@ import ./minds_eye
 import ./motes
 import ./nuts
 import ./threads
-import ./trees
+import ./trees { Crowns }
 import ./weather { Weather }
 
-pub fn draw(canvas: HTMLCanvasElement, world: World, camera: Camera2d, selected: Jay?) {
+pub fn draw(
+  canvas: HTMLCanvasElement,
+  world: World,
+  camera: Camera2d,
+  selected: Jay?,
+  crowns: Crowns,
+) {
   var frame = Frame.new(canvas)
   weather = Weather(world.time(), world.date().phase)
   pixel_size = camera.size.y / F32(frame.height)
@@ -30,7 +36,7 @@ pub fn draw(canvas: HTMLCanvasElement, world: World, camera: Camera2d, selected:
     })
 
     pass.draw_quads(
-      gpu.Buffer.of(figures(world, weather)),
+      gpu.Buffer.of(figures(world, weather, crowns)),
       :premultiplied,
       figure => figure.quad(),
       (pixel, figure) => figure.color_at(pixel.position_2d(), pixel_size, weather),
@@ -93,12 +99,12 @@ fn draw_bubbles(edit pass: RenderPass, world: World, pixel_size: F32) {
   )
 }
 
-fn figures(world: World, weather: Weather) -> List<Figure> {
+fn figures(world: World, weather: Weather, crowns: Crowns) -> List<Figure> {
   var found = List<Figure>()
-  for oak in world.wood.oaks { trees.add_oak(edit found, oak, weather) }
+  for oak in world.wood.oaks { trees.add_oak(edit found, oak, weather, crowns) }
   for bush in world.hedges.bushes { bushes.add_bush(edit found, bush) }
   nuts.add_holes(edit found, world)
-  nuts.add_acorns(edit found, world, weather)
+  nuts.add_acorns(edit found, world, weather, crowns)
   for jay in world.flock.jays {
     found.push(Figure { depth: jay.at.y, shape: :bird(bird_of(jay, world, weather)) })
   }

@@ -16,6 +16,12 @@ const old_green = srgb(0x3f9450)
 const amber = srgb(0xf2b632)
 const rust = srgb(0xd9572b)
 
+// The opacity of each part of a crown. Many clumps of leaves overlap, so each has to be very faint.
+pub table Crowns | leaves: F32 | boughs: F32 | acorns: F32 {
+  solid          | 1           | 1           | 1
+  see_through    | 0.04        | 0.2         | 0.25
+}
+
 pub data Limb { from: Vec2, to: Vec2, from_radius: F32, to_radius: F32 }
 
 // `fullness` is the share of its leaves that the clump has.
@@ -25,13 +31,21 @@ pub fn in_the_wind(oak: Oak, weather: Weather) -> Oak {
   Oak { ..oak, lean: oak.lean + weather.wind(oak.root) * 0.035 }
 }
 
-pub fn add_oak(edit figures: List<Figure>, upright: Oak, weather: Weather) {
+pub fn add_oak(edit figures: List<Figure>, upright: Oak, weather: Weather, crowns: Crowns) {
   oak = in_the_wind(upright, weather)
   (depth, opacity) = (oak.root.y, smoothstep(1, 0.8, oak.decay))
   branches = skeleton.forms[oak.form()].filter(branch => extent(oak, branch) > 0)
-  for limb in limbs(oak, branches) { figures.push(Figure { depth, opacity, shape: :limb(limb) }) }
+  for limb in boughs(oak, branches) {
+    figures.push(Figure { depth, opacity: opacity * crowns.boughs, shape: :limb(limb) })
+  }
+
+  for limb in trunk(oak) { figures.push(Figure { depth, opacity, shape: :limb(limb) }) }
   for branch in branches {
-    figures.push(Figure { depth, opacity, shape: :foliage(clump(oak, branch, weather)) })
+    figures.push(Figure {
+      depth,
+      opacity: opacity * crowns.leaves,
+      shape: :foliage(clump(oak, branch, weather)),
+    })
   }
 }
 
@@ -44,7 +58,7 @@ fn grown(oak: Oak, branch: Branch, joint: Joint) -> Joint {
   Joint { ..joint, at: branch.start.at.mix(joint.at, extent(oak, branch)) }
 }
 
-fn limbs(oak: Oak, branches: [Branch]) -> List<Limb> {
+fn boughs(oak: Oak, branches: [Branch]) -> List<Limb> {
   var found = List<Limb>()
   for branch in branches {
     elbow = grown(oak, branch, branch.elbow)
@@ -52,6 +66,11 @@ fn limbs(oak: Oak, branches: [Branch]) -> List<Limb> {
     found.push(joining(oak, branch.start, elbow))
   }
 
+  found
+}
+
+fn trunk(oak: Oak) -> List<Limb> {
+  var found = List<Limb>()
   foot = Joint { at: vec2(0, -0.1), radius: 0.125 }
   for side in [F32(-1), 1] {
     found.push(joining(oak, foot, Joint { at: vec2(side * 0.21, 0.01), radius: 0.02 }))
