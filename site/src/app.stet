@@ -5,6 +5,7 @@ import graphics
 import page
 import shading { vec2 }
 import ./life/flock { Flock }
+import ./life/hedges { Hedges }
 import ./page/camera { Band }
 import ./page/hand
 import ./page/masthead { Gossip, Masthead }
@@ -19,6 +20,9 @@ import ./rules/hoard { Hoard }
 claim never uses Hoard.pick_up except [Flock.finish]
 claim never uses Hoard.bury except [Flock.bury]
 claim never uses Hoard.dig except [Flock.dig]
+
+// Only the viewer's shears cut a hedge.
+claim never uses Hedges.cut except [session.cut_hedge]
 
 var screen: HTMLCanvasElement? = none
 var has_gpu: Bool? = none

@@ -63,12 +63,18 @@ fn Hedges.plant_bush(edit self, at: Vec2) -> Bool {
 
 // Brings the hedge along this line to its full size, with any of it that was already on its way.
 pub fn Hedges.finish_growing(edit self, from: Vec2, to: Vec2) {
+  claim still_stand(old @bushes, @bushes)
+
   for edit bush in @bushes {
     if not bush.is_cut and distance_to_line(bush.at, from, to) < spacing { bush.growth = 1 }
   }
 }
 
 pub fn Hedges.cut(edit self, from: Vec2, to: Vec2, at_once: Bool = false) {
+  claim every bush in old @bushes {
+    bush.is_cut or distance_to_line(bush.at, from, to) < 4 or stands_at(bush.at, @bushes)
+  }
+
   if at_once {
     @bushes.retain(bush => not bush.is_under_shears(from, to))
   } else {
@@ -83,12 +89,14 @@ fn Bush.is_under_shears(self, from: Vec2, to: Vec2) -> Bool {
 }
 
 pub fn Hedges.step(edit self, seconds: F32) {
+  claim still_stand(old @bushes, @bushes)
+
   for edit bush in @bushes {
     bush.growth =
       saturate(bush.growth + seconds / growing_seconds * (if bush.is_cut { -4 } else { 1 }))
   }
 
-  @bushes.retain(bush => bush.growth > 0)
+  @bushes.retain(bush => not bush.is_cut or bush.growth > 0)
 }
 
 // Whether any uncut bush is rooted within `reach` of this place.

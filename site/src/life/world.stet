@@ -5,7 +5,7 @@ import ../rules/hoard { Hoard }
 import ./calendar { Date }
 import ./crop { Crop }
 import ./flock { Flock, Habitat }
-import ./hedges { Hedges }
+import ./hedges { Hedges, still_stand }
 import ./meadow
 import ./wood { Wood }
 
@@ -45,23 +45,34 @@ pub fn World.date(self) -> Date { calendar.date_at(@time()) }
 // ## What the viewer can do
 
 // A `force` of 1 is a good shove to the right.
-pub fn World.shake(edit self, oak: Int, force: F32) { @wood.push(oak, force) }
+pub fn World.shake(edit self, oak: Int, force: F32) {
+  claim identical(self, World { ..old self, wood: @wood })
+
+  @wood.push(oak, force)
+}
 
 // With `at_once`, a hedge takes no time to grow or to go. Returns false if there wasn't room for
 // all of it.
 pub fn World.plant_hedge(edit self, from: Vec2, to: Vec2, at_once: Bool = false) -> ignorable Bool {
+  claim identical(self, World { ..old self, hedges: @hedges })
+  claim still_stand(old @hedges.bushes, @hedges.bushes)
+
   has_fitted = @hedges.plant(from, to)
   if at_once { @hedges.finish_growing(from, to) }
   has_fitted
 }
 
 pub fn World.cut_hedge(edit self, from: Vec2, to: Vec2, at_once: Bool = false) {
+  claim identical(self, World { ..old self, hedges: @hedges })
+
   @hedges.cut(from, to, at_once: at_once)
 }
 
 // ## The passing of time
 
 pub fn World.step(edit self) {
+  claim still_stand(old @hedges.bushes, @hedges.bushes)
+
   seconds = F32(step_seconds)
   @steps += 1
   for oak in @wood.sway(seconds) { @crop.drop_one(oak, edit @hoard, edit @rng) }

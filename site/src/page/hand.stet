@@ -30,6 +30,10 @@ table cursor_for(chosen: Tool, thing: Thing) -> Literal {
 fn place_at(x: F64, y: F64) -> Vec2 { session.camera.to_meadow(vec2(F32(x), F32(y))) }
 
 pub fn press(event: PointerEvent) {
+  claim if event.touch {
+    identical(session.world, old session.world) and session.selected == old session.selected
+  }
+
   if event.button != 0 { return }
   @aim = none
   @pointers.press(event)
@@ -59,6 +63,12 @@ fn thing_at(at: Vec2) -> Thing {
 }
 
 pub fn move(event: PointerEvent) {
+  claim if old @held == :pinching {
+    @held == :pinching
+      and identical(session.world, old session.world)
+      and session.selected == old session.selected
+  }
+
   @hovered = thing_at(place_at(event.x, event.y))
   motion = @pointers.move(event) else return
   @held = grab(@held)
@@ -75,6 +85,12 @@ pub fn turn_wheel(event: PointerEvent) {
 }
 
 pub fn lift(event: PointerEvent) {
+  claim if old @held == :pinching {
+    @held == :pinching
+      and identical(session.world, old session.world)
+      and session.selected == old session.selected
+  }
+
   if @pointers.lift(event) { tap(grab(@held), place_at(event.x, event.y)) }
 }
 

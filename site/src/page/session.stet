@@ -25,16 +25,24 @@ pub var pace = Pace.usual
 var unspent_seconds = step_seconds / 4.0
 
 pub fn resize(window: Vec2, clear: Band) {
+  claim identical(@world, old @world)
+
   if window == @camera.window and clear == @camera.clear { return }
   showed_jay = @camera.shows_jay()
   @camera.resize(window, clear)
   if @pace == :paused and showed_jay { @camera.uncover_jay() }
 }
 
-pub fn move_camera(motion: Motion) { @camera.follow(motion) }
+pub fn move_camera(motion: Motion) {
+  claim identical(@world, old @world)
+
+  @camera.follow(motion)
+}
 
 // The view follows a jay step by step, so during a pause it has to jump.
 pub fn select(jay: JayId?) {
+  claim identical(@world, old @world)
+
   @selected = jay
   if jay is not none { tools.note_use(:touch) }
   match jay.map(id => @world.flock.jays[id].body()) {
@@ -77,6 +85,9 @@ pub fn cut_hedge(from: Vec2, to: Vec2) {
 
 // Moves the world on by the time that a frame took.
 pub fn advance(frame_seconds: F64) {
+  claim if old @pace == :paused { identical(@world, old @world) }
+
+  if @pace == :paused { return }
   @unspent_seconds += min(frame_seconds, longest_frame) * F64(@pace.speed)
   while @unspent_seconds >= step_seconds {
     @world.step()

@@ -1,5 +1,6 @@
 // The tool that the viewer has chosen, and its hint.
 import ../picture/trees { Crowns }
+import ./session
 
 pub table Tool | crowns: Crowns | hint: Str {
   touch        | :solid         | "Shake an oak for its acorns, or pick a jay to read its mind."
@@ -19,7 +20,11 @@ pub live hint: Text? = match @progress {
   :refused => "There's no room for more hedge. Cut some down first."
 }
 
-pub fn choose(chosen: Tool) { (@tool, @progress) = (chosen, :unused) }
+pub fn choose(chosen: Tool) {
+  claim identical(session.world, old session.world)
+
+  (@tool, @progress) = (chosen, :unused)
+}
 
 // Call this when the viewer has done what a tool is for, whether by the pointer, a key or a button.
 pub fn note_use(used: Tool) {
