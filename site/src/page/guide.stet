@@ -20,7 +20,8 @@ pub view Guide(on.close) {
     <h3>"In a jay's mind"</h3>
     <p>
       "The bright patch is all that it can see, and the pins are where it believes acorns are. "
-      "A cross is a mistake, and a pink line leads to where that acorn really is."
+      "A cross is a mistake, and a pink line leads to where that acorn really is. "
+      "A number at the edge points toward a pin that's out of view."
     </p>
     <h3>"Getting about"</h3>
     <p>"Scroll or pinch to zoom, and drag the grass to move. The view follows a chosen jay."</p>
