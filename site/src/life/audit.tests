@@ -1,8 +1,10 @@
 // The proofs cover one burial or one dig. This follows whole worlds while a viewer meddles, works
-// out from where the jays stood what each should believe, and compares that after every step.
+// out from where the jays stood what each should believe and what each acorn's story should say,
+// and compares those as it goes.
 import shading { vec2 }
-import ../rules/acorns { AcornId, JayId, Spot, jay_count }
+import ../rules/acorns { AcornId, JayId, Place, Spot, jay_count }
 import ../rules/mind { Belief, Mind }
+import ../rules/stories { Forgetting, Happening, Line }
 import ./calendar { year_seconds }
 import ./chronicle { Deed, Event }
 import ./hedges { Hedges }
@@ -90,10 +92,13 @@ fn check_errand(jay: Jay, before: Jay, events: [Event], world: World) {
 
 data Cache { acorn: AcornId, hider: JayId }
 
-// What should be in each mind, under the ground and in the totals.
+// What should be in each mind, under the ground, in the stories and in the totals. `seeds` has the
+// cache that each oak came up from.
 data Audit {
   minds: List<Mind> = List.filled(jay_count, Mind()),
   caches: Map<Spot, Cache> = Map(),
+  stories: Map<AcornId, List<Line>> = Map(),
+  seeds: Map<Int, Cache> = Map(),
   steps: Int = 0,
   thefts: Int = 0,
   moves: Int = 0,
@@ -103,18 +108,28 @@ data Audit {
 
 fn Audit.now(self) -> Int { @steps / 60 }
 
+// The second that it will be once this step is over.
+fn Audit.next_second(self) -> Int { (@steps + 1) / 60 }
+
 fn Audit.step(edit self, edit world: World) {
   before = copy world.flock.jays
-  beaks = before.map(jay => world.hoard.acorns.held.get(:carried(jay.id)))
+  held = copy world.hoard.acorns.held
   world.step()
 
+  @tell_falls(held, world)
   events = world.flock.chronicle.events.filter(event => event.time == world.time())
-  for event in events {
+  for id in 0..jay_count {
+    beak = held.get(:carried(id))
+    event = events.first_where(event => event.jay == id and event.deed != :planted_oak) else {
+      @tell_beak(id, beak, world)
+      continue
+    }
+
     // The jays move in turn, so those that come after this one hadn't yet moved.
     jays = before.map(jay => if jay.id <= event.jay { world.flock.jays[jay.id] } else { jay })
     match event.deed {
       :hid(_) | :moved(_) => {
-        acorn = beaks[event.jay] else panic("a jay buried what it wasn't carrying")
+        acorn = beak else panic("a jay buried what it wasn't carrying")
         @bury(event, acorn, jays, world.hedges)
         if before[event.jay].plan.errand is :rehide(_, _) { @moves += 1 }
       }
@@ -126,11 +141,19 @@ fn Audit.step(edit self, edit world: World) {
   for jay in world.flock.jays { check_errand(jay, before[jay.id], events, world) }
 
   // An acorn may sprout in the very second in which it's forgotten.
-  @steps += 1
-  now = @now()
-  for edit mind in @minds { mind.fade(now) }
-  for event in events.filter(event => event.deed == :planted_oak) { @sprout(event, world) }
+  now = @next_second()
+  for id in 0..jay_count {
+    for belief in @minds[id].beliefs.filter(belief => belief.until <= now) {
+      @tell_forgetting(id, belief, :in_time)
+    }
 
+    @minds[id].fade(now)
+  }
+
+  for event in events.filter(event => event.deed == :planted_oak) { @sprout(event, world) }
+  @steps += 1
+
+  if @steps % 60 == 0 { expect world.hoard.stories.told == @stories }
   expect world.hoard.minds == @minds
   expect (world.flock.chronicle.thefts, world.flock.chronicle.moves) == (@thefts, @moves)
   expect world.hoard.acorns.sprouted == @seedlings
@@ -156,32 +179,81 @@ fn Audit.bury(edit self, event: Event, acorn: AcornId, jays: [Jay], hedges: Hedg
   watchers = @watchers(:burial, event, jays, hedges)
   expect event.onlookers == watchers.map(jay => jay.id)
   seen = Belief { spot, acorn, hider, since: now, until: now + 75 }
-  for jay in watchers { @minds[jay.id].remember(seen) }
+  @tell(acorn, :hid(hider, watchers.map(jay => jay.id)))
 
   spectator = spectator_of(jays[hider], watchers, hedges)
   if event.deed is :hid(named) { expect named == spectator }
   seconds = if spectator is none { 90 } else { 120 }
-  @minds[hider].remember(Belief { ..seen, spectator, until: now + seconds })
+  for id in 0..jay_count {
+    if id == hider {
+      @remember(id, Belief { ..seen, spectator, until: now + seconds })
+    }
+
+    if watchers.any(jay => jay.id == id) { @remember(id, seen) }
+  }
+}
+
+fn Audit.remember(edit self, jay: JayId, news: Belief) {
+  before = copy @minds[jay].beliefs
+  @minds[jay].remember(news)
+  for belief in before {
+    if not @minds[jay].beliefs.has(belief) { @tell_forgetting(jay, belief, :to_make_room) }
+  }
 }
 
 fn Audit.dig(edit self, event: Event, jays: [Jay], hedges: Hedges) {
-  expect @minds[event.jay].knows(event.spot)
+  sought = @minds[event.jay].belief_about(event.spot)?.acorn else panic("a jay dug at random")
   @minds[event.jay].cross_off(event.spot)
   cache = @caches.swap_remove(event.spot) else {
     expect event.deed == :found_nothing
+    @tell(sought, :missed(event.jay))
     _ = @watchers(:empty_dig, event, jays, hedges)
     return
   }
 
   expect event.deed == if cache.hider == event.jay { Deed.dug_up_own } else { :robbed(cache.hider) }
   if cache.hider != event.jay { @thefts += 1 }
+  @tell(
+    cache.acorn,
+    if cache.hider == event.jay { :dug_up(event.jay) } else { :stole(event.jay, cache.hider) },
+  )
   for jay in @watchers(:removal, event, jays, hedges) { @minds[jay.id].cross_off(event.spot) }
 }
 
 fn Audit.sprout(edit self, event: Event, world: World) {
   expect world.date().season == :spring
   expect @minds.all(mind => not mind.knows(event.spot))
-  expect @caches.swap_remove(event.spot)?.hider == event.jay
-  expect world.wood.oaks.count(oak => oak.age == 0 and oak.root == center_of(event.spot)) == 1
+  cache = @caches.swap_remove(event.spot) else panic("an oak came up from nothing")
+  expect cache.hider == event.jay
+  seedlings = world.wood.oaks.filter(oak => oak.age == 0 and oak.root == center_of(event.spot))
+  expect seedlings.map(oak => oak.origin?.acorn) == [some(cache.acorn)]
   @seedlings += 1
+  @seeds[seedlings[0].id] = cache
+  @tell(cache.acorn, :sprouted)
+}
+
+// ## Stories
+
+fn Audit.tell(edit self, acorn: AcornId, happening: Happening) {
+  time = @next_second()
+  @stories.get_or_insert(acorn, []).push(Line { time, happening })
+}
+
+fn Audit.tell_falls(edit self, held_before: Map<Place, AcornId>, world: World) {
+  for place, acorn in held_before {
+    if place is :hanging(twig) and world.hoard.acorns.held.get(place) != acorn {
+      @tell(acorn, :fell(if twig.oak < 4 { none } else { @seeds[twig.oak].hider }))
+    }
+  }
+}
+
+// This is for a jay that has neither buried nor dug.
+fn Audit.tell_beak(edit self, jay: JayId, before: AcornId?, world: World) {
+  after = world.hoard.acorns.held.get(:carried(jay))
+  if before is none and after is some(acorn) { @tell(acorn, :picked_up(jay)) }
+  if after is none and before is some(acorn) { @tell(acorn, :ate(jay)) }
+}
+
+fn Audit.tell_forgetting(edit self, jay: JayId, belief: Belief, why: Forgetting) {
+  if @caches.get(belief.spot)?.acorn == belief.acorn { @tell(belief.acorn, :forgot(jay, why)) }
 }

@@ -54,7 +54,7 @@ pub fn Crop.drop_one(edit self, oak: Oak, edit hoard: Hoard, edit rng: Rng) {
     to = meadow.spot_near(around(edit rng, meadow.center_of(to), 1, 2))
   }
 
-  _ = hoard.drop(twig, to)
+  _ = hoard.drop(twig, to, planter: oak.origin?.planter)
   @falls.push(Fall { from, to })
 }
 

@@ -66,9 +66,11 @@ pub fn Flock.step(edit self, seconds: F32, habitat: Habitat, edit hoard: Hoard, 
   }
 }
 
-pub fn Flock.credit_seedling(edit self, spot: Spot, time: F64) {
+// Returns the jay that planted it.
+pub fn Flock.credit_seedling(edit self, spot: Spot, time: F64) -> JayId {
   jay = @chronicle.hiders.get(spot) else panic("only jays bury acorns")
   @chronicle.record(Event { jay, deed: :planted_oak, spot, time })
+  jay
 }
 
 fn Flock.is_distracted(self, id: JayId, habitat: Habitat, hoard: Hoard, edit rng: Rng) -> Bool {

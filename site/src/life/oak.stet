@@ -1,5 +1,6 @@
 // One oak: its shape, how it sways, and how it grows old.
 import shading { Vec2, clamp, direction, mix, random, smoothstep, sqrt, vec2 }
+import ../rules/acorns { AcornId, JayId }
 import ./calendar { year_seconds }
 
 pub const bough_count = 21
@@ -14,9 +15,13 @@ const crown_offset = vec2(0, -1.2)
 // Turning by this much each time spreads the boughs evenly through the crown.
 const golden_angle: F32 = 2.39996
 
+// The acorn that an oak grew from, and the jay that last hid it.
+pub data Origin { acorn: AcornId, planter: JayId }
+
 pub data Oak {
   id: Int,
   root: Vec2,
+  origin: Origin? = none,  // The first oaks have none.
   growth: F32 = 0.01,  // This is 1 for a grown tree, and a little more for an old one.
   age: F32 = 0,
   decay: F32 = 0,  // This runs up to 1 once the tree has begun to die.

@@ -1,6 +1,6 @@
 // All of the oaks.
 import shading { Vec2, vec2 }
-import ./oak { Oak }
+import ./oak { Oak, Origin }
 
 // An old oak lives on until there are more than this many that bear acorns.
 const fewest_fruitful = 4
@@ -59,8 +59,8 @@ pub fn Wood.sway(edit self, seconds: F32) -> List<Oak> {
 
 pub fn Wood.fruitful(self) -> List<Oak> { @oaks.filter(oak => oak.is_fruitful()) }
 
-pub fn Wood.plant(edit self, root: Vec2) {
-  @oaks.push(Oak { id: @next_id, root })
+pub fn Wood.plant(edit self, root: Vec2, origin: Origin? = none) {
+  @oaks.push(Oak { id: @next_id, root, origin })
   @next_id += 1
 }
 

@@ -7,6 +7,7 @@ import ./crop { Crop }
 import ./flock { Flock, Habitat }
 import ./hedges { Hedges, still_stand }
 import ./meadow
+import ./oak { Origin }
 import ./wood { Wood }
 
 pub const steps_per_second = 60
@@ -75,6 +76,9 @@ pub fn World.step(edit self) {
 
   seconds = F32(step_seconds)
   @steps += 1
+
+  // The hoard's own clock ticks at the end of a step, which is too late for a season's first line.
+  @hoard.date_stories(@steps / steps_per_second)
   for oak in @wood.sway(seconds) { @crop.drop_one(oak, edit @hoard, edit @rng) }
   @wood.grow(seconds, @date().season.vigor)
   @crop.step(seconds)
@@ -114,9 +118,10 @@ fn World.blow(edit self) {
 // The hoard refuses to sprout an acorn that any jay remembers.
 fn World.sprout_forgotten(edit self) {
   for spot in @hoard.acorns.hiding_places() {
+    acorn = @hoard.acorns.held[:buried(spot)]
     if @rng.chance(sprouting_chance) and @hoard.sprout(spot) {
-      @wood.plant(meadow.center_of(spot))
-      @flock.credit_seedling(spot, @time())
+      planter = @flock.credit_seedling(spot, @time())
+      @wood.plant(meadow.center_of(spot), origin: Origin { acorn, planter })
     }
   }
 }

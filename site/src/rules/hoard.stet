@@ -1,7 +1,8 @@
-// The acorns and the jays' minds together. Other modules can change them only through these
+// The acorns, their stories and the jays' minds. Other modules can change them only through these
 // methods, so the rules here hold however the jays behave.
 import ./acorns { AcornId, Acorns, JayId, Place, Spot, Twig, grew, jay_count, moved, used_up }
 import ./mind { Belief, Mind, learned, only_makes_room }
+import ./stories { Stories }
 
 // A jay remembers its own work for longer than another's, and longest if it was watched.
 const seconds_for_others = 75
@@ -20,6 +21,7 @@ pub type Dig = found | empty | refused
 pub type Hoard {
   pub readonly acorns: Acorns,
   pub readonly minds: List<Mind>,
+  pub readonly stories: Stories = Stories(),
   pub readonly now: Int = 0,
   history: ProofOnly<List<PastBurial>> = proof_only([]),
 } where minds.size == jay_count
@@ -99,13 +101,16 @@ pub fn Hoard.grow(edit self, twig: Twig) {
   @acorns.grow(twig)
 }
 
-pub fn Hoard.drop(edit self, twig: Twig, spot: Spot) -> Bool {
+// `planter` is the jay that planted the twig's oak.
+pub fn Hoard.drop(edit self, twig: Twig, spot: Spot, planter: JayId? = none) -> Bool {
   claim keeps_secrets(old self, self)
   claim result == (old @acorns.has(:hanging(twig)) and not old @acorns.has(:fallen(spot)))
   claim if result { moved(old @acorns, @acorns, :hanging(twig), :fallen(spot)) }
   claim if not result { identical(self, old self) }
 
-  @acorns.move(:hanging(twig), :fallen(spot))
+  if not @acorns.move(:hanging(twig), :fallen(spot)) { return false }
+  @stories.add(@acorns.held[:fallen(spot)], :fell(planter))
+  true
 }
 
 pub fn Hoard.pick_up(edit self, jay: JayId, spot: Spot) -> Bool {
@@ -114,7 +119,9 @@ pub fn Hoard.pick_up(edit self, jay: JayId, spot: Spot) -> Bool {
   claim if result { moved(old @acorns, @acorns, :fallen(spot), :carried(jay)) }
   claim if not result { identical(self, old self) }
 
-  @acorns.move(:fallen(spot), :carried(jay))
+  if not @acorns.move(:fallen(spot), :carried(jay)) { return false }
+  @stories.add(@acorns.held[:carried(jay)], :picked_up(jay))
+  true
 }
 
 pub fn Hoard.eat(edit self, jay: JayId) -> Bool {
@@ -123,6 +130,8 @@ pub fn Hoard.eat(edit self, jay: JayId) -> Bool {
   claim if result { used_up(old @acorns, @acorns, :carried(jay), :eaten) }
   claim if not result { identical(self, old self) }
 
+  acorn = @acorns.held.get(:carried(jay)) else return false
+  @stories.add(acorn, :ate(jay))
   @acorns.use_up(:carried(jay), :eaten)
 }
 
@@ -184,6 +193,7 @@ pub fn Hoard.bury(edit self, burial: Burial) -> Bool {
   @history = proof_only(@history + [PastBurial { burial, acorn, time: @now }])
   seen = Belief { spot, acorn, hider, since: @now, until: @now + seconds_for_others }
   own_seconds = if noticed is none { seconds_for_own } else { seconds_for_watched }
+  minds_before = copy @minds
   for jay in 0..jay_count {
     if jay == hider {
       @minds[jay].remember(Belief { ..seen, spectator: noticed, until: @now + own_seconds })
@@ -192,6 +202,8 @@ pub fn Hoard.bury(edit self, burial: Burial) -> Bool {
     }
   }
 
+  @stories.add(acorn, :hid(hider, onlookers))
+  @stories.add_forgetting(@acorns, minds_before, @minds, :to_make_room)
   true
 }
 
@@ -235,13 +247,20 @@ pub fn Hoard.dig(edit self, digger: JayId, spot: Spot, onlookers: [JayId]) -> Di
     }
   }
 
-  if not @minds[digger].knows(spot) or @is_carrying(digger) { return :refused }
+  Belief { acorn, hider, .. } = @minds[digger].belief_about(spot) else return :refused
+  if @is_carrying(digger) { return :refused }
   is_found = @acorns.move(:buried(spot), :carried(digger))
   for jay in 0..jay_count {
     if jay == digger or (is_found and onlookers.has(jay)) { @minds[jay].cross_off(spot) }
   }
 
-  if is_found { :found } else { :empty }
+  if not is_found {
+    @stories.add(acorn, :missed(digger))
+    return :empty
+  }
+
+  @stories.add(acorn, if hider == digger { :dug_up(digger) } else { :stole(digger, hider) })
+  :found
 }
 
 // An acorn can sprout only once every jay has forgotten its hiding place.
@@ -256,6 +275,8 @@ pub fn Hoard.sprout(edit self, spot: Spot) -> Bool {
   claim @minds == old @minds and @history == old @history and @now == old @now
 
   if @is_remembered(spot) { return false }
+  acorn = @acorns.held.get(:buried(spot)) else return false
+  @stories.add(acorn, :sprouted)
   @acorns.use_up(:buried(spot), :sprouted)
 }
 
@@ -267,5 +288,11 @@ pub fn Hoard.tick(edit self) {
   }
 
   @now += 1
+  minds_before = copy @minds
   for jay in 0..jay_count { @minds[jay].fade(@now) }
+  @stories.add_forgetting(@acorns, minds_before, @minds, :in_time)
 }
+
+// ## Stories
+
+pub fn Hoard.date_stories(edit self, time: Int) { @stories.set_time(time) }

@@ -1,3 +1,5 @@
+import ./stories { Happening }
+
 const owner: JayId = 0
 const thief: JayId = 1
 const bystander: JayId = 2
@@ -108,4 +110,59 @@ test "an acorn sprouts only when the last jay has forgotten it" {
   hoard.tick()
   expect hoard.sprout(cache)
   expect not hoard.sprout(cache)
+}
+
+// ## Stories
+
+fn story(hoard: Hoard, acorn: AcornId) -> List<Happening> {
+  hoard.stories.of(acorn).map(line => line.happening)
+}
+
+test "a story goes on after its acorn is eaten, but not for the forgetting of an empty hole" {
+  var hoard = watched_hoard()
+  expect hoard.dig(stranger, cache, []) == :refused
+  expect hoard.dig(thief, cache, []) == :found
+  expect hoard.eat(thief)
+  expect hoard.dig(owner, cache, []) == :empty
+  for _ in 0..120 { hoard.tick() }
+  expect story(hoard, 0) == [
+    :fell(none),
+    :picked_up(owner),
+    :hid(owner, [thief, bystander]),
+    :stole(thief, owner),
+    :ate(thief),
+    :missed(owner),
+  ]
+}
+
+test "jays that forget together are told of in order, and before the acorn sprouts" {
+  var hoard = watched_hoard()
+  for _ in 0..90 { hoard.tick() }
+  expect hoard.sprout(cache)
+  expect story(hoard, 0)[3..]
+    == [:forgot(thief, :in_time), :forgot(bystander, :in_time), :forgot(owner, :in_time), :sprouted]
+}
+
+test "making room is told in the story of the acorn that's forgotten, and in no other" {
+  var hoard = watched_hoard()
+  for x in 0..6 {
+    hoard.tick()
+    give_acorn(edit hoard, stranger)
+    expect hoard.bury(Burial { hider: stranger, spot: Spot { x, y: 0 }, onlookers: [bystander] })
+  }
+
+  expect story(hoard, 0)[3..] == [:forgot(bystander, :to_make_room)]
+  for acorn in 1..=6 {
+    expect story(hoard, acorn)[2..] == [:hid(stranger, [bystander])]
+  }
+}
+
+test "two acorns that use one hole in turn keep their own stories" {
+  var hoard = watched_hoard()
+  give_acorn(edit hoard, stranger)
+  expect not hoard.bury(Burial { hider: stranger, spot: cache })
+  expect hoard.dig(owner, cache, [thief, bystander]) == :found
+  expect hoard.bury(Burial { hider: stranger, spot: cache })
+  expect story(hoard, 0)[3..] == [:dug_up(owner)]
+  expect story(hoard, 1) == [:fell(none), :picked_up(stranger), :hid(stranger, [])]
 }
