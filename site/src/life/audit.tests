@@ -114,6 +114,7 @@ fn Audit.next_second(self) -> Int { (@steps + 1) / 60 }
 fn Audit.step(edit self, edit world: World) {
   before = copy world.flock.jays
   held = copy world.hoard.acorns.held
+  if @next_second() > @now() { @let_stories_go(world) }
   world.step()
 
   @tell_falls(held, world)
@@ -237,6 +238,14 @@ fn Audit.sprout(edit self, event: Event, world: World) {
 fn Audit.tell(edit self, acorn: AcornId, happening: Happening) {
   time = @next_second()
   @stories.get_or_insert(acorn, []).push(Line { time, happening })
+}
+
+fn Audit.let_stories_go(edit self, world: World) {
+  @stories.retain((acorn, _) => {
+    world.hoard.acorns.place_of(acorn) is not none
+      or world.hoard.minds.any(mind => mind.beliefs.any(belief => belief.acorn == acorn))
+      or world.wood.oaks.any(oak => oak.origin?.acorn == acorn)
+  })
 }
 
 fn Audit.tell_falls(edit self, held_before: Map<Place, AcornId>, world: World) {

@@ -76,9 +76,7 @@ pub fn World.step(edit self) {
 
   seconds = F32(step_seconds)
   @steps += 1
-
-  // The hoard's own clock ticks at the end of a step, which is too late for a season's first line.
-  @hoard.date_stories(@steps / steps_per_second)
+  if @steps % steps_per_second == 0 { @turn_page() }
   for oak in @wood.sway(seconds) { @crop.drop_one(oak, edit @hoard, edit @rng) }
   @wood.grow(seconds, @date().season.vigor)
   @crop.step(seconds)
@@ -93,6 +91,13 @@ pub fn World.step(edit self) {
 
   @flock.step(seconds, habitat, edit @hoard, edit @rng)
   if @steps % steps_per_second == 0 { @pass_second() }
+}
+
+// This comes first in its step. So a season's first lines have that season's date, and whoever is
+// following a story has had its last line before it goes.
+fn World.turn_page(edit self) {
+  @hoard.date_stories(@steps / steps_per_second)
+  @hoard.let_stories_go(@wood.oaks.filter_map(oak => oak.origin?.acorn))
 }
 
 fn World.pass_second(edit self) {

@@ -144,6 +144,17 @@ test "left alone for twenty years, a new woodland replaces the first oaks" {
   expect world.wood.fruitful().size >= 15
 }
 
+test "left alone for thirty years, the stories don't pile up" {
+  set_time_limit(120s)
+  var world = World()
+  for _ in 0..30 {
+    run_for(edit world, 150s)
+    expect world.hoard.stories.told.values().sum(story => story.size) < 2000
+  }
+
+  expect world.hoard.acorns.grown > 3000
+}
+
 // Divides the meadow into fifteen fields.
 fn enclose(edit world: World) {
   for y in [F32(26), 52] { expect world.plant_hedge(vec2(0, y), vec2(180, y)) }

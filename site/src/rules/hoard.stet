@@ -296,3 +296,15 @@ pub fn Hoard.tick(edit self) {
 // ## Stories
 
 pub fn Hoard.date_stories(edit self, time: Int) { @stories.set_time(time) }
+
+// Lets go of the stories that no acorn or belief leads to, apart from those in `wanted`. Nothing
+// more could happen in them.
+pub fn Hoard.let_stories_go(edit self, wanted: [AcornId]) {
+  var kept = Set.of(wanted)
+  for _, acorn in @acorns.held { kept.add(acorn) }
+  for mind in @minds {
+    for belief in mind.beliefs { kept.add(belief.acorn) }
+  }
+
+  @stories.keep_only(kept)
+}

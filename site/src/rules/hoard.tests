@@ -166,3 +166,18 @@ test "two acorns that use one hole in turn keep their own stories" {
   expect story(hoard, 0)[3..] == [:dug_up(owner)]
   expect story(hoard, 1) == [:fell(none), :picked_up(stranger), :hid(stranger, [])]
 }
+
+test "a story stays while its acorn or a belief does, or while it's wanted" {
+  var hoard = watched_hoard()
+  give_acorn(edit hoard, stranger)
+  expect hoard.dig(thief, cache, []) == :found
+  expect hoard.eat(thief)
+  hoard.let_stories_go([])
+  expect story(hoard, 0).size == 5
+
+  for _ in 0..90 { hoard.tick() }
+  hoard.let_stories_go([0])
+  expect story(hoard, 0).size == 5
+  hoard.let_stories_go([])
+  expect hoard.stories.told.keys() == [1]
+}

@@ -33,6 +33,10 @@ pub fn Stories.add(edit self, acorn: AcornId, happening: Happening) {
   @told.get_or_insert(acorn, []).push(Line { time: @now, happening })
 }
 
+pub fn Stories.keep_only(edit self, acorns: Set<AcornId>) {
+  @told.retain((acorn, _) => acorns.has(acorn))
+}
+
 // Tells of each jay that has just lost its memory of a hole that still has its acorn.
 pub fn Stories.add_forgetting(
   edit self,
