@@ -108,8 +108,27 @@ test "the view passes the scene's top only as far as a jay needs, and not at all
     expect (camera.to_meadow(vec2(0, screen.top())).y + 6 - perch(x, y).y).abs() < 1.2
   }
 
-  camera.leave_jay()
+  camera.leave_target()
   expect (camera.visible().top_left.y + 28).abs() < 0.01
+}
+
+test "a view that loses its target stays put, however the panel grows, until it's left" (
+  screen: Screen,
+  x: u8,
+  y: u8,
+) {
+  var camera = screen.camera()
+  camera.jump_to(perch(x, y))
+  before = camera.visible().top_left
+  for top in [screen.top(), 0, screen.window().y / 2] {
+    camera.lose_target()
+    camera.resize(screen.window(), Band { top, bottom: screen.bottom() })
+    camera.uncover_target()
+    expect (camera.visible().top_left - before).length() < 0.001
+  }
+
+  camera.leave_target()
+  expect camera.visible().top_left.y > -28.01
 }
 
 test "the wheel zooms in on the great oak" with test_tabs {

@@ -28,9 +28,9 @@ pub fn resize(window: Vec2, clear: Band) {
   claim identical(@world, old @world)
 
   if window == @camera.window and clear == @camera.clear { return }
-  showed_jay = @camera.shows_jay()
+  showed_target = @camera.shows_target()
   @camera.resize(window, clear)
-  if @pace == :paused and showed_jay { @camera.uncover_jay() }
+  if @pace == :paused and showed_target { @camera.uncover_target() }
 }
 
 pub fn move_camera(motion: Motion) {
@@ -46,7 +46,7 @@ pub fn select(jay: JayId?) {
   @selected = jay
   if jay is not none { tools.note_use(:touch) }
   match jay.map(id => @world.flock.jays[id].body()) {
-    none => @camera.leave_jay()
+    none => @camera.leave_target()
     some(at) if @pace == :paused => @camera.jump_to(at)
     some(at) => @camera.track(at)
   }
@@ -58,7 +58,7 @@ pub fn select_next() {
 
 pub fn toggle_pace(chosen: Pace) {
   @pace = if @pace == chosen { :usual } else { chosen }
-  if @pace == :paused { @camera.uncover_jay() }
+  if @pace == :paused { @camera.uncover_target() }
 }
 
 pub fn shake(oak: Int, force: F32) {

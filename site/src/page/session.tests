@@ -65,7 +65,7 @@ test "on a phone, each jay in turn is in the clear, with a number for each of it
     viewer.camera.jump_to(viewer.twin.flock.jays[id].body())
     viewer.pass(frame_time)
     viewer.measure()
-    viewer.camera.uncover_jay()
+    viewer.camera.uncover_target()
     expect is_uncovered(viewer, id)
 
     beliefs = viewer.twin.hoard.minds[id].beliefs
@@ -100,7 +100,7 @@ test "a pause finds a jay that the view hasn't caught up with" {
   viewer.look()
   viewer.camera.track(body)
   viewer.measure()
-  viewer.camera.uncover_jay()
+  viewer.camera.uncover_target()
   expect viewer.finds(body, 0.6, color => color.r > 100) and is_uncovered(viewer, 0)
 }
 
