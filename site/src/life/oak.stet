@@ -79,6 +79,8 @@ pub fn Oak.sway(edit self, seconds: F32) -> Bool {
 
 pub fn Oak.is_alive(self) -> Bool { @decay == 0 }
 
+pub fn Oak.has_faded(self) -> Bool { @decay >= 1 }
+
 pub fn Oak.is_fruitful(self) -> Bool { @is_alive() and @growth >= fruiting_growth }
 
 pub fn Oak.is_old(self) -> Bool { @age > F32(year_seconds) * (5 + @luck(4) * 5) }

@@ -135,6 +135,6 @@ fn World.sprout_forgotten(edit self) {
 fn World.clear_dead_wood(edit self) {
   for oak in @wood.oaks.filter(oak => not oak.is_alive()) {
     for _ in 0..2 { @crop.drop_one(oak, edit @hoard, edit @rng) }
-    if oak.decay >= 1 and crop.laden_twigs(oak, @hoard).is_empty() { @wood.remove(oak.id) }
+    if oak.has_faded() and crop.laden_twigs(oak, @hoard).is_empty() { @wood.remove(oak.id) }
   }
 }

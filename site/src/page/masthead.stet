@@ -11,7 +11,7 @@ pub view Masthead() {
 
   <header class="paper masthead">
     <h1>"Jays Who Saw Too Much"</h1>
-    <p class="date">"{@date.season.title}, year {@date.year}"</p>
+    <p class="date">{wording.date(@date)}</p>
     <ul class="totals">
       <Total count={session.world.hoard.acorns.hiding_places().size} label="hidden"/>
       <Total count={@chronicle.thefts} label="stolen"/>

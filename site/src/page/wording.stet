@@ -1,8 +1,12 @@
 // The sentences that the page shows.
+import ../life/calendar { Date }
 import ../life/characters { names }
 import ../life/chronicle { Event }
 import ../life/insight { Insight }
 import ../life/jay { Errand }
+import ../life/trail { Whereabouts }
+import ../rules/acorns { JayId }
+import ../rules/stories { Happening, Line }
 
 pub fn doing(errand: Errand) -> Text {
   match errand {
@@ -45,4 +49,56 @@ pub fn gossip(event: Event) -> Text? {
     :planted_oak => "An acorn that {name} forgot has sprouted."
     :hid(none) | :dug_up_own => none
   }
+}
+
+pub fn date(when: Date) -> Text { "{when.season.title}, year {when.year}" }
+
+// ## An acorn that's being followed
+
+pub fn whereabouts(found: Whereabouts) -> Text {
+  match found {
+    :at(:hanging(_)) => panic("an acorn has no story until it falls")
+    :at(:fallen(_)) => "On the ground."
+    :at(:carried(jay)) => "In {names[jay]}'s beak."
+    :at(:buried(_)) => "Buried."
+    :eaten => "Eaten."
+    :oak(_) => "An oak."
+    :dead_oak => "Its oak has died."
+  }
+}
+
+// The part of a story that took place in one season.
+pub data Chapter { heading: Text, lines: List<Text> = [] }
+
+pub fn chapters(story: [Line]) -> List<Chapter> {
+  var found = List<Chapter>()
+  for line in story {
+    heading = date(calendar.date_at(F64(line.time)))
+    if found.last()?.heading != heading { found.push(Chapter { heading }) }
+    found[found.size - 1].lines.push(sentence(line.happening))
+  }
+
+  found
+}
+
+fn sentence(happening: Happening) -> Text {
+  match happening {
+    :fell(none) => "Fell from one of the first oaks."
+    :fell(some(planter)) => "Fell from an oak that {names[planter]} planted."
+    :picked_up(jay) => "{names[jay]} picked it up."
+    :hid(jay, onlookers) => "{names[jay]} hid it, {seen_by(onlookers)}."
+    :dug_up(jay) => "{names[jay]} dug it up."
+    :stole(thief, victim) => "{names[thief]} stole it from {names[victim]}."
+    :missed(jay) => "{names[jay]} dug where it used to be."
+    :forgot(jay, :to_make_room) => "{names[jay]} forgot it to make room."
+    :forgot(jay, :in_time) => "{names[jay]} forgot it in time."
+    :ate(jay) => "{names[jay]} ate it."
+    :sprouted => "It sprouted."
+  }
+}
+
+fn seen_by(onlookers: [JayId]) -> Text {
+  last = onlookers.last() else return "unseen"
+  others = onlookers[..onlookers.size - 1].map(jay => names[jay]).join(", ")
+  if others.is_empty() { "seen by {names[last]}" } else { "seen by {others} and {names[last]}" }
 }

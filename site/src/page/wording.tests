@@ -25,3 +25,17 @@ expect gossip(Event { jay: 1, deed: :robbed(2), spot, time: 0 })
   == "Moss raided Pip's hiding place."
 
 expect gossip(Event { jay: 1, deed: :hid(2), spot, time: 0 }) == "Moss caught Pip watching."
+
+test sentence {
+  :hid(2, [])        => "Pip hid it, unseen."
+  :hid(2, [1])       => "Pip hid it, seen by Moss."
+  :hid(2, [1, 7])    => "Pip hid it, seen by Moss and Hazel."
+  :hid(2, [1, 7, 9]) => "Pip hid it, seen by Moss, Hazel and Clover."
+  :stole(1, 2)       => "Moss stole it from Pip."
+}
+
+test "a story has a heading for each season of each year in which something happened" {
+  story = [0, 69, 70, 220].map(time => Line { time, happening: :missed(7) })
+  expect chapters(story).map(chapter => (chapter.heading, chapter.lines.size))
+    == [("Autumn, year 1", 2), ("Winter, year 1", 1), ("Winter, year 2", 1)]
+}
