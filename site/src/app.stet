@@ -13,6 +13,7 @@ import ./page/mind_panel { MindPanel }
 import ./page/session
 import ./page/toolbar { Toolbar }
 import ./page/tools
+import ./page/trail_panel { Panel, TrailPanel }
 import ./picture/scene
 import ./rules/hoard { Hoard }
 
@@ -56,10 +57,10 @@ task play {
   }
 }
 
-// The cards are as tall as their words make them, so this is measured on each frame.
+// The cards and the panel are as tall as their words make them, so this is measured on each frame.
 fn clear_part() -> Band {
   buttons = page.rect(".buttons") else panic("the buttons always show")
-  top = if page.rect(".mind") is some(cards) { cards.y + cards.height } else { 0.0 }
+  top = if page.rect(".mind, .trail") is some(panel) { panel.y + panel.height } else { 0.0 }
   Band { top: F32(top), bottom: F32(buttons.y) }
 }
 
@@ -76,11 +77,14 @@ view Page() {
       on.pointercancel={hand.cancel(event)}
       on.wheel={hand.turn_wheel(event)}
     ></canvas>
-    if session.selected is some(id) {
-      <MindPanel id={id}/>
-    } else {
-      <Masthead/>
-      <Gossip/>
+    match session.chosen {
+      :jay(id) => <MindPanel id={id}/>
+      :acorn(trail) => <TrailPanel trail={trail}/>
+      :first_oak(_) => <Panel title="This oak was here before the jays."></Panel>
+      :nothing => {
+        <Masthead/>
+        <Gossip/>
+      }
     }
     <Toolbar/>
     if @has_gpu == false {

@@ -32,6 +32,11 @@ pub fn Viewer.pass(edit self, time: Duration) {
   run_for(edit @twin, time * @pace.speed)
 }
 
+// Runs until the world's clock reads this many seconds.
+pub fn Viewer.pass_until(edit self, seconds: Int) {
+  @pass(1s * (seconds - @twin.hoard.now) / @pace.speed)
+}
+
 pub fn Viewer.resize(edit self, width: Int, height: Int) {
   @tab.resize(width, height)
   @measure()
@@ -41,8 +46,8 @@ pub fn Viewer.resize(edit self, width: Int, height: Int) {
 pub fn Viewer.measure(edit self) {
   window = @tab.bounding_box(css("canvas"))
   var clear = Band { top: 0, bottom: F32(@tab.bounding_box(css(".buttons")).y) }
-  if @tab.count(css(".mind")) > 0 {
-    cards = @tab.bounding_box(css(".mind"))
+  if @tab.count(css(".mind, .trail")) > 0 {
+    cards = @tab.bounding_box(css(".mind, .trail"))
     clear.top = F32(cards.y + cards.height)
   }
 
@@ -106,9 +111,9 @@ pub fn is_in_the_open(world: World, at: Vec2) -> Bool {
     )
 }
 
-// Whether all of this box is in the window, below a chosen jay's cards and above the buttons.
+// Whether all of this box is in the window, below the cards or the panel and above the buttons.
 pub fn Viewer.is_clear(self, box: BoundingBox) -> Bool {
-  (cards, buttons) = (@tab.bounding_box(css(".mind")), @tab.bounding_box(css(".buttons")))
+  (cards, buttons) = (@tab.bounding_box(css(".mind, .trail")), @tab.bounding_box(css(".buttons")))
   0.0 <= box.x <= @tab.bounding_box(css("canvas")).width - box.width
     and cards.y + cards.height <= box.y <= buttons.y - box.height
 }

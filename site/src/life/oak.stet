@@ -22,7 +22,7 @@ pub data Oak {
   id: Int,
   root: Vec2,
   origin: Origin? = none,  // The first oaks have none.
-  growth: F32 = 0.01,  // This is 1 for a grown tree, and a little more for an old one.
+  growth: F32 = 0.01,      // This is 1 for a grown tree, and a little more for an old one.
   age: F32 = 0,
   decay: F32 = 0,  // This runs up to 1 once the tree has begun to die.
   lean: F32 = 0,   // How far the crown is pushed to the right, as a share of its height.

@@ -31,7 +31,7 @@ fn place_at(x: F64, y: F64) -> Vec2 { session.camera.to_meadow(vec2(F32(x), F32(
 
 pub fn press(event: PointerEvent) {
   claim if event.touch {
-    identical(session.world, old session.world) and session.selected == old session.selected
+    identical(session.world, old session.world) and session.chosen == old session.chosen
   }
 
   if event.button != 0 { return }
@@ -66,7 +66,7 @@ pub fn move(event: PointerEvent) {
   claim if old @held == :pinching {
     @held == :pinching
       and identical(session.world, old session.world)
-      and session.selected == old session.selected
+      and session.chosen == old session.chosen
   }
 
   @hovered = thing_at(place_at(event.x, event.y))
@@ -88,7 +88,7 @@ pub fn lift(event: PointerEvent) {
   claim if old @held == :pinching {
     @held == :pinching
       and identical(session.world, old session.world)
-      and session.selected == old session.selected
+      and session.chosen == old session.chosen
   }
 
   if @pointers.lift(event) { tap(grab(@held), place_at(event.x, event.y)) }
@@ -97,7 +97,7 @@ pub fn lift(event: PointerEvent) {
 pub fn cancel(event: PointerEvent) { @pointers.cancel(event) }
 
 fn tap(grip: Grip, at: Vec2) {
-  if grip == :touching(:grass) { session.select(none) } else { drag(grip, at, at) }
+  if grip == :touching(:grass) { session.leave() } else { drag(grip, at, at) }
 }
 
 fn drag(grip: Grip, from: Vec2, to: Vec2) {

@@ -9,9 +9,11 @@ h2 small { font-size: 0.95rem; font-style: italic; font-weight: normal; }
 .doing { margin: 0; }
 
 ol { display: grid; grid-template-columns: repeat(6, 1fr); gap: 0.35rem; margin: 0; padding: 0; list-style: none; }
-li { min-height: 4rem; margin: 0; padding: 0.3rem 0.45rem; border-radius: 8px; font-size: 0.78rem; line-height: 1.25; }
+li { display: grid; margin: 0; }
+.unused, .memory { min-height: 4rem; padding: 0.3rem 0.45rem; border-radius: 8px; font-size: 0.78rem; line-height: 1.25; }
 .unused { display: grid; place-items: center; border: 1px dashed #c5b698; color: #7c6e55; }
 .memory { display: grid; grid-template: auto 1fr auto / auto 1fr; gap: 0.1rem 0.4rem; background: color-mix(in srgb, var(--kind) 22%, white); }
+.memory:hover { background: color-mix(in srgb, var(--kind) 36%, white); }
 .memory b { grid-row: span 2; }
 .memory small { color: #5c5040; font-size: 0.74rem; }
 .memory .mistaken { color: #a3138c; font-weight: bold; }
@@ -37,7 +39,7 @@ progress::-moz-progress-bar { background: var(--kind); }
 .pin-number { position: fixed; z-index: 1; width: 18px; height: 18px; translate: -50% -50%; pointer-events: none; }
 
 @media (max-height: 450px) {
-  li { padding: 0.2rem 0.3rem; font-size: 0.72rem; line-height: 1.15; }
+  .unused, .memory { padding: 0.2rem 0.3rem; font-size: 0.72rem; line-height: 1.15; }
   .memory b { grid-row: auto; }
   .memory small { grid-column: span 2; font-size: inherit; }
 }

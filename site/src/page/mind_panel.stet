@@ -30,7 +30,7 @@ pub view MindPanel(id: JayId) {
     <header>
       <h2>{names[id]} <small>", {@jay.temper().title}"</small></h2>
       <p class="doing">{wording.doing(@jay.plan.errand)}</p>
-      <button class="ghost icon small" aria-label="Leave this jay" on.click={session.select(none)}>
+      <button class="ghost icon small" aria-label="Leave this jay" on.click={session.leave()}>
         <Icon name={icons.x}/>
       </button>
     </header>
@@ -47,14 +47,19 @@ pub view MindPanel(id: JayId) {
 }
 
 view Memory(number: Int, insight: Insight) {
-  <li class="memory {insight.kind.name}">
-    <b>{number}</b>
-    <q>{wording.belief(insight)}</q>
-    <small class.mistaken={not insight.is_right()}>{wording.truth(insight)}</small>
-    <progress
-      aria-label="How well it's remembered"
-      max={insight.belief.until - insight.belief.since}
-      value={insight.belief.until - session.world.hoard.now}
-    ></progress>
+  <li>
+    <button
+      class="plain memory {insight.kind.name}"
+      on.click={session.follow(insight.belief.acorn)}
+    >
+      <b>{number}</b>
+      <q>{wording.belief(insight)}</q>
+      <small class.mistaken={not insight.is_right()}>{wording.truth(insight)}</small>
+      <progress
+        aria-label="How well it's remembered"
+        max={insight.belief.until - insight.belief.since}
+        value={insight.belief.until - session.world.hoard.now}
+      ></progress>
+    </button>
   </li>
 }

@@ -2,9 +2,11 @@
 import shading { Vec2 }
 import extra/gestures { Motion }
 import ../life/crop
+import ../life/trail { Trail }
 import ../life/world { World, step_seconds }
-import ../rules/acorns { JayId, jay_count }
+import ../rules/acorns { AcornId, JayId, jay_count }
 import ./camera { Band, Camera }
+import ./choice { Choice }
 import ./tools
 
 // A hidden tab gets no frames, and the world shouldn't leap ahead when it comes back.
@@ -18,7 +20,8 @@ pub table Pace | speed: Int {
 
 pub var world = World()
 pub var camera = Camera()
-pub var selected: JayId? = none
+pub var chosen = Choice.nothing
+pub live selected: JayId? = if @chosen is :jay(jay) { jay } else { none }
 pub var pace = Pace.usual
 
 // Starting part of a step ahead keeps a screen of 60 frames a second at one step for each frame.
@@ -39,14 +42,32 @@ pub fn move_camera(motion: Motion) {
   @camera.follow(motion)
 }
 
-// The view follows a jay step by step, so during a pause it has to jump.
-pub fn select(jay: JayId?) {
+pub fn select(jay: JayId) {
   claim identical(@world, old @world)
 
-  @selected = jay
-  if jay is not none { tools.note_use(:touch) }
-  match jay.map(id => @world.flock.jays[id].body()) {
-    none => @camera.leave_target()
+  @chosen = :jay(jay)
+  aim_camera()
+  tools.note_use(:touch)
+}
+
+pub fn follow(acorn: AcornId) {
+  claim identical(@world, old @world)
+
+  @chosen = :acorn(Trail.open(@world, acorn) else return)
+  aim_camera()
+}
+
+pub fn leave() {
+  claim identical(@world, old @world)
+
+  @chosen = :nothing
+  @camera.leave_target()
+}
+
+// The view follows its target step by step, so during a pause it has to jump.
+fn aim_camera() {
+  match @chosen.target(@world) {
+    none => @camera.lose_target()
     some(at) if @pace == :paused => @camera.jump_to(at)
     some(at) => @camera.track(at)
   }
@@ -56,8 +77,8 @@ pub fn select_next() {
   select(if @selected is some(jay) { (jay + 1) % jay_count } else { 0 })
 }
 
-pub fn toggle_pace(chosen: Pace) {
-  @pace = if @pace == chosen { :usual } else { chosen }
+pub fn toggle_pace(wanted: Pace) {
+  @pace = if @pace == wanted { :usual } else { wanted }
   if @pace == :paused { @camera.uncover_target() }
 }
 
@@ -91,7 +112,8 @@ pub fn advance(frame_seconds: F64) {
   @unspent_seconds += min(frame_seconds, longest_frame) * F64(@pace.speed)
   while @unspent_seconds >= step_seconds {
     @world.step()
-    if @selected is some(id) { @camera.track(@world.flock.jays[id].body()) }
+    if edit @chosen is :acorn(trail) { trail.keep_up(@world) }
+    aim_camera()
     @unspent_seconds -= step_seconds
   }
 }

@@ -18,7 +18,7 @@ pub type Action =
   | zoom(F64)
   | shake
   | next_jay
-  | leave_jay
+  | leave
   | pause
   | hurry
   | guide
@@ -35,7 +35,7 @@ pub const commands: List<Command<Action>> = [
   Command { id: :zoom(1.0 / zoom_step), label: "Zoom out", keys: "-" },
   Command { id: :shake, label: "Shake the fullest oak", keys: "s" },
   Command { id: :next_jay, label: "Next jay", keys: "j" },
-  Command { id: :leave_jay, label: "Leave the jay", keys: "escape" },
+  Command { id: :leave, label: "Leave the jay or the acorn", keys: "escape" },
   Command { id: :pause, label: "Pause", keys: "p" },
   Command { id: :hurry, label: "Hurry", keys: "h" },
   Command { id: :guide, label: "Guide", keys: "?" },
@@ -71,7 +71,7 @@ fn perform(chosen: Action) {
     :zoom(scale) => hand.zoom_at_ring(scale)
     :shake => session.shake_fullest()
     :next_jay => session.select_next()
-    :leave_jay => session.select(none)
+    :leave => session.leave()
     :pause => session.toggle_pace(:paused)
     :hurry => session.toggle_pace(:hurried)
     :guide => @shows_guide = true

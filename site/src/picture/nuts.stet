@@ -63,13 +63,17 @@ fn hanging(twig: Twig, luck: F32, world: World, weather: Weather, crowns: Crowns
 }
 
 fn fallen(spot: Spot, luck: F32, world: World) -> Figure {
-  var nut = Nut { center: center_of(spot), radius: 1, tilt: luck * 2 - 1, color: ripe }
+  var nut = Nut { center: fallen_at(spot, world), radius: 1, tilt: luck * 2 - 1, color: ripe }
   if world.crop.falls.first_where(fall => fall.to == spot) is some(fall) {
-    nut.center = on_the_way(fall)
     nut.tilt += (fall_seconds - fall.age) * 6
   }
 
   Figure { depth: F32(spot.y), shape: :nut(nut) }
+}
+
+// Where the picture shows a fallen acorn, which may still be on its way down.
+pub fn fallen_at(spot: Spot, world: World) -> Vec2 {
+  world.crop.falls.first_where(fall => fall.to == spot).map(on_the_way) else center_of(spot)
 }
 
 fn buried(spot: Spot) -> Figure {

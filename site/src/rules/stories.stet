@@ -1,4 +1,4 @@
-// What has happened to each acorn since it fell. This is only for the viewer, and no jay goes by it.
+// What has happened to each acorn since it fell. It's only for the viewer, and no jay goes by it.
 import ./acorns { AcornId, Acorns, JayId, Spot, jay_count }
 import ./mind { Mind }
 

@@ -1,0 +1,26 @@
+// What the viewer has chosen, and where that is in the picture.
+import shading { Vec2 }
+import ../life/meadow { center_of }
+import ../life/trail { Trail }
+import ../life/world { World }
+import ../picture/nuts
+import ../rules/acorns { JayId }
+
+// One of the first oaks grew from no acorn, so it's chosen for itself.
+pub type Choice = nothing | jay(JayId) | acorn(Trail) | first_oak(Int)
+
+// The place for the view to keep in the clear, unless there's nothing left to see.
+pub fn Choice.target(self, world: World) -> Vec2? {
+  match self {
+    :nothing => none
+    :jay(jay) => world.flock.jays[jay].body()
+    :first_oak(id) => world.wood.oaks.first_where(oak => oak.id == id and not oak.has_faded())?.root
+    :acorn(trail) => match trail.whereabouts(world) {
+      :at(:fallen(spot)) => nuts.fallen_at(spot, world)
+      :at(:carried(jay)) => world.flock.jays[jay].body()
+      :at(:buried(spot)) => center_of(spot)
+      :oak(oak) => oak.root
+      :at(:hanging(_)) | :eaten | :dead_oak => none
+    }
+  }
+}
