@@ -3,6 +3,7 @@ import browser
 import shading { Vec2, vec2 }
 import extra/gestures
 import ../rules/acorns { JayId }
+import ./picking { Find }
 import ./session
 import ./tools { Tool }
 
@@ -10,7 +11,7 @@ type Thing = grass | oak(Int) | jay(JayId)
 
 // What a gesture is for. That's settled at the press, and only a second finger changes it. So
 // a finger is only `poised` to touch something until it taps or drags, since it may begin a pinch.
-type Grip = poised(Thing) | touching(Thing) | planting | cutting | pinching
+type Grip = poised(Thing) | touching(Thing) | planting | cutting | picking(Find) | pinching
 
 // A bush's leaves are about this far above its root, and it's those that the viewer points at.
 const to_root = vec2(0, 2)
@@ -47,6 +48,7 @@ fn reach(at: Vec2) -> Grip {
     :touch => :poised(thing_at(at))
     :hedge => :planting
     :shears => :cutting
+    :follow => :picking(picking.find_at(at, session.world))
   }
 }
 
@@ -72,7 +74,7 @@ pub fn move(event: PointerEvent) {
   @hovered = thing_at(place_at(event.x, event.y))
   motion = @pointers.move(event) else return
   @held = grab(@held)
-  if @held is :pinching | :touching(:grass) {
+  if @held is :pinching | :picking(_) | :touching(:grass) {
     session.move_camera(motion)
   } else {
     drag(@held, place_at(motion.x - motion.dx, motion.y - motion.dy), place_at(motion.x, motion.y))
@@ -97,7 +99,12 @@ pub fn lift(event: PointerEvent) {
 pub fn cancel(event: PointerEvent) { @pointers.cancel(event) }
 
 fn tap(grip: Grip, at: Vec2) {
-  if grip == :touching(:grass) { session.leave() } else { drag(grip, at, at) }
+  match grip {
+    :touching(:grass) | :picking(:grass) => session.leave()
+    :picking(:acorn(acorn)) => session.follow(acorn)
+    :picking(:first_oak(oak)) => session.follow_first_oak(oak)
+    else => drag(grip, at, at)
+  }
 }
 
 fn drag(grip: Grip, from: Vec2, to: Vec2) {
@@ -105,7 +112,7 @@ fn drag(grip: Grip, from: Vec2, to: Vec2) {
     :touching(:oak(oak)) => session.shake(oak, (to - from).dot(vec2(0.15, 0.1)))
     :planting => session.plant_hedge(from + to_root, to + to_root)
     :cutting => session.cut_hedge(from + to_root, to + to_root)
-    :poised(_) | :touching(_) | :pinching => return
+    :poised(_) | :touching(_) | :picking(_) | :pinching => return
   }
 }
 

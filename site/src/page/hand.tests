@@ -59,7 +59,7 @@ test "a pinch that begins on an oak or a jay leaves both alone" {
 test "a pinch changes nothing in the world, whatever the tool and wherever each finger lands" {
   set_time_limit(8m)
   var viewer = hedged_viewer()
-  viewer.tab.click(each("Touch", "Hedge", "Shears"))
+  viewer.tab.click(each("Touch", "Hedge", "Shears", "Follow"))
   places = [on_grass, on_hedge, viewer.twin.wood.oaks[0].crown(), viewer.twin.flock.jays[5].body()]
   for first in places {
     for second in places.filter(at => at != first) {
@@ -67,7 +67,7 @@ test "a pinch changes nothing in the world, whatever the tool and wherever each 
     }
   }
 
-  expect viewer.tab.count(css(".mind")) == 0
+  expect viewer.tab.count(css(".mind, .trail")) == 0
   viewer.pass(9s)
   viewer.look()
   expect viewer.finds(on_hedge, 0.6, is_holly) and not viewer.finds(on_grass, 0.6, is_holly)

@@ -50,11 +50,21 @@ pub fn select(jay: JayId) {
   tools.note_use(:touch)
 }
 
+// A story can go between a press and its release, and then there's nothing to follow.
 pub fn follow(acorn: AcornId) {
   claim identical(@world, old @world)
 
   @chosen = :acorn(Trail.open(@world, acorn) else return)
   aim_camera()
+  tools.note_use(:follow)
+}
+
+pub fn follow_first_oak(oak: Int) {
+  claim identical(@world, old @world)
+
+  @chosen = :first_oak(oak)
+  aim_camera()
+  tools.note_use(:follow)
 }
 
 pub fn leave() {

@@ -32,6 +32,8 @@
 }
 
 /* A phone has room only for the icons, but a screen reader still needs the words. */
-@media (max-width: 700px) {
+@media (max-width: 760px), (pointer: coarse) and (max-width: 860px) {
+  .buttons { max-width: calc(100vw - 1rem); }
+  .buttons button { width: 3.1rem; min-width: 0; padding-inline: 0; flex-shrink: 1; }
   .label { position: absolute; width: 1px; overflow: hidden; clip-path: inset(50%); }
 }

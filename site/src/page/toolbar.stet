@@ -30,6 +30,7 @@ pub const commands: List<Command<Action>> = [
   Command { id: :choose(:touch), label: "Touch", keys: "1" },
   Command { id: :choose(:hedge), label: "Hedge", keys: "2" },
   Command { id: :choose(:shears), label: "Shears", keys: "3" },
+  Command { id: :choose(:follow), label: "Follow", keys: "4" },
   Command { id: :tap, label: "Use the tool at the ring", keys: "u" },
   Command { id: :zoom(zoom_step), label: "Zoom in", keys: "plus" },
   Command { id: :zoom(1.0 / zoom_step), label: "Zoom out", keys: "-" },
@@ -85,6 +86,7 @@ pub view Toolbar() {
       <Button does={:choose(:touch)} icon={icons.hand} is_on={tools.tool == :touch}/>
       <Button does={:choose(:hedge)} icon={icons.shrub} is_on={tools.tool == :hedge}/>
       <Button does={:choose(:shears)} icon={icons.scissors} is_on={tools.tool == :shears}/>
+      <Button does={:choose(:follow)} icon={icons.nut} is_on={tools.tool == :follow}/>
       <hr/>
       <Button does={:next_jay} icon={icons.bird}/>
       <Button does={:pause} icon={icons.pause} is_on={session.pace == :paused}/>

@@ -1,5 +1,5 @@
 import shading { Vec2, vec2 }
-import test_tabs { css, open_tab }
+import test_tabs { css, open_blank_tab, open_tab }
 import extra/gestures { Motion }
 import ../viewer { Viewer, is_brown, is_holly }
 
@@ -96,6 +96,11 @@ test "the keys can do with each tool whatever the pointer can" {
         viewer.look()
         expect viewer.finds(right, 0.6, is_holly) and not viewer.finds(middle, 0.6, is_holly)
       }
+      :follow => {
+        aim_at(viewer, viewer.twin.wood.oaks[3].crown() - vec2(0, 6))
+        viewer.tab.press("u")
+        expect viewer.tab.count(css(".trail")) == 1
+      }
     }
   }
 
@@ -169,5 +174,19 @@ test "no key switches a button on or off by repeating" {
   for is_on in ["true", "false"] {
     tab.press_in("Pause", "enter")
     expect tab.attribute("Pause", "aria-pressed") == is_on
+  }
+}
+
+test "all eight buttons fit in a row, with a mouse or a touch screen" {
+  tab = open_blank_tab()
+  if each(false, true) { tab.add_touch_screen() }
+  tab.visit("/")
+  for width in [320, 360, 390, 701, 761, 861] {
+    tab.resize(width, 780)
+    boxes = tab.bounding_boxes(css(".buttons button"))
+    expect boxes.size == 8 and not tab.overflows_horizontally(css(".buttons"))
+    for box in boxes {
+      expect 0.0 <= box.x <= F64(width) - box.width and box.y == boxes[0].y and box.width >= 32.0
+    }
   }
 }

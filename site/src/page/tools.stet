@@ -6,6 +6,7 @@ pub table Tool | crowns: Crowns | hint: Str {
   touch        | :solid         | "Shake an oak for its acorns, or pick a jay to read its mind."
   hedge        | :see_through   | "Drag to grow a hedge. No jay can see through it."
   shears       | :see_through   | "Drag over a hedge to cut it down."
+  follow       | :see_through   | "Pick an acorn, a mound or an oak to follow its story."
 }
 
 // What has happened since a tool was last chosen.

@@ -72,7 +72,7 @@ test "a hedge stops at the 300th bush, and the hint says so until a tool is chos
   expect rows.map(y => viewer.finds(vec2(3, y), 0.6, is_holly)) == [false, true, true, true, true]
 }
 
-test "a hedge behind an oak shows through the leaves with Hedge or Shears, but not with Touch" {
+test "a hedge behind an oak shows through the leaves with every tool but Touch" {
   set_time_limit(8m)
   var viewer = Viewer()
   crown = viewer.twin.wood.oaks[0].crown()
@@ -85,7 +85,7 @@ test "a hedge behind an oak shows through the leaves with Hedge or Shears, but n
   grass = places.map(at => viewer.color_at(at))
 
   viewer.drag(crown - vec2(4, 0), crown + vec2(4, 0))
-  for button in ["Hedge", "Shears"] {
+  for button in ["Hedge", "Shears", "Follow"] {
     viewer.tab.click(button)
     viewer.look()
 
