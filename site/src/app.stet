@@ -52,7 +52,8 @@ task play {
     session.resize(vec2(F32(canvas.client_width), F32(canvas.client_height)), clear_part())
     session.advance((now - last_frame) / 1000.0)
     selected = session.selected.map(id => session.world.flock.jays[id])
-    scene.draw(canvas, session.world, session.camera.visible(), selected, tools.tool.crowns)
+    marks = session.chosen.marks(session.world)
+    scene.draw(canvas, session.world, session.camera.visible(), selected, marks, tools.tool.crowns)
     last_frame = now
   }
 }

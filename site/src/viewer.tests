@@ -153,6 +153,8 @@ pub fn Viewer.shake_oak(edit self) {
 
 pub fn is_red(color: TestColor) -> Bool { color.r > color.g + 100 and color.r > color.b + 100 }
 
+pub fn is_pink(color: TestColor) -> Bool { color.r > color.g + 40 and color.b > color.g + 40 }
+
 pub fn is_blue(color: TestColor) -> Bool { color.b > color.r + 30 }
 
 pub fn is_green(color: TestColor) -> Bool { color.g > color.r + 15 and color.g > color.b + 15 }

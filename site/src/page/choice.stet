@@ -3,13 +3,17 @@ import shading { Vec2 }
 import ../life/meadow { center_of }
 import ../life/trail { Trail }
 import ../life/world { World }
+import ../picture/birds { Bird }
+import ../picture/marks { Mark }
 import ../picture/nuts
+import ../picture/weather { Weather }
 import ../rules/acorns { JayId }
 
 // One of the first oaks grew from no acorn, so it's chosen for itself.
 pub type Choice = nothing | jay(JayId) | acorn(Trail) | first_oak(Int)
 
-// The place for the view to keep in the clear, unless there's nothing left to see.
+// The place for the view to keep in the clear, unless there's nothing left to see. An acorn bobs
+// about in a beak, so there the view goes by the jay.
 pub fn Choice.target(self, world: World) -> Vec2? {
   match self {
     :nothing => none
@@ -23,4 +27,20 @@ pub fn Choice.target(self, world: World) -> Vec2? {
       :at(:hanging(_)) | :eaten | :dead_oak => none
     }
   }
+}
+
+pub fn Choice.ring(self, world: World) -> Vec2? {
+  if self is :jay(_) { return none }
+  if self is :acorn(trail) and trail.whereabouts(world) is :at(:carried(jay)) {
+    weather = Weather(world.time(), world.date().phase)
+    return Bird.of(world.flock.jays[jay], true, weather.time).acorn()
+  }
+
+  @target(world)
+}
+
+pub fn Choice.marks(self, world: World) -> List<Mark> {
+  var found = if self is :acorn(trail) { marks.of_leads(trail.leads(world), world) } else { [] }
+  if @ring(world) is some(at) { found.push(marks.ring(at)) }
+  found
 }

@@ -12,7 +12,7 @@ ol { display: grid; grid-template-columns: repeat(6, 1fr); gap: 0.35rem; margin:
 li { display: grid; margin: 0; }
 .unused, .memory { min-height: 4rem; padding: 0.3rem 0.45rem; border-radius: 8px; font-size: 0.78rem; line-height: 1.25; }
 .unused { display: grid; place-items: center; border: 1px dashed #c5b698; color: #7c6e55; }
-.memory { display: grid; grid-template: auto 1fr auto / auto 1fr; gap: 0.1rem 0.4rem; background: color-mix(in srgb, var(--kind) 22%, white); }
+.memory { display: grid; grid-template: auto 1fr auto / auto 1fr; gap: 0.1rem 0.4rem; align-items: normal; background: color-mix(in srgb, var(--kind) 22%, white); }
 .memory:hover { background: color-mix(in srgb, var(--kind) 36%, white); }
 .memory b { grid-row: span 2; }
 .memory small { color: #5c5040; font-size: 0.74rem; }

@@ -1,13 +1,11 @@
 import shading { vec2 }
-import test_tabs { TestColor, css, open_tab }
+import test_tabs { css, open_tab }
 import ../life/sight
 import ../life/world { World }
 import ../picture/minds_eye { to_pin_head }
-import ../viewer { Viewer, is_blue, is_golden, is_holly, is_red }
+import ../viewer { Viewer, is_blue, is_golden, is_holly, is_pink, is_red }
 
 with test_tabs
-
-fn is_pink(color: TestColor) -> Bool { color.r > color.g + 40 and color.b > color.g + 40 }
 
 // A jay that's wrong about a reburied acorn and right about another, and whose pins don't overlap.
 fn fooled_jay(world: World) -> JayId? {

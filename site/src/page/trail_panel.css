@@ -28,6 +28,21 @@ h3, p, ol, li { margin: 0; padding: 0; font-size: inherit; list-style: none; }
 .story h3 { color: #74664f; font-style: italic; }
 .story ol + h3 { margin-top: 0.3rem; }
 
+/* name_tags.stet spaces these by their size in pixels. */
+.name-tag {
+  position: fixed;
+  padding: 0 5px;
+  border-radius: 8px;
+  color: var(--ink);
+  background: rgb(255 249 235 / 0.9);
+  font-size: 11px;
+  font-weight: bold;
+  line-height: 16px;
+  translate: -50% 0;
+  pointer-events: none;
+}
+
 @media (max-width: 700px) and (min-height: 451px) {
   .trail { grid-template: auto minmax(0, auto) minmax(0, 1fr) / 1fr; max-height: calc(50dvh - 1rem); }
+  .believers { max-height: 20dvh; }
 }

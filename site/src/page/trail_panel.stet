@@ -3,12 +3,20 @@ import icons { Icon }
 import ../life/characters { names }
 import ../life/trail { Trail }
 import ../rules/acorns { JayId }
+import ./name_tags
 import ./session
 import ./wording
 
 pub view TrailPanel(trail: Trail) {
   live right = trail.believers(session.world, are_right: true)
   live mistaken = trail.believers(session.world, are_right: false)
+
+  for tag in name_tags.place(trail, session.world, session.camera) {
+    at = tag.at.to_f64()
+    <span class="name-tag" aria-hidden="true" style.left="{at.x}px" style.top="{at.y}px">
+      {names[tag.jay]}
+    </span>
+  }
 
   <Panel title={wording.whereabouts(trail.whereabouts(session.world))}>
     <div class="believers">

@@ -5,6 +5,8 @@ import ./nuts
 import ./paint { Paint, circle, oval, stroke }
 
 const size: F32 = 1.15
+const body_to_head = vec2(1.45, -0.42)
+const head_to_acorn = vec2(1.4, 0.25)
 const back = srgb(0xb9846f)
 const breast = srgb(0xf0c3ae)
 const chalk = srgb(0xfffaf2)
@@ -44,6 +46,12 @@ fn pitch_of(jay: Jay, time: F32) -> F32 {
   stoop * smoothstep(0, 0.25, jay.seconds_there) * 1.3 - 0.45 + sin(time * 2.3) * 0.04
 }
 
+// Where the picture shows an acorn that's in its beak.
+pub fn Bird.acorn(self) -> Vec2 {
+  on_body = body_to_head + head_to_acorn.rotate(direction(-min(@pitch, 0)))
+  @center + on_body.rotate(direction(@pitch)) * vec2(@facing, 1) * size
+}
+
 pub fn Bird.quad(self) -> Quad { Quad.square(@center, 4 * size) }
 
 pub fn Bird.color_at(self, at: Vec2, pixel: F32) -> Rgba {
@@ -51,7 +59,7 @@ pub fn Bird.color_at(self, at: Vec2, pixel: F32) -> Rgba {
   on_body = upright.rotate(direction(-@pitch))
 
   // The head stays level when the body tips back.
-  on_head = (on_body - vec2(1.45, -0.42)).rotate(direction(min(@pitch, 0)))
+  on_head = (on_body - body_to_head).rotate(direction(min(@pitch, 0)))
 
   var paint = Paint { pixel: pixel / size }
   if @wings is some(beat) {
@@ -62,7 +70,7 @@ pub fn Bird.color_at(self, at: Vec2, pixel: F32) -> Rgba {
 
   paint_body(edit paint, on_body)
   if @is_carrying {
-    nuts.paint_acorn(edit paint, on_head - vec2(1.4, 0.25), 0.72, nuts.ripe)
+    nuts.paint_acorn(edit paint, on_head - head_to_acorn, 0.72, nuts.ripe)
   }
 
   paint_head(edit paint, on_head, @crest)

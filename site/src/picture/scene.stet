@@ -11,6 +11,7 @@ import ./bushes
 import ./cover { Patch }
 import ./figure { Figure }
 import ./ground
+import ./marks { Mark }
 import ./minds_eye
 import ./motes
 import ./nuts
@@ -23,6 +24,7 @@ pub fn draw(
   world: World,
   camera: Camera2d,
   selected: Jay?,
+  followed: [Mark],
   crowns: Crowns,
 ) {
   var frame = Frame.new(canvas)
@@ -48,6 +50,7 @@ pub fn draw(
       minds_eye.draw_beliefs(edit pass, jay, world, weather.time, pixel_size)
     }
 
+    if not followed.is_empty() { marks.draw(edit pass, followed, pixel_size) }
     draw_hidden_jays(edit pass, world, weather, pixel_size)
     draw_bubbles(edit pass, world, pixel_size)
   })
