@@ -96,6 +96,12 @@ pub fn World.step(edit self) {
 // This comes first in its step. So a season's first lines have that season's date, and whoever is
 // following a story has had its last line before it goes.
 fn World.turn_page(edit self) {
+  claim every oak in @wood.oaks {
+    if oak.origin is some(origin) {
+      @hoard.stories.told.get(origin.acorn) == (old @hoard).stories.told.get(origin.acorn)
+    }
+  }
+
   @hoard.date_stories(@steps / steps_per_second)
   @hoard.let_stories_go(@wood.oaks.filter_map(oak => oak.origin?.acorn))
 }

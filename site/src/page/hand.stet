@@ -35,6 +35,9 @@ pub fn press(event: PointerEvent) {
     identical(session.world, old session.world) and session.chosen == old session.chosen
   }
 
+  claim if old tools.tool == :follow { identical(session.world, old session.world) }
+  claim if old tools.tool == :follow and event.button == 0 { @held is :picking(_) | :pinching }
+
   if event.button != 0 { return }
   @aim = none
   @pointers.press(event)
@@ -44,6 +47,8 @@ pub fn press(event: PointerEvent) {
 
 // A jay is singled out at the press, since it may have flown on by the time that a finger lifts.
 fn reach(at: Vec2) -> Grip {
+  claim (result is :picking(_)) == (tools.tool == :follow)
+
   match tools.tool {
     :touch => :poised(thing_at(at))
     :hedge => :planting
@@ -53,6 +58,12 @@ fn reach(at: Vec2) -> Grip {
 }
 
 fn grab(grip: Grip) -> Grip {
+  claim if grip is not :poised(_) {
+    result == grip
+      and identical(session.world, old session.world)
+      and session.chosen == old session.chosen
+  }
+
   :poised(thing) = grip else return grip
   if thing is :jay(jay) { session.select(jay) }
   if thing is :oak(oak) { session.shake(oak, 1) }
@@ -69,6 +80,10 @@ pub fn move(event: PointerEvent) {
     @held == :pinching
       and identical(session.world, old session.world)
       and session.chosen == old session.chosen
+  }
+
+  claim if old @held is :picking(_) {
+    @held == old @held and identical(session.world, old session.world)
   }
 
   @hovered = thing_at(place_at(event.x, event.y))
@@ -93,6 +108,8 @@ pub fn lift(event: PointerEvent) {
       and session.chosen == old session.chosen
   }
 
+  claim if old @held is :picking(_) { identical(session.world, old session.world) }
+
   if @pointers.lift(event) { tap(grab(@held), place_at(event.x, event.y)) }
 }
 
@@ -108,6 +125,10 @@ fn tap(grip: Grip, at: Vec2) {
 }
 
 fn drag(grip: Grip, from: Vec2, to: Vec2) {
+  claim if grip is :picking(_) | :pinching {
+    identical(session.world, old session.world) and session.chosen == old session.chosen
+  }
+
   match grip {
     :touching(:oak(oak)) => session.shake(oak, (to - from).dot(vec2(0.15, 0.1)))
     :planting => session.plant_hedge(from + to_root, to + to_root)
@@ -130,12 +151,16 @@ fn show_ring() -> Vec2 {
 }
 
 pub fn tap_at_ring() {
+  claim if old tools.tool == :follow { identical(session.world, old session.world) }
+
   at = session.camera.to_meadow(show_ring())
   tap(grab(reach(at)), at)
 }
 
 // At the window's edge, the view moves in its place.
 pub fn move_ring(heading: Vec2) {
+  claim identical(session.world, old session.world) and tools.tool == old tools.tool
+
   wanted = show_ring() + heading * ring_step
   pixel = session.camera.inside(wanted, ring_step)
   @aim = pixel
@@ -144,6 +169,8 @@ pub fn move_ring(heading: Vec2) {
 }
 
 pub fn drag_ring(heading: Vec2) {
+  claim if old tools.tool == :follow { identical(session.world, old session.world) }
+
   from = session.camera.to_meadow(show_ring())
   move_ring(heading)
   drag(grab(reach(from)), from, session.camera.to_meadow(show_ring()))

@@ -4,6 +4,8 @@ pub const jay_count = 12
 
 pub type JayId = Int where 0 <= it < jay_count
 
+pub const all_jays: List<JayId> = List.filled_by(jay_count, jay => JayId(jay))
+
 // Acorns are numbered in the order in which they grow.
 pub type AcornId = Int
 

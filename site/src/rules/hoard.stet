@@ -2,7 +2,7 @@
 // methods, so the rules here hold however the jays behave.
 import ./acorns { AcornId, Acorns, JayId, Place, Spot, Twig, grew, jay_count, moved, used_up }
 import ./mind { Belief, Mind, learned, only_makes_room }
-import ./stories { Stories }
+import ./stories { Line, Loss, Stories, gained, story, tells_of_loss }
 
 // A jay remembers its own work for longer than another's, and longest if it was watched.
 const seconds_for_others = 75
@@ -45,6 +45,15 @@ pub type Hoard {
       belief.since <= @now < belief.until <= belief.since + 120
     }
   }
+  // Every acorn that has fallen has a story, and so has every one that a jay remembers.
+  claim every place, acorn in @acorns.held {
+    @stories.told.has(acorn) == (place is not :hanging(_))
+  }
+  claim every jay in 0..jay_count {
+    every belief in @minds[jay].beliefs { @stories.told.has(belief.acorn) }
+  }
+  // No acorn is born with another's story.
+  claim every acorn, _ in @stories.told { acorn < @acorns.grown }
 
 spec fn saw(jay: JayId, burial: Burial) -> Bool { burial.hider == jay or burial.onlookers.has(jay) }
 
@@ -91,7 +100,7 @@ pub fn Hoard.is_remembered(self, spot: Spot) -> Bool { @minds.any(mind => mind.k
 // ## Above the ground
 
 pub fn Hoard.grow(edit self, twig: Twig) {
-  claim keeps_secrets(old self, self)
+  claim keeps_secrets(old self, self) and identical(@stories, old @stories)
   claim if old @acorns.has(:hanging(twig)) {
     identical(@acorns, old @acorns)
   } else {
@@ -106,6 +115,10 @@ pub fn Hoard.drop(edit self, twig: Twig, spot: Spot, planter: JayId? = none) -> 
   claim keeps_secrets(old self, self)
   claim result == (old @acorns.has(:hanging(twig)) and not old @acorns.has(:fallen(spot)))
   claim if result { moved(old @acorns, @acorns, :hanging(twig), :fallen(spot)) }
+  claim if result {
+    gained(old @stories, @stories, @acorns.held[:fallen(spot)], :fell(planter))
+  }
+
   claim if not result { identical(self, old self) }
 
   if not @acorns.move(:hanging(twig), :fallen(spot)) { return false }
@@ -117,6 +130,10 @@ pub fn Hoard.pick_up(edit self, jay: JayId, spot: Spot) -> Bool {
   claim keeps_secrets(old self, self)
   claim result == (old @acorns.has(:fallen(spot)) and not old @is_carrying(jay))
   claim if result { moved(old @acorns, @acorns, :fallen(spot), :carried(jay)) }
+  claim if result {
+    gained(old @stories, @stories, @acorns.held[:carried(jay)], :picked_up(jay))
+  }
+
   claim if not result { identical(self, old self) }
 
   if not @acorns.move(:fallen(spot), :carried(jay)) { return false }
@@ -128,6 +145,10 @@ pub fn Hoard.eat(edit self, jay: JayId) -> Bool {
   claim keeps_secrets(old self, self)
   claim result == old @is_carrying(jay)
   claim if result { used_up(old @acorns, @acorns, :carried(jay), :eaten) }
+  claim if result {
+    gained(old @stories, @stories, (old @acorns).held[:carried(jay)], :ate(jay))
+  }
+
   claim if not result { identical(self, old self) }
 
   acorn = @acorns.held.get(:carried(jay)) else return false
@@ -179,6 +200,18 @@ pub fn Hoard.bury(edit self, burial: Burial) -> Bool {
     only_makes_room((old @minds)[jay].beliefs, @minds[jay].beliefs)
   }
 
+  // The acorn's story names all who saw. Any other tells only of those who forgot it to make room.
+  spec hiding = Line { time: old @stories.now, happening: :hid(burial.hider, burial.onlookers) }
+  claim @stories.now == old @stories.now
+  claim every acorn: AcornId {
+    if result and @acorns.held.get(hole) == acorn {
+      story(@stories, acorn) == story(old @stories, acorn) + [hiding]
+    } else if result {
+      loss = Loss { before: old @minds, after: @minds, why: :to_make_room }
+      tells_of_loss(old @stories, @stories, acorn, @acorns, loss)
+    }
+  }
+
   claim if result {
     @acorns.held.get(hole) is some(buried)
       and @history == old @history + [PastBurial { burial, acorn: buried, time: @now }]
@@ -203,7 +236,7 @@ pub fn Hoard.bury(edit self, burial: Burial) -> Bool {
   }
 
   @stories.add(acorn, :hid(hider, onlookers))
-  @stories.add_forgetting(@acorns, minds_before, @minds, :to_make_room)
+  @stories.add_forgetting(@acorns, Loss { before: minds_before, after: @minds, why: :to_make_room })
   true
 }
 
@@ -247,6 +280,24 @@ pub fn Hoard.dig(edit self, digger: JayId, spot: Spot, onlookers: [JayId]) -> Di
     }
   }
 
+  // A dig is told in the story of the acorn that the jay was after, wherever that is now.
+  claim if result != :refused and (old @minds)[digger].belief_about(spot) is some(sought) {
+    gained(
+      old @stories,
+      @stories,
+      sought.acorn,
+      if result == :empty {
+        :missed(digger)
+      } else if sought.hider == digger {
+        :dug_up(digger)
+      } else {
+        :stole(digger, sought.hider)
+      },
+    )
+  } else {
+    identical(@stories, old @stories)
+  }
+
   Belief { acorn, hider, .. } = @minds[digger].belief_about(spot) else return :refused
   if @is_carrying(digger) { return :refused }
   is_found = @acorns.move(:buried(spot), :carried(digger))
@@ -271,6 +322,10 @@ pub fn Hoard.sprout(edit self, spot: Spot) -> Bool {
 
   claim result == (is_forgotten and old @acorns.has(:buried(spot)))
   claim if result { used_up(old @acorns, @acorns, :buried(spot), :sprouted) }
+  claim if result {
+    gained(old @stories, @stories, (old @acorns).held[:buried(spot)], :sprouted)
+  }
+
   claim if not result { identical(self, old self) }
   claim @minds == old @minds and @history == old @history and @now == old @now
 
@@ -287,24 +342,41 @@ pub fn Hoard.tick(edit self) {
     @minds[jay].beliefs == (old @minds)[jay].beliefs.filter(belief => belief.until > @now)
   }
 
+  claim @stories.now == old @stories.now
+  claim every acorn: AcornId {
+    loss = Loss { before: old @minds, after: @minds, why: :in_time }
+    tells_of_loss(old @stories, @stories, acorn, @acorns, loss)
+  }
+
   @now += 1
   minds_before = copy @minds
   for jay in 0..jay_count { @minds[jay].fade(@now) }
-  @stories.add_forgetting(@acorns, minds_before, @minds, :in_time)
+  @stories.add_forgetting(@acorns, Loss { before: minds_before, after: @minds, why: :in_time })
 }
 
 // ## Stories
 
-pub fn Hoard.date_stories(edit self, time: Int) { @stories.set_time(time) }
+pub fn Hoard.date_stories(edit self, time: Int) {
+  claim identical(self, Hoard { ..old self, stories: @stories })
+  claim @stories.now == time and identical(@stories.told, old @stories.told)
+
+  @stories.set_time(time)
+}
 
 // Lets go of the stories that no acorn or belief leads to, apart from those in `wanted`. Nothing
 // more could happen in them.
 pub fn Hoard.let_stories_go(edit self, wanted: [AcornId]) {
-  var kept = Set.of(wanted)
-  for _, acorn in @acorns.held { kept.add(acorn) }
-  for mind in @minds {
-    for belief in mind.beliefs { kept.add(belief.acorn) }
+  claim identical(self, Hoard { ..old self, stories: @stories })
+    and @stories.now == old @stories.now
+  claim every acorn: AcornId {
+    is_believed_in = any mind in @minds {
+      any belief in mind.beliefs { belief.acorn == acorn }
+    }
+
+    is_kept = @acorns.place_of(acorn) is not none or is_believed_in or wanted.has(acorn)
+    @stories.told.get(acorn) == if is_kept { (old @stories).told.get(acorn) } else { none }
   }
 
-  @stories.keep_only(kept)
+  believed_in = @minds.flat_map(mind => mind.beliefs.map(belief => belief.acorn))
+  @stories.keep_only(Set.of(@acorns.held.values() + believed_in + wanted))
 }

@@ -114,8 +114,8 @@ test "an acorn sprouts only when the last jay has forgotten it" {
 
 // ## Stories
 
-fn story(hoard: Hoard, acorn: AcornId) -> List<Happening> {
-  hoard.stories.of(acorn).map(line => line.happening)
+fn happenings(hoard: Hoard, acorn: AcornId) -> List<Happening> {
+  hoard.stories.told[acorn].map(line => line.happening)
 }
 
 test "a story goes on after its acorn is eaten, but not for the forgetting of an empty hole" {
@@ -125,7 +125,7 @@ test "a story goes on after its acorn is eaten, but not for the forgetting of an
   expect hoard.eat(thief)
   expect hoard.dig(owner, cache, []) == :empty
   for _ in 0..120 { hoard.tick() }
-  expect story(hoard, 0) == [
+  expect happenings(hoard, 0) == [
     :fell(none),
     :picked_up(owner),
     :hid(owner, [thief, bystander]),
@@ -139,7 +139,7 @@ test "jays that forget together are told of in order, and before the acorn sprou
   var hoard = watched_hoard()
   for _ in 0..90 { hoard.tick() }
   expect hoard.sprout(cache)
-  expect story(hoard, 0)[3..]
+  expect happenings(hoard, 0)[3..]
     == [:forgot(thief, :in_time), :forgot(bystander, :in_time), :forgot(owner, :in_time), :sprouted]
 }
 
@@ -151,9 +151,9 @@ test "making room is told in the story of the acorn that's forgotten, and in no 
     expect hoard.bury(Burial { hider: stranger, spot: Spot { x, y: 0 }, onlookers: [bystander] })
   }
 
-  expect story(hoard, 0)[3..] == [:forgot(bystander, :to_make_room)]
+  expect happenings(hoard, 0)[3..] == [:forgot(bystander, :to_make_room)]
   for acorn in 1..=6 {
-    expect story(hoard, acorn)[2..] == [:hid(stranger, [bystander])]
+    expect happenings(hoard, acorn)[2..] == [:hid(stranger, [bystander])]
   }
 }
 
@@ -163,8 +163,8 @@ test "two acorns that use one hole in turn keep their own stories" {
   expect not hoard.bury(Burial { hider: stranger, spot: cache })
   expect hoard.dig(owner, cache, [thief, bystander]) == :found
   expect hoard.bury(Burial { hider: stranger, spot: cache })
-  expect story(hoard, 0)[3..] == [:dug_up(owner)]
-  expect story(hoard, 1) == [:fell(none), :picked_up(stranger), :hid(stranger, [])]
+  expect happenings(hoard, 0)[3..] == [:dug_up(owner)]
+  expect happenings(hoard, 1) == [:fell(none), :picked_up(stranger), :hid(stranger, [])]
 }
 
 test "a story stays while its acorn or a belief does, or while it's wanted" {
@@ -173,11 +173,11 @@ test "a story stays while its acorn or a belief does, or while it's wanted" {
   expect hoard.dig(thief, cache, []) == :found
   expect hoard.eat(thief)
   hoard.let_stories_go([])
-  expect story(hoard, 0).size == 5
+  expect happenings(hoard, 0).size == 5
 
   for _ in 0..90 { hoard.tick() }
   hoard.let_stories_go([0])
-  expect story(hoard, 0).size == 5
+  expect happenings(hoard, 0).size == 5
   hoard.let_stories_go([])
   expect hoard.stories.told.keys() == [1]
 }
