@@ -47,7 +47,6 @@ pub fn Stories.add_forgetting(edit self, acorns: Acorns, loss: Loss) {
   claim every acorn: AcornId { tells_of_loss(old self, self, acorn, acorns, loss) }
 
   for place, acorn in acorns.held {
-    invariant @now == old @now
     invariant every other: AcornId {
       if acorns.place_of(other) is some(at) and _rest.has(at) {
         @told.get(other) == (old @told).get(other)
