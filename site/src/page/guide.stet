@@ -23,8 +23,17 @@ pub view Guide(on.close) {
       "A cross is a mistake, and a pink line leads to where that acorn really is. "
       "A number at the edge points toward a pin that's out of view."
     </p>
+    <h3>"Following an acorn"</h3>
+    <p>
+      "With Follow, pick a fallen acorn, a mound, a jay that has an acorn, or an oak. With any tool, you can press one of a jay's cards. "
+      "The panel tells where that acorn is, who remembers it, and all that has happened to it. Press a name to read that jay's mind."
+    </p>
+    <p>
+      "A gold ring marks the acorn or its oak. A line runs from each jay that remembers it to where that jay believes it is, "
+      "and a cross marks an empty hole. To stop following, press Escape or close the panel."
+    </p>
     <h3>"Getting about"</h3>
-    <p>"Scroll or pinch to zoom, and drag the grass to move. The view follows a chosen jay."</p>
+    <p>"Scroll or pinch to zoom, and drag the grass to move. The view follows a chosen jay or acorn."</p>
     <p>"The arrow keys move a ring that stands in for the pointer. Hold Shift to drag with it."</p>
     <shortcuts.Sheet commands={toolbar.commands}/>
     <button type="button" class="primary" on.click={on.close()}>"Back to the meadow"</button>

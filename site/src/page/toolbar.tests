@@ -19,7 +19,7 @@ test "the keys choose tools and jays, and the guide opens and closes" {
   expect tab.count(css(".mind")) == 0
 
   tab.click("Guide")
-  expect tab.is_visible("Over a jay's head")
+  expect tab.is_visible("Over a jay's head") and tab.is_visible("Following an acorn")
   tab.click("Back to the meadow")
   expect not tab.is_visible("Over a jay's head")
 }
