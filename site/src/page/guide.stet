@@ -33,7 +33,9 @@ pub view Guide(on.close) {
       "and a cross marks an empty hole. To stop following, press Escape or close the panel."
     </p>
     <h3>"Getting about"</h3>
-    <p>"Scroll or pinch to zoom, and drag the grass to move. The view follows a chosen jay or acorn."</p>
+    <p>
+      "Scroll or pinch to zoom, and drag the grass to move. The view follows a chosen jay or acorn."
+    </p>
     <p>"The arrow keys move a ring that stands in for the pointer. Hold Shift to drag with it."</p>
     <shortcuts.Sheet commands={toolbar.commands}/>
     <button type="button" class="primary" on.click={on.close()}>"Back to the meadow"</button>
