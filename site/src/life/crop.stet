@@ -22,6 +22,8 @@ pub fn Crop.new() -> Crop { Crop {} }
 
 // A young oak bears acorns only on its outermost boughs.
 pub fn twigs(oak: Oak) -> List<Twig> {
+  claim result.size <= bough_count
+
   count = (oak.growth.powi(2) * F32(bough_count)).to_int_clamped(0, bough_count)
   List.filled_by(count, index => Twig { oak: oak.id, number: bough_count - 1 - index })
 }

@@ -35,7 +35,12 @@ pub fn World.new(seed: Int = 1) -> World {
   var rng = random.new(seed)
   flock = Flock(edit rng)
   var world = World { hoard: Hoard(), wood: Wood(), flock, rng }
-  for twig in world.wood.oaks.flat_map(crop.twigs) { world.hoard.grow(twig) }
+  for count, twig in world.wood.oaks.flat_map(crop.twigs) {
+    invariant world.hoard.acorns.held.size <= count
+
+    world.hoard.grow(twig)
+  }
+
   world
 }
 
