@@ -89,6 +89,7 @@ fn sentence(happening: Happening) -> Text {
     :hid(jay, onlookers) => "{names[jay]} hid it, {seen_by(onlookers)}."
     :dug_up(jay) => "{names[jay]} dug it up."
     :stole(thief, victim) => "{names[thief]} stole it from {names[victim]}."
+    :turned_out => "You dug it up."
     :missed(jay) => "{names[jay]} dug where it used to be."
     :forgot(jay, :to_make_room) => "{names[jay]} forgot it to make room."
     :forgot(jay, :in_time) => "{names[jay]} forgot it in time."

@@ -32,6 +32,7 @@ test sentence {
   :hid(2, [1, 7])    => "Pip hid it, seen by Moss and Hazel."
   :hid(2, [1, 7, 9]) => "Pip hid it, seen by Moss, Hazel and Clover."
   :stole(1, 2)       => "Moss stole it from Pip."
+  :turned_out        => "You dug it up."
 }
 
 test "a story has a heading for each season of each year in which something happened" {

@@ -314,6 +314,36 @@ pub fn Hoard.dig(edit self, digger: JayId, spot: Spot, onlookers: [JayId]) -> Di
   :found
 }
 
+// The viewer digs up the acorn at `spot`, and leaves it lying at `to`. Returns false if there's
+// none buried there, or no room for it.
+pub fn Hoard.turn_out(edit self, spot: Spot, to: Spot, onlookers: [JayId]) -> Bool {
+  claim result == (old @acorns.has(:buried(spot)) and not old @acorns.has(:fallen(to)))
+  claim if result { moved(old @acorns, @acorns, :buried(spot), :fallen(to)) }
+  claim if result {
+    gained(old @stories, @stories, (old @acorns).held[:buried(spot)], :turned_out)
+  }
+
+  claim if not result { identical(self, old self) }
+  claim @history == old @history and @now == old @now
+
+  // Those who watch learn that the place is empty. Every other jay goes on believing what it did.
+  claim every jay in 0..jay_count {
+    if result and onlookers.has(jay) {
+      @minds[jay].beliefs == (old @minds)[jay].beliefs.filter(belief => belief.spot != spot)
+    } else {
+      @minds[jay] == (old @minds)[jay]
+    }
+  }
+
+  if not @acorns.move(:buried(spot), :fallen(to)) { return false }
+  for jay in 0..jay_count {
+    if onlookers.has(jay) { @minds[jay].cross_off(spot) }
+  }
+
+  @stories.add(@acorns.held[:fallen(to)], :turned_out)
+  true
+}
+
 // An acorn can sprout only once every jay has forgotten its hiding place.
 pub fn Hoard.sprout(edit self, spot: Spot) -> Bool {
   spec is_forgotten = every mind in old @minds {

@@ -112,6 +112,26 @@ test "an acorn sprouts only when the last jay has forgotten it" {
   expect not hoard.sprout(cache)
 }
 
+test "only those who watch an acorn being turned out learn of it, and any jay can pick it up" {
+  var hoard = watched_hoard()
+  expect hoard.turn_out(cache, cache, [bystander, stranger])
+  expect hoard.acorns.place_of(0) == Place.fallen(cache) and believers(hoard) == [owner, thief]
+  expect hoard.dig(thief, cache, []) == :empty
+  expect hoard.pick_up(stranger, cache)
+  expect happenings(hoard, 0)[3..] == [:turned_out, :missed(thief), :picked_up(stranger)]
+}
+
+test "nothing is turned out of an empty hole, or onto another acorn" {
+  var hoard = watched_hoard()
+  twig = Twig { oak: 0, number: 0 }
+  hoard.grow(twig)
+  expect hoard.drop(twig, cache)
+  expect not hoard.turn_out(cache, cache, [owner])
+  expect hoard.dig(thief, cache, []) == :found
+  expect not hoard.turn_out(cache, Spot { x: 11, y: 10 }, [owner])
+  expect believers(hoard) == [owner, bystander]
+}
+
 // ## Stories
 
 fn happenings(hoard: Hoard, acorn: AcornId) -> List<Happening> {

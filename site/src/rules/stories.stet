@@ -5,12 +5,14 @@ import ./mind { Mind }
 pub type Forgetting = to_make_room | in_time
 
 // One of the first oaks has no `planter`. A jay `missed` an acorn if it dug where that used to be.
+// One that's `turned_out` was dug up by the viewer.
 pub type Happening =
   | fell(planter: JayId?)
   | picked_up(JayId)
   | hid(hider: JayId, onlookers: List<JayId>)
   | dug_up(JayId)
   | stole(thief: JayId, victim: JayId)
+  | turned_out
   | missed(JayId)
   | forgot(jay: JayId, why: Forgetting)
   | ate(JayId)
