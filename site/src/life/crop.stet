@@ -4,7 +4,7 @@ import shading { Vec2, vec2 }
 import ../rules/acorns { Spot, Twig, moved }
 import ../rules/hoard { Hoard }
 import ./chance { around, between }
-import ./meadow
+import ./meadow { center_of }
 import ./oak { Oak, bough_count }
 
 // The oaks rest while there are this many acorns, so that endless shaking can't bury the meadow.
@@ -53,11 +53,26 @@ pub fn Crop.drop_one(edit self, oak: Oak, edit hoard: Hoard, edit rng: Rng) {
   bounce = vec2(between(edit rng, -7, 7), between(edit rng, 1, 12))
   var to = meadow.spot_near(vec2(from.x, oak.root.y) + bounce)
   while hoard.acorns.has(:fallen(to)) {
-    to = meadow.spot_near(around(edit rng, meadow.center_of(to), 1, 2))
+    to = meadow.spot_near(around(edit rng, center_of(to), 1, 2))
   }
 
   _ = hoard.drop(twig, to, planter: oak.origin?.planter)
   @falls.push(Fall { from, to })
+}
+
+// This spot, or if an acorn lies there, the nearest one that has room.
+pub fn room_near(spot: Spot, hoard: Hoard) -> Spot {
+  claim not hoard.acorns.has(:fallen(result))
+  claim result == spot or hoard.acorns.has(:fallen(spot))
+
+  if not hoard.acorns.has(:fallen(spot)) { return spot }
+  var reach = 1
+  loop {
+    free = meadow.spots_around(spot, reach).filter(other => not hoard.acorns.has(:fallen(other)))
+    nearest = free.min_by(other => meadow.distance(center_of(other), center_of(spot)))
+    if nearest is some(room) { return room }
+    reach += 1
+  }
 }
 
 pub fn Crop.step(edit self, seconds: F32) {

@@ -5,7 +5,7 @@ import ../rules/acorns { JayId, Spot, jay_count, moved }
 import ../rules/hoard { Burial, Hoard }
 import ./calendar { Season }
 import ./chance { between }
-import ./chronicle { Chronicle, Deed, Event }
+import ./chronicle { Chronicle, Deed, Event, Hole }
 import ./crop { Crop }
 import ./hedges { Hedges }
 import ./jay { Jay, Plan, is_beside, is_within_reach }
@@ -71,6 +71,16 @@ pub fn Flock.credit_seedling(edit self, spot: Spot, time: F64) -> JayId {
   jay = @chronicle.hiders.get(spot) else panic("only jays bury acorns")
   @chronicle.record(Event { jay, deed: :planted_oak, spot, time })
   jay
+}
+
+// The viewer digs up the acorn at this hole, in front of whichever jays have a view. Returns false
+// if there's none.
+pub fn Flock.turn_out(edit self, hole: Hole, hedges: Hedges, edit hoard: Hoard) -> Bool {
+  to = crop.room_near(hole.spot, hoard)
+  onlookers = @jays.filter(jay => sight.can_see(jay, meadow.center_of(hole.spot), hedges))
+  if not hoard.turn_out(hole.spot, to, ids(onlookers)) { return false }
+  @chronicle.record_turning_out(hole)
+  true
 }
 
 fn Flock.is_distracted(self, id: JayId, habitat: Habitat, hoard: Hoard, edit rng: Rng) -> Bool {

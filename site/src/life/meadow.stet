@@ -22,6 +22,19 @@ pub fn spot_near(at: Vec2) -> Spot {
   Spot { x: inside.x.round().to_int_clamped(), y: inside.y.round().to_int_clamped() }
 }
 
+// The dry spots that are no more than `reach` from this one, from back to front.
+pub fn spots_around(middle: Spot, reach: Int) -> List<Spot> {
+  var found = List<Spot>()
+  for y in -reach..=reach {
+    for x in -reach..=reach {
+      spot = Spot { x: middle.x + x, y: middle.y + y }
+      if x * x + y * y <= reach * reach and is_dry_land(center_of(spot)) { found.push(spot) }
+    }
+  }
+
+  found
+}
+
 pub fn center_of(spot: Spot) -> Vec2 { vec2(F32(spot.x), F32(spot.y)) }
 
 pub fn distance(a: Vec2, b: Vec2) -> F32 { (a - b).length() }

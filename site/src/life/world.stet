@@ -1,8 +1,10 @@
 // Everything that lives in the meadow, and how it moves on. Nothing here draws.
 import random { Rng }
 import shading { Vec2 }
+import ../rules/acorns { Spot }
 import ../rules/hoard { Hoard }
 import ./calendar { Date }
+import ./chronicle { Hole }
 import ./crop { Crop }
 import ./flock { Flock, Habitat }
 import ./hedges { Hedges, still_stand }
@@ -55,6 +57,11 @@ pub fn World.shake(edit self, oak: Int, force: F32) {
   claim identical(self, World { ..old self, wood: @wood })
 
   @wood.push(oak, force)
+}
+
+// Turns a buried acorn out onto the grass. Returns false if there's none at this spot.
+pub fn World.dig_up(edit self, spot: Spot) -> Bool {
+  @flock.turn_out(Hole { spot, time: @time() }, @hedges, edit @hoard)
 }
 
 // With `at_once`, a hedge takes no time to grow or to go. Returns false if there wasn't room for

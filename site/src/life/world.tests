@@ -1,5 +1,6 @@
 import shading { vec2 }
-import ../rules/acorns { Spot }
+import ../rules/acorns { Place, Spot, Twig }
+import ../rules/hoard { Burial }
 import ./trials { run_for }
 import ./calendar { Season, year_seconds }
 import ./meadow
@@ -182,6 +183,75 @@ test "hedges make for fewer thefts, and far fewer acorns to move" {
   (hedged_thefts, hedged_moves) = troubles(true)
   expect hedged_thefts < thefts * 4 / 5
   expect hedged_moves < moves * 2 / 3
+}
+
+// ## Digging up a mound
+
+fn lay_acorn(edit world: World, spot: Spot) {
+  twig = Twig { oak: 0, number: 0 }
+  world.hoard.grow(twig)
+  expect world.hoard.drop(twig, spot)
+}
+
+// Buries an acorn at this spot, covers the ground around it, and returns where a dig leaves it.
+fn dug_up_under_heap(spot: Spot, heap: [Spot]) -> Place? {
+  var world = World()
+  lay_acorn(edit world, spot)
+  expect world.hoard.pick_up(0, spot) and world.hoard.bury(Burial { hider: 0, spot })
+  for other in heap { lay_acorn(edit world, other) }
+  before = copy world.hoard.acorns.held
+  expect world.dig_up(spot) and world.hoard.acorns.held.size == before.size
+  for place, acorn in before {
+    expect place == :buried(spot) or world.hoard.acorns.held.get(place) == acorn
+  }
+
+  world.hoard.acorns.place_of(before[:buried(spot)])
+}
+
+test "an acorn that's dug up lies right there, or at the nearest dry spot that has room" {
+  spot =
+    each(Spot { x: 60, y: 40 }, Spot { x: 0, y: 0 }, Spot { x: 180, y: 78 }, Spot { x: 143, y: 72 })
+  var land = List<Spot>()
+  for x in 0..=180 {
+    for y in 0..=78 {
+      if meadow.is_dry_land(vec2(F32(x), F32(y))) { land.push(Spot { x, y }) }
+    }
+  }
+
+  land.sort_by(other => squared_distance(other, spot))
+  heap = land[..each(0, 1, 5, 12, 400)]
+  some(:fallen(room)) = dug_up_under_heap(spot, heap) else panic("it isn't on the ground")
+  expect land.has(room) and not heap.has(room)
+  expect squared_distance(room, spot) == squared_distance(land[heap.size], spot)
+}
+
+fn squared_distance(a: Spot, b: Spot) -> Int { (a.x - b.x).pow(2) + (a.y - b.y).pow(2) }
+
+test "digging where nothing is buried changes nothing" {
+  var world = World()
+  run_for(edit world, 90s)
+  expect world.dig_up(Spot { x: 111, y: 13 })
+  var before = copy world
+  for x in [110, 111] { expect not world.dig_up(Spot { x, y: 13 }) }
+  for _ in 0..2 {
+    expect (world.hoard.acorns, world.hoard.minds) == (before.hoard.acorns, before.hoard.minds)
+    expect world.hoard.stories == before.hoard.stories and world.flock == before.flock
+    run_for(edit world, 30s)
+    run_for(edit before, 30s)
+  }
+}
+
+test "digging up every mound makes no news, and its holes are let go once they've faded" {
+  var world = World()
+  run_for(edit world, 90s)
+  (mounds, events) = (world.hoard.acorns.hiding_places(), copy world.flock.chronicle.events)
+  for spot in mounds { expect world.dig_up(spot) }
+  expect world.flock.chronicle.events == events and world.flock.chronicle.hiders.is_empty()
+  expect world.flock.chronicle.turned_out.map(hole => hole.spot) == mounds
+
+  run_for(edit world, 20s)
+  expect world.dig_up(world.hoard.acorns.hiding_places()[0])
+  expect world.flock.chronicle.turned_out.size == 1
 }
 
 // ## Whatever the viewer does

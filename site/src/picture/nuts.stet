@@ -3,6 +3,7 @@ import math { pi }
 import shading {
   Quad, Rgb, Rgba, Vec2, abs, direction, noise, random, sin, smoothstep, srgb, vec2, white,
 }
+import ../life/chronicle { hole_seconds }
 import ../life/crop { Fall, fall_seconds }
 import ../life/meadow { center_of }
 import ../life/world { World }
@@ -34,12 +35,12 @@ pub fn add_acorns(edit figures: List<Figure>, world: World, weather: Weather, cr
   }
 }
 
-// A hole stays open for a while after a jay has dug there.
+// A hole stays open for a while after a jay or the viewer has dug there.
 pub fn add_holes(edit figures: List<Figure>, world: World) {
-  for event in world.flock.chronicle.events {
-    opacity = smoothstep(9, 6, F32(world.time() - event.time))
-    if opacity > 0 and event.deed is :robbed(_) | :dug_up_own | :found_nothing {
-      hole = Mound { center: center_of(event.spot), is_open: true }
+  for dug in world.flock.chronicle.holes() {
+    opacity = smoothstep(hole_seconds, 6, F32(world.time() - dug.time))
+    if opacity > 0 {
+      hole = Mound { center: center_of(dug.spot), is_open: true }
       figures.push(Figure { depth: hole.center.y - 0.6, shape: :mound(hole), opacity })
     }
   }
