@@ -30,6 +30,7 @@ test "the audit meets each deed with each kind of view" {
     from: (30 + index * 30, 0),
     to: (30 + index * 30, 240),
     is_cutting: false,
+    digs: List.filled_by(10, mound => u8(mound * 7)),
   })
 
   var met = Set<(Work, View)>()
@@ -40,7 +41,7 @@ test "the audit meets each deed with each kind of view" {
   expect met.size == Work.all.size * View.all.size
 }
 
-data Meddling { oak: u8, from: (u8, u8), to: (u8, u8), is_cutting: Bool }
+data Meddling { oak: u8, from: (u8, u8), to: (u8, u8), is_cutting: Bool, digs: List<u8> }
 
 fn meddle(edit world: World, meddling: Meddling) {
   from = vec2(F32(meddling.from.0), F32(meddling.from.1) / 3)
@@ -49,18 +50,26 @@ fn meddle(edit world: World, meddling: Meddling) {
   if meddling.is_cutting { world.cut_hedge(from, to) } else { world.plant_hedge(from, to) }
 }
 
-// The viewer meddles every half a minute.
+// The viewer meddles every half a minute, and then digs at a different point in every other second.
+const steps_between_digs = 119
+
 fn audit_year(seed: Int, play: [Meddling]) -> Audit {
   var world = World(seed), audit = Audit {}
   for meddling in play {
     meddle(edit world, meddling)
-    for _ in 0..30 * steps_per_second { audit.step(edit world) }
+    var digs = copy meddling.digs
+    for step in 1..=30 * steps_per_second {
+      audit.step(edit world)
+      if step % steps_between_digs == 0 and digs.pop() is some(mound) {
+        audit.turn_out(edit world, mound)
+      }
+    }
   }
 
   audit
 }
 
-type Work = burial | removal | empty_dig
+type Work = burial | removal | empty_dig | viewers_dig
 type View = clear | too_far | hedged | head_in_hole
 
 fn view_of(spot: Spot, jay: Jay, hedges: Hedges) -> View {
@@ -219,6 +228,23 @@ fn Audit.dig(edit self, event: Event, jays: [Jay], hedges: Hedges) {
     if cache.hider == event.jay { :dug_up(event.jay) } else { :stole(event.jay, cache.hider) },
   )
   for jay in @watchers(:removal, event, jays, hedges) { @minds[jay.id].cross_off(event.spot) }
+}
+
+// The next step compares the minds, the holes and the totals.
+fn Audit.turn_out(edit self, edit world: World, mound: u8) {
+  if @caches.is_empty() { return }
+  spot = @caches.keys()[Int(mound) % @caches.size]
+  cache = @caches.swap_remove(spot) else panic("it's one of the keys")
+  for jay in world.flock.jays {
+    view = view_of(spot, jay, world.hedges)
+    @met.add((:viewers_dig, view))
+    if view == :clear { @minds[jay.id].cross_off(spot) }
+  }
+
+  @stories[cache.acorn].push(Line { time: @now(), happening: :turned_out })
+  has_room = not world.hoard.acorns.has(:fallen(spot))
+  expect world.dig_up(spot)
+  expect world.hoard.acorns.place_of(cache.acorn) is some(:fallen(at)) and (at == spot) == has_room
 }
 
 fn Audit.sprout(edit self, event: Event, world: World) {
