@@ -51,6 +51,7 @@ pub fn Insight.believed_at(self) -> Vec2 { center_of(@belief.spot) }
 pub fn Insight.moved_to(self, world: World) -> Vec2? {
   match try @truth {
     :buried(spot) if spot != @belief.spot => center_of(spot)
+    :fallen(spot) => center_of(spot)
     :carried(jay) => world.flock.jays[jay].body()
     else => none
   }

@@ -33,6 +33,7 @@ pub fn truth(insight: Insight) -> Text {
   if insight.is_right() { return "It's still there." }
   match insight.truth {
     some(:carried(jay)) => "Really, {names[jay]} has it."
+    some(:fallen(_)) => "Really, it's on the ground."
     some(_) => "Really, it's been moved."
     none => "Really, it's gone for good."
   }

@@ -13,6 +13,7 @@ expect belief(Insight { ..secret, belief: Belief { ..own, spectator: 1 }, kind: 
 
 expect truth(secret) == "It's still there."
 expect truth(Insight { ..secret, truth: :carried(2) }) == "Really, Pip has it."
+expect truth(Insight { ..secret, truth: :fallen(spot) }) == "Really, it's on the ground."
 
 expect truth(Insight { ..secret, truth: :buried(Spot { x: 2, y: 1 }) })
   == "Really, it's been moved."
