@@ -54,7 +54,7 @@ test "a mound that's picked during a pause has its whole story, and a jay in bot
 }
 
 // Any shake would have sent the jays elsewhere, and changed these.
-fn expect_totals_as_twin(viewer: Viewer) {
+pub fn expect_totals_as_twin(viewer: Viewer) {
   (acorns, chronicle) = (viewer.twin.hoard.acorns, viewer.twin.flock.chronicle)
   expect viewer.tab.texts(css(".totals b"))
     == [

@@ -2,12 +2,12 @@
 import browser
 import shading { Vec2, vec2 }
 import extra/gestures
-import ../rules/acorns { JayId }
+import ../rules/acorns { JayId, Spot }
 import ./picking { Find }
 import ./session
 import ./tools { Tool }
 
-type Thing = grass | oak(Int) | jay(JayId)
+type Thing = grass | oak(Int) | jay(JayId) | mound(Spot)
 
 // What a gesture is for. That's settled at the press, and only a second finger changes it. So
 // a finger is only `poised` to touch something until it taps or drags, since it may begin a pinch.
@@ -24,6 +24,7 @@ pub live cursor = cursor_for(tools.tool, @hovered)
 table cursor_for(chosen: Tool, thing: Thing) -> Literal {
   :touch | :jay(_) => "pointer"
   :touch | :oak(_) => "grab"
+  :touch | :mound(_) => "pointer"
   :touch | :grass  => "default"
   _      | _       => "crosshair"
 }
@@ -72,7 +73,8 @@ fn grab(grip: Grip) -> Grip {
 
 fn thing_at(at: Vec2) -> Thing {
   if session.world.flock.jay_near(at) is some(jay) { return :jay(jay) }
-  if session.world.wood.oak_under(at) is some(oak) { :oak(oak) } else { :grass }
+  if session.world.wood.oak_under(at) is some(oak) { return :oak(oak) }
+  if picking.mound_near(at, session.world) is some(spot) { :mound(spot) } else { :grass }
 }
 
 pub fn move(event: PointerEvent) {
@@ -89,7 +91,7 @@ pub fn move(event: PointerEvent) {
   @hovered = thing_at(place_at(event.x, event.y))
   motion = @pointers.move(event) else return
   @held = grab(@held)
-  if @held is :pinching | :picking(_) | :touching(:grass) {
+  if @held is :pinching | :picking(_) | :touching(:grass | :mound(_)) {
     session.move_camera(motion)
   } else {
     drag(@held, place_at(motion.x - motion.dx, motion.y - motion.dy), place_at(motion.x, motion.y))
@@ -118,6 +120,7 @@ pub fn cancel(event: PointerEvent) { @pointers.cancel(event) }
 fn tap(grip: Grip, at: Vec2) {
   match grip {
     :touching(:grass) | :picking(:grass) => session.leave()
+    :touching(:mound(spot)) => session.dig_up(spot)
     :picking(:acorn(acorn)) => session.follow(acorn)
     :picking(:first_oak(oak)) => session.follow_first_oak(oak)
     else => drag(grip, at, at)

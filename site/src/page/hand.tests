@@ -15,7 +15,7 @@ fn hedged_viewer() -> Viewer {
 }
 
 // The fingers close, which can't zoom out any further. The last one slips as it's lifted.
-fn pinch(viewer: Viewer, places: [Vec2; 2], last: Int = 0) {
+pub fn pinch(viewer: Viewer, places: [Vec2; 2], last: Int = 0) {
   for finger, at in places { viewer.finger_down(finger + 1, at) }
   first = 1 - last
   viewer.finger_move(first + 1, places[first].mix(places[last], 0.2))

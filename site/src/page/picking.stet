@@ -1,12 +1,13 @@
-// What Follow finds at a place in the picture.
+// What Follow finds at a place in the picture, and which mound Touch does.
 import shading { Vec2 }
 import ../life/meadow { center_of, distance }
 import ../life/oak { Oak }
 import ../life/world { World }
 import ../picture/nuts
-import ../rules/acorns { AcornId }
+import ../rules/acorns { AcornId, Spot }
 
 const reach: F32 = 4
+const digging_reach: F32 = 2
 
 pub type Find = acorn(AcornId) | first_oak(Int) | empty_beak | grass
 
@@ -44,4 +45,10 @@ fn candidates(world: World) -> List<Candidate> {
 
 fn source_of(oak: Oak) -> Find {
   if oak.origin is some(origin) { :acorn(origin.acorn) } else { :first_oak(oak.id) }
+}
+
+pub fn mound_near(at: Vec2, world: World) -> Spot? {
+  mounds = world.hoard.acorns.hiding_places()
+  nearby = mounds.filter(spot => distance(center_of(spot), at) <= digging_reach)
+  nearby.min_by(spot => distance(center_of(spot), at))
 }

@@ -1,6 +1,5 @@
 import shading { vec2 }
 import ../life/trials { run_for }
-import ../rules/acorns { Spot }
 
 test "an acorn is found from 4 paces away, and no further" {
   var world = World()
@@ -55,4 +54,28 @@ test "a young oak's crown gives the acorn that it grew from" {
   }) else panic("no crown is clear")
 
   expect oak.origin is some(origin) and find_at(oak.crown(), world) == :acorn(origin.acorn)
+}
+
+test "a mound is dug from 2 paces away, and no further" {
+  var world = World()
+  expect mound_near(vec2(111, 13), world) is none
+  run_for(edit world, 90s)
+  expect mound_near(vec2(111, 15), world) == Spot { x: 111, y: 13 }
+  expect mound_near(vec2(111, 15.1), world) is none
+}
+
+test "of two mounds within reach, the nearer is dug" {
+  var world = World(), pairs = 0
+  run_for(edit world, 200s)
+  mounds = world.hoard.acorns.hiding_places()
+  for spot in mounds {
+    for other in mounds {
+      if 0 < distance(center_of(spot), center_of(other)) < 3.3 {
+        expect mound_near(center_of(spot).mix(center_of(other), 0.4), world) == spot
+        pairs += 1
+      }
+    }
+  }
+
+  expect pairs > 0
 }

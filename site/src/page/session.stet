@@ -4,7 +4,7 @@ import extra/gestures { Motion }
 import ../life/crop
 import ../life/trail { Trail }
 import ../life/world { World, step_seconds }
-import ../rules/acorns { AcornId, JayId, jay_count }
+import ../rules/acorns { AcornId, JayId, Spot, jay_count }
 import ./camera { Band, Camera }
 import ./choice { Choice }
 import ./tools
@@ -100,6 +100,17 @@ pub fn shake(oak: Int, force: F32) {
 pub fn shake_fullest() {
   fullest = @world.wood.oaks.max_by(oak => crop.laden_twigs(oak, @world.hoard).size) else return
   shake(fullest.id, 1)
+}
+
+// A mound can go between a press and its release, and then there's nothing to dig.
+pub fn dig_up(spot: Spot) {
+  target = @chosen.target(@world)
+  if not @world.dig_up(spot) { return }
+  tools.note_use(:touch)
+
+  // During a pause, no step will come to bring these up to date.
+  if edit @chosen is :acorn(trail) { trail.keep_up(@world) }
+  if @chosen.target(@world) != target { aim_camera() }
 }
 
 pub fn plant_hedge(from: Vec2, to: Vec2) {

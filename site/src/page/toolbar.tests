@@ -7,7 +7,7 @@ with test_tabs
 
 test "the keys choose tools and jays, and the guide opens and closes" {
   tab = open_tab("/")
-  expect tab.is_visible("Shake an oak for its acorns, or pick a jay to read its mind.")
+  expect tab.is_visible("Shake an oak, dig up a mound, or pick a jay to read its mind.")
   tab.press("3")
   expect tab.is_visible("Drag over a hedge to cut it down.")
   expect tab.texts(css("[aria-pressed=true]")) == ["Shears"]
@@ -49,7 +49,7 @@ fn ring_pixel(viewer: Viewer) -> Vec2 {
 }
 
 // Steers the ring as near to this place as the arrows can take it.
-fn aim_at(viewer: Viewer, at: Vec2) {
+pub fn aim_at(viewer: Viewer, at: Vec2) {
   viewer.tab.press("down")
   steps = (viewer.camera.to_window(at) - ring_pixel(viewer)) / 16
   for (key, count) in [

@@ -3,7 +3,7 @@ import ../picture/trees { Crowns }
 import ./session
 
 pub table Tool | crowns: Crowns | hint: Str {
-  touch        | :solid         | "Shake an oak for its acorns, or pick a jay to read its mind."
+  touch        | :solid         | "Shake an oak, dig up a mound, or pick a jay to read its mind."
   hedge        | :see_through   | "Drag to grow a hedge. No jay can see through it."
   shears       | :see_through   | "Drag over a hedge to cut it down."
   follow       | :see_through   | "Pick an acorn, a mound or an oak to follow its story."

@@ -1,0 +1,210 @@
+// Digging up a mound, on the page.
+import shading { Vec2, vec2 }
+import test_tabs { css }
+import extra/gestures { Motion }
+import ../life/meadow { center_of }
+import ../life/world { World }
+import ../rules/acorns { Spot }
+import ../viewer { Viewer, is_brown, is_golden, is_pink }
+import ./follow { expect_totals_as_twin }
+import ./hand { pinch }
+import ./toolbar { aim_at }
+import ./trail_panel { hurried_to, mistaken, right, story, title }
+import ./picking
+
+with test_tabs
+
+// At 90 seconds, these are mounds that no jay remembers.
+const far_mound = Spot { x: 111, y: 13 }
+const near_mound = Spot { x: 138, y: 75 }
+
+fn paused_at(seconds: Int) -> Viewer {
+  var viewer = hurried_to(seconds)
+  viewer.pause()
+  viewer
+}
+
+fn totals(viewer: Viewer) -> Text { viewer.tab.texts(css(".totals b")).join(" ") }
+
+fn hidden(viewer: Viewer) -> Text { viewer.tab.texts(css(".totals li"))[0] }
+
+fn dig(edit viewer: Viewer, spot: Spot) {
+  viewer.click_at(center_of(spot))
+  expect viewer.twin.dig_up(spot)
+}
+
+// Call `look` before either of these. A hole's rim is wider than a mound or an acorn.
+fn shows_acorn(viewer: Viewer, at: Vec2) -> Bool { is_golden(viewer.color_at(at + vec2(0, 0.3))) }
+
+fn shows_hole(viewer: Viewer, at: Vec2) -> Bool {
+  [F32(-1.15), 1.15].all(x => is_brown(viewer.color_at(at + vec2(x, 0))))
+}
+
+test "a click turns an acorn out of its mound, and a jay takes it before it can sprout" {
+  set_time_limit(8m)
+  var viewer = paused_at(90)
+  (tab, at) = (viewer.tab, center_of(far_mound))
+  acorn = viewer.twin.hoard.acorns.held[:buried(far_mound)]
+  viewer.look()
+  expect totals(viewer) == "22 14 12 0 4" and tab.count(css(".hint")) == 1
+  expect not shows_acorn(viewer, at) and not shows_hole(viewer, at)
+
+  dig(edit viewer, far_mound)
+  expect totals(viewer) == "21 14 12 0 4" and tab.count(css(".hint")) == 0
+  viewer.look()
+  expect shows_acorn(viewer, at) and shows_hole(viewer, at)
+
+  viewer.hurry()
+  viewer.pass_until(100)
+  expect viewer.twin.hoard.stories.told[acorn].last_where(line => line.happening is :picked_up(_))
+      is some(line)
+    and line.time >= 90
+  viewer.pass_until(109)
+  viewer.look()
+  expect not shows_acorn(viewer, at) and not shows_hole(viewer, at)
+  expect viewer.twin.wood.oaks.all(oak => oak.root != at)
+  expect_totals_as_twin(viewer)
+}
+
+test "a followed acorn stays chosen as it's dug up, and its story says so at once" {
+  set_time_limit(8m)
+  var viewer = paused_at(90)
+  (tab, at) = (viewer.tab, center_of(near_mound))
+  viewer.measure()
+  tab.click("Follow")
+  viewer.click_at(at)
+  viewer.camera.jump_to(at)
+  expect title(tab) == "Buried."
+
+  tab.click("Touch")
+  viewer.click_at(at)
+  expect title(tab) == "On the ground."
+  expect story(tab) == [
+    "Autumn, year 1",
+    "Fell from one of the first oaks.",
+    "Moss picked it up.",
+    "Moss hid it, unseen.",
+    "Winter, year 1",
+    "Moss forgot it to make room.",
+    "You dug it up.",
+  ]
+}
+
+// Of the seven jays that remember this mound, Sorrel, Fennel and Burdock have a view of it.
+test "a chosen jay stays chosen, and one that missed the dig is mistaken" {
+  set_time_limit(8m)
+  var viewer = paused_at(34)
+  (tab, at) = (viewer.tab, vec2(50, 32))
+  viewer.measure()
+  for jay in viewer.twin.flock.jays[..3] {
+    tab.press("j")
+    viewer.camera.jump_to(jay.body())
+  }
+
+  viewer.click_at(at)
+  viewer.look()
+  viewer.measure()
+  expect tab.has_text(css(".mind h2"), "Pip") and viewer.finds(at, 2.2, is_pink)
+  tab.click(css(".memory small", text: "Really, it's on the ground."))
+  expect title(tab) == "On the ground." and right(tab).is_empty()
+  expect mistaken(tab) == ["Pip", "Tansy", "Juniper", "Clover", "Teasel", "Yarrow"]
+}
+
+test "a mound that goes between the press and the release isn't dug" {
+  set_time_limit(8m)
+  var viewer = hurried_to(90)
+  viewer.finger_down(1, center_of(far_mound))
+  viewer.pass_until(110)
+  expect not viewer.twin.hoard.acorns.has(:buried(far_mound))
+  viewer.tab.finger_up()
+  expect viewer.tab.count(css(".hint")) == 1
+  expect_totals_as_twin(viewer)
+}
+
+test "a click digs from close by but not from 3 paces, and another leaves the acorn lying" {
+  set_time_limit(8m)
+  var viewer = paused_at(200)
+  at = vec2(174, 36)
+  expect hidden(viewer) == "53 hidden"
+  viewer.click_at(vec2(174, 39))
+  expect hidden(viewer) == "53 hidden" and viewer.tab.count(css(".hint")) == 1
+  for click in [vec2(174, 37.5), at] {
+    viewer.click_at(click)
+    viewer.look()
+    expect hidden(viewer) == "52 hidden" and shows_acorn(viewer, at)
+  }
+}
+
+test "a click on an oak shakes it, and leaves the mound behind its crown" {
+  set_time_limit(8m)
+  var viewer = hurried_to(200)
+  at = vec2(89, 10)
+  expect picking.mound_near(at, viewer.twin) is not none
+  viewer.click_at(at)
+  expect hidden(viewer) == "53 hidden" and viewer.tab.count(css(".hint")) == 0
+  viewer.twin.shake(0, 1)
+  viewer.pass_until(220)
+  expect_totals_as_twin(viewer)
+}
+
+test "a click on a jay picks it, and leaves the mound that it stands by" {
+  set_time_limit(8m)
+  var viewer = Viewer()
+  viewer.shake_oak()
+  while guarded_mound(viewer.twin) is none { viewer.pass(250ms) }
+  viewer.click_at(guarded_mound(viewer.twin) else panic("the loop found one"))
+  expect viewer.tab.count(css(".mind")) == 1
+  viewer.tab.press("escape")
+  expect_totals_as_twin(viewer)
+}
+
+fn guarded_mound(world: World) -> Vec2? {
+  world.hoard.acorns.hiding_places()
+    .map(center_of)
+    .first_where(at => world.flock.jay_near(at) is not none)
+}
+
+test "a tap or U digs, but not a drag, a pinch or another tool" {
+  set_time_limit(8m)
+  var viewer = paused_at(90)
+  (tab, at) = (viewer.tab, center_of(far_mound))
+  viewer.drag(at, at + vec2(8, 0))
+  viewer.finger_down(1, at)
+  viewer.finger_move(1, at + vec2(8, 0))
+  tab.finger_up()
+  for last in 0..2 { pinch(viewer, [at, center_of(near_mound)], last: last) }
+  for tool in ["Shears", "Hedge"] {
+    tab.click(tool)
+    viewer.click_at(at)
+  }
+
+  tab.click("Touch")
+  viewer.finger_down(1, at)
+  expect hidden(viewer) == "22 hidden"
+  tab.finger_up()
+  expect hidden(viewer) == "21 hidden"
+
+  aim_at(viewer, center_of(near_mound))
+  for key in ["shift+left", "shift+right"] { tab.press(key) }
+  expect hidden(viewer) == "21 hidden"
+  tab.press("u")
+  expect hidden(viewer) == "20 hidden"
+}
+
+test "a drag that begins on a mound moves the view" {
+  set_time_limit(8m)
+  var viewer = paused_at(90)
+  at = center_of(far_mound)
+  viewer.resize(390, 780)
+  viewer.pass(250ms)
+  viewer.drag(at, at - vec2(20, 0))
+  viewer.camera.follow(Motion { x: 0, y: 0, dx: -20.0 * 780.0 / 117.0 })
+  expect hidden(viewer) == "22 hidden"
+  viewer.click_at(at)
+  expect hidden(viewer) == "21 hidden"
+}
+
+test "with nothing dug up, the world plays as it always has" {
+  set_time_limit(8m)
+  expect totals(hurried_to(150)) == "32 18 19 6 9"
+}
