@@ -23,6 +23,11 @@ pub view Guide(on.close) {
       "A cross is a mistake, and a pink line leads to where that acorn really is. "
       "A number at the edge points toward a pin that's out of view."
     </p>
+    <h3>"Digging up a mound"</h3>
+    <p>
+      "With Touch, click or tap a mound to turn its acorn out onto the grass, where any jay may pick it up. "
+      "A jay that sees you dig knows that the hole is empty, but the others go on believing in it."
+    </p>
     <h3>"Following an acorn"</h3>
     <p>
       "With Follow, pick a fallen acorn, a mound, a jay that has an acorn, or an oak. With any tool, you can press one of a jay's cards. "

@@ -20,6 +20,7 @@ test "the keys choose tools and jays, and the guide opens and closes" {
 
   tab.click("Guide")
   expect tab.is_visible("Over a jay's head") and tab.is_visible("Following an acorn")
+  expect tab.is_visible("Digging up a mound")
   tab.click("Back to the meadow")
   expect not tab.is_visible("Over a jay's head")
 }
