@@ -21,6 +21,10 @@ import ./rules/hoard { Hoard }
 claim never uses Hoard.pick_up except [Flock.finish]
 claim never uses Hoard.bury except [Flock.bury]
 claim never uses Hoard.dig except [Flock.dig]
+claim never uses Hoard.turn_out except [Flock.turn_out]
+
+// Only a click, a tap or U digs up a mound, so time alone never does.
+claim never uses Flock.turn_out except [hand.tap]
 
 // Only the viewer's shears cut a hedge.
 claim never uses Hedges.cut except [session.cut_hedge]

@@ -3,6 +3,7 @@ import random { Rng }
 import shading { Vec2, Vec3, direction, vec2 }
 import ../rules/acorns { JayId, Spot, jay_count, moved }
 import ../rules/hoard { Burial, Hoard }
+import ../rules/stories { gained }
 import ./calendar { Season }
 import ./chance { between }
 import ./chronicle { Chronicle, Deed, Event, Hole }
@@ -76,6 +77,34 @@ pub fn Flock.credit_seedling(edit self, spot: Spot, time: F64) -> JayId {
 // The viewer digs up the acorn at this hole, in front of whichever jays have a view. Returns false
 // if there's none.
 pub fn Flock.turn_out(edit self, hole: Hole, hedges: Hedges, edit hoard: Hoard) -> Bool {
+  spec spot = hole.spot
+  claim result == old hoard.acorns.has(:buried(spot))
+  claim if not result { identical(self, old self) and identical(hoard, old hoard) }
+
+  // The acorn lies right there unless another does, and only its own story tells of it.
+  claim if result {
+    acorn = (old hoard.acorns).held[:buried(spot)]
+    hoard.acorns.place_of(acorn) is some(:fallen(to))
+      and moved(old hoard.acorns, hoard.acorns, :buried(spot), :fallen(to))
+      and (to == spot) == not old hoard.acorns.has(:fallen(spot))
+      and gained(old hoard.stories, hoard.stories, acorn, :turned_out)
+  }
+
+  // Every jay with a view crosses the place off, and no other jay learns anything.
+  claim every jay in @jays {
+    beliefs = (old hoard.minds)[jay.id].beliefs
+    hoard.minds[jay.id].beliefs
+      == if result and has_view(jay, meadow.center_of(spot), hedges) {
+        beliefs.filter(belief => belief.spot != spot)
+      } else {
+        beliefs
+      }
+  }
+
+  // It's no theft, and nothing to gossip about.
+  claim identical(@jays, old @jays) and identical(@chronicle.events, old @chronicle.events)
+  claim @chronicle.thefts == old @chronicle.thefts and @chronicle.moves == old @chronicle.moves
+
   to = crop.room_near(hole.spot, hoard)
   onlookers = @jays.filter(jay => sight.can_see(jay, meadow.center_of(hole.spot), hedges))
   if not hoard.turn_out(hole.spot, to, ids(onlookers)) { return false }

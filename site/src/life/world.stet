@@ -61,6 +61,20 @@ pub fn World.shake(edit self, oak: Int, force: F32) {
 
 // Turns a buried acorn out onto the grass. Returns false if there's none at this spot.
 pub fn World.dig_up(edit self, spot: Spot) -> Bool {
+  claim result == old @hoard.acorns.has(:buried(spot))
+  claim identical(self, World { ..old self, hoard: @hoard, flock: @flock })
+  claim if not result { identical(self, old self) }
+
+  // No acorn is made or lost, and every other stays where it was.
+  claim @hoard.acorns.held.size == old @hoard.acorns.held.size
+  claim every place, acorn in old @hoard.acorns.held {
+    if place == :buried(spot) {
+      @hoard.acorns.place_of(acorn) is some(:fallen(_))
+    } else {
+      @hoard.acorns.held.get(place) == acorn
+    }
+  }
+
   @flock.turn_out(Hole { spot, time: @time() }, @hedges, edit @hoard)
 }
 

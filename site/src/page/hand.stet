@@ -22,12 +22,14 @@ var hovered = Thing.grass
 pub live cursor = cursor_for(tools.tool, @hovered)
 
 table cursor_for(chosen: Tool, thing: Thing) -> Literal {
-  :touch | :jay(_) => "pointer"
-  :touch | :oak(_) => "grab"
+  :touch | :jay(_)   => "pointer"
+  :touch | :oak(_)   => "grab"
   :touch | :mound(_) => "pointer"
-  :touch | :grass  => "default"
-  _      | _       => "crosshair"
+  :touch | :grass    => "default"
+  _      | _         => "crosshair"
 }
+
+spec fn may_dig(grip: Grip) -> Bool { grip is :poised(:mound(_)) | :touching(:mound(_)) }
 
 fn place_at(x: F64, y: F64) -> Vec2 { session.camera.to_meadow(vec2(F32(x), F32(y))) }
 
@@ -38,6 +40,8 @@ pub fn press(event: PointerEvent) {
 
   claim if old tools.tool == :follow { identical(session.world, old session.world) }
   claim if old tools.tool == :follow and event.button == 0 { @held is :picking(_) | :pinching }
+  claim identical(session.world.hoard, old session.world.hoard)
+  claim if old tools.tool != :touch and event.button == 0 { not may_dig(@held) }
 
   if event.button != 0 { return }
   @aim = none
@@ -59,6 +63,12 @@ fn reach(at: Vec2) -> Grip {
 }
 
 fn grab(grip: Grip) -> Grip {
+  claim identical(session.world.hoard, old session.world.hoard)
+  claim @held == old @held and may_dig(result) == may_dig(grip)
+  claim if may_dig(grip) {
+    identical(session.world, old session.world) and session.chosen == old session.chosen
+  }
+
   claim if grip is not :poised(_) {
     result == grip
       and identical(session.world, old session.world)
@@ -88,6 +98,12 @@ pub fn move(event: PointerEvent) {
     @held == old @held and identical(session.world, old session.world)
   }
 
+  claim identical(session.world.hoard, old session.world.hoard)
+  claim if not may_dig(old @held) { not may_dig(@held) }
+  claim if may_dig(old @held) {
+    identical(session.world, old session.world) and session.chosen == old session.chosen
+  }
+
   @hovered = thing_at(place_at(event.x, event.y))
   motion = @pointers.move(event) else return
   @held = grab(@held)
@@ -111,6 +127,7 @@ pub fn lift(event: PointerEvent) {
   }
 
   claim if old @held is :picking(_) { identical(session.world, old session.world) }
+  claim if not may_dig(old @held) { identical(session.world.hoard, old session.world.hoard) }
 
   if @pointers.lift(event) { tap(grab(@held), place_at(event.x, event.y)) }
 }
@@ -118,6 +135,10 @@ pub fn lift(event: PointerEvent) {
 pub fn cancel(event: PointerEvent) { @pointers.cancel(event) }
 
 fn tap(grip: Grip, at: Vec2) {
+  claim if not may_dig(grip) { identical(session.world.hoard, old session.world.hoard) }
+  claim if grip is :picking(_) | :pinching { identical(session.world, old session.world) }
+  claim if grip == :pinching { session.chosen == old session.chosen }
+
   match grip {
     :touching(:grass) | :picking(:grass) => session.leave()
     :touching(:mound(spot)) => session.dig_up(spot)
@@ -128,6 +149,7 @@ fn tap(grip: Grip, at: Vec2) {
 }
 
 fn drag(grip: Grip, from: Vec2, to: Vec2) {
+  claim @held == old @held and identical(session.world.hoard, old session.world.hoard)
   claim if grip is :picking(_) | :pinching {
     identical(session.world, old session.world) and session.chosen == old session.chosen
   }
@@ -155,6 +177,7 @@ fn show_ring() -> Vec2 {
 
 pub fn tap_at_ring() {
   claim if old tools.tool == :follow { identical(session.world, old session.world) }
+  claim if old tools.tool != :touch { identical(session.world.hoard, old session.world.hoard) }
 
   at = session.camera.to_meadow(show_ring())
   tap(grab(reach(at)), at)
@@ -173,6 +196,7 @@ pub fn move_ring(heading: Vec2) {
 
 pub fn drag_ring(heading: Vec2) {
   claim if old tools.tool == :follow { identical(session.world, old session.world) }
+  claim identical(session.world.hoard, old session.world.hoard)
 
   from = session.camera.to_meadow(show_ring())
   move_ring(heading)

@@ -48,6 +48,10 @@ fn source_of(oak: Oak) -> Find {
 }
 
 pub fn mound_near(at: Vec2, world: World) -> Spot? {
+  spec buried = world.hoard.acorns.hiding_places()
+  claim (result is none) == buried.all(spot => not (distance(center_of(spot), at) <= 2))
+  claim if result is some(spot) { buried.has(spot) and distance(center_of(spot), at) <= 2 }
+
   mounds = world.hoard.acorns.hiding_places()
   nearby = mounds.filter(spot => distance(center_of(spot), at) <= digging_reach)
   nearby.min_by(spot => distance(center_of(spot), at))

@@ -93,6 +93,8 @@ pub fn toggle_pace(wanted: Pace) {
 }
 
 pub fn shake(oak: Int, force: F32) {
+  claim identical(@world.hoard, old @world.hoard)
+
   @world.shake(oak, force)
   tools.note_use(:touch)
 }
@@ -104,6 +106,11 @@ pub fn shake_fullest() {
 
 // A mound can go between a press and its release, and then there's nothing to dig.
 pub fn dig_up(spot: Spot) {
+  claim match old @chosen {
+    :acorn(before) => @chosen is :acorn(after) and after.acorn == before.acorn
+    else => @chosen == old @chosen
+  }
+
   target = @chosen.target(@world)
   if not @world.dig_up(spot) { return }
   tools.note_use(:touch)
@@ -114,12 +121,16 @@ pub fn dig_up(spot: Spot) {
 }
 
 pub fn plant_hedge(from: Vec2, to: Vec2) {
+  claim identical(@world.hoard, old @world.hoard)
+
   before = @world.hedges.standing()
   if not @world.plant_hedge(from, to, at_once: @pace == :paused) { tools.note_refusal() }
   if @world.hedges.standing() > before { tools.note_use(:hedge) }
 }
 
 pub fn cut_hedge(from: Vec2, to: Vec2) {
+  claim identical(@world.hoard, old @world.hoard)
+
   before = @world.hedges.standing()
   @world.cut_hedge(from, to, at_once: @pace == :paused)
   if @world.hedges.standing() < before { tools.note_use(:shears) }
