@@ -14,9 +14,10 @@ pub const frame_time = 250ms
 pub data Viewer { tab: BrowserTab, twin: World, camera: Camera = Camera(), pace: Pace = :usual }
 
 // Drawing is slow without a real GPU, so it's off except during `look`.
-pub fn Viewer.new() -> Viewer {
+pub fn Viewer.new(has_touch_screen: Bool = false) -> Viewer {
   tab = open_blank_tab()
   tab.add_gpu()
+  if has_touch_screen { tab.add_touch_screen() }
   tab.resize(960, 600)
   tab.set_frame_rate(4)
   tab.visit("/")
