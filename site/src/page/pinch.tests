@@ -2,6 +2,7 @@
 import shading { Vec2, vec2 }
 import test_tabs { BoundingBox, BrowserTab, css }
 import ../viewer { Viewer }
+import ./trail_panel { press_card }
 
 with test_tabs
 
@@ -54,4 +55,51 @@ test "a pinch on the cards or the Guide doesn't enlarge them, and one finger scr
   slide(tab, 1, vec2(200, 400))
   tab.finger_up()
   expect tab.bounding_box(css("dialog h2")).y < heading.y - 100.0
+}
+
+// What each screen has for a finger to land on, besides the meadow.
+table Screen | parts: List<Text> {
+  totals     | [".totals", ".buttons button:nth-of-type(2)"]
+  cards      | [".mind h2", ".mind li:nth-child(3)", ".mind header button", ".buttons hr"]
+  story      | [".trail h2", ".story", "[aria-label=Right] button:first-of-type"]
+  guide      | ["dialog h2", "dialog h2 + p"]
+}
+
+// This is by the Guide's edge, where it lands on the backdrop if that's open.
+const on_meadow = vec2(3, 560)
+
+// Returns a place on each of its parts.
+fn open(edit viewer: Viewer, screen: Screen) -> List<Vec2> {
+  match screen {
+    :totals => {}
+    :cards => viewer.tab.press("j")
+    :story => press_card(viewer.tab, "Yarrow", 4)
+    :guide => viewer.tab.click("Guide")
+  }
+
+  viewer.pass(250ms)
+  screen.parts.map(part => middle(viewer.tab.bounding_box(css(part))))
+}
+
+fn middle(box: BoundingBox) -> Vec2 {
+  vec2(F32(box.x + box.width / 2.0), F32(box.y + box.height / 2.0))
+}
+
+fn far_from(pixel: Vec2) -> Vec2 {
+  vec2(if pixel.x < 195 { 388 } else { 2 }, if pixel.y < 422 { 842 } else { 2 })
+}
+
+test "no pinch enlarges the page, wherever each finger lands" {
+  set_time_limit(8m)
+  var viewer = phone_paused_at(34)
+  tab = viewer.tab
+  places = open(edit viewer, each(Screen.all)) + [on_meadow]
+  whole_page = tab.bounding_box(css("html"))
+  for first in places {
+    for second in places {
+      spread(tab, [first, second + vec2(0, 6)], [first, far_from(first)])
+      expect tab.bounding_box(css("html")) == whole_page
+      tab.cancel_touch()
+    }
+  }
 }
