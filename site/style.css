@@ -9,6 +9,9 @@
 }
 
 html, body { margin: 0; height: 100%; overflow: hidden; background: #7d9148; }
+
+/* A finger may scroll, but no pinch enlarges the page, which would push the buttons out of view. */
+*, ::backdrop { touch-action: pan-x pan-y; }
 canvas { position: fixed; inset: 0; width: 100%; height: 100%; touch-action: none; }
 
 h1, h2 { font-family: var(--font-heading); }

@@ -70,7 +70,12 @@ fn clear_part() -> Band {
 }
 
 view Page() {
-  <main class="light" on.keydown={toolbar.press_key(event)}>
+  // A trackpad's pinch comes as the wheel with Ctrl, and would enlarge the page.
+  <main
+    class="light"
+    on.keydown={toolbar.press_key(event)}
+    on.wheel={if event.ctrl { event.prevent_default() }}
+  >
     <canvas
       role="img"
       aria-label="A meadow where jays hide acorns, spy on one another and plant oaks by accident."

@@ -16,12 +16,21 @@ fn phone_paused_at(seconds: Int) -> Viewer {
   viewer
 }
 
+// While the Guide is open, a step can name nothing that's behind it.
+fn on_top(tab: BrowserTab, pixel: Vec2) -> (Text, F64, F64) {
+  if tab.count(css("dialog")) == 0 { return (css("html"), F64(pixel.x), F64(pixel.y)) }
+  box = tab.bounding_box(css("dialog"))
+  (css("dialog"), F64(pixel.x) - box.x, F64(pixel.y) - box.y)
+}
+
 fn land(tab: BrowserTab, finger: Int, pixel: Vec2) {
-  tab.finger_down(css("html"), F64(pixel.x), F64(pixel.y), finger: finger)
+  (target, x, y) = on_top(tab, pixel)
+  tab.finger_down(target, x, y, finger: finger)
 }
 
 fn slide(tab: BrowserTab, finger: Int, pixel: Vec2) {
-  tab.finger_move(css("html"), F64(pixel.x), F64(pixel.y), finger: finger)
+  (target, x, y) = on_top(tab, pixel)
+  tab.finger_move(target, x, y, finger: finger)
 }
 
 // This leaves both fingers down.
@@ -94,11 +103,13 @@ test "no pinch enlarges the page, wherever each finger lands" {
   var viewer = phone_paused_at(34)
   tab = viewer.tab
   places = open(edit viewer, each(Screen.all)) + [on_meadow]
-  whole_page = tab.bounding_box(css("html"))
+  buttons = tab.bounding_box(css(".buttons"))
   for first in places {
     for second in places {
-      spread(tab, [first, second + vec2(0, 6)], [first, far_from(first)])
-      expect tab.bounding_box(css("html")) == whole_page
+      land(tab, 1, first)
+      land(tab, 2, second + vec2(0, 6))
+      slide(tab, 2, far_from(first))
+      expect tab.bounding_box(css(".buttons")) == buttons
       tab.cancel_touch()
     }
   }
