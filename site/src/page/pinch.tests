@@ -1,7 +1,8 @@
 // Two fingers at once, on a phone. Places here are in the page's pixels, unless they say otherwise.
 import shading { Vec2, vec2 }
 import test_tabs { BoundingBox, BrowserTab, css }
-import ../viewer { Viewer }
+import extra/gestures { Motion }
+import ../viewer { Viewer, is_holly }
 import ./trail_panel { press_card }
 
 with test_tabs
@@ -64,6 +65,52 @@ test "a pinch on the cards or the Guide doesn't enlarge them, and one finger scr
   slide(tab, 1, vec2(200, 400))
   tab.finger_up()
   expect tab.bounding_box(css("dialog h2")).y < heading.y - 100.0
+}
+
+test "a pinch with one finger on the cards zooms in, and leaves the hedge that it crosses" {
+  set_time_limit(8m)
+  var viewer = phone_paused_at(34)
+  tab = viewer.tab
+  tab.press("j")
+  viewer.pass(250ms)
+  viewer.measure()
+  viewer.camera.jump_to(viewer.twin.flock.jays[0].body())
+  (left, right) = (viewer.camera.to_meadow(vec2(60, 480)), viewer.camera.to_meadow(vec2(330, 480)))
+  tab.click("Hedge")
+  viewer.drag(left, right)
+  tab.click("Shears")
+
+  (grass, cards) = each((1, 2), (2, 1))
+  for finger in 1..=2 {
+    land(tab, finger, vec2(200, if finger == grass { 430 } else { 250 }))
+  }
+
+  slide(tab, grass, vec2(200, 560))
+  slide(tab, cards, vec2(200, 120))
+  lift_both(tab)
+  expect tab.is_visible("Drag over a hedge to cut it down.")
+  expect tab.has_text(css(".mind h2"), "Bramble")
+
+  viewer.camera.follow(Motion { x: 200, y: 340, scale: 440.0 / 180.0 })
+  tab.press("escape")
+  viewer.camera.leave_target()
+  viewer.look()
+  for pixel in [F32(20), 110, 200, 290, 370] {
+    at = vec2(viewer.camera.to_meadow(vec2(pixel, 0)).x, left.y)
+    expect viewer.finds(at, 0.6, is_holly) and not viewer.finds(at - vec2(0, 8), 0.6, is_holly)
+  }
+}
+
+test "a pinch from a mound to the buttons digs nothing up, and presses no button" {
+  set_time_limit(8m)
+  viewer = phone_paused_at(90)
+  tab = viewer.tab
+  viewer.finger_down(1, vec2(111, 13))
+  land(tab, 2, middle(tab.bounding_box("Pause")))
+  slide(tab, 2, vec2(300, 500))
+  lift_both(tab)
+  expect tab.texts(css(".totals li"))[0] == "22 hidden"
+  expect tab.texts(css("[aria-pressed=true]")) == ["Touch", "Pause"]
 }
 
 // What each screen has for a finger to land on, besides the meadow.
