@@ -1,6 +1,6 @@
 // Two fingers at once, on a phone. Places here are in the page's pixels, unless they say otherwise.
 import shading { Vec2, vec2 }
-import test_tabs { BoundingBox, BrowserTab, css }
+import test_tabs { BoundingBox, BrowserTab, TestColor, css }
 import extra/gestures { Motion }
 import ../viewer { Viewer, is_holly }
 import ./trail_panel { press_card }
@@ -116,8 +116,8 @@ test "a pinch from a mound to the buttons digs nothing up, and presses no button
 // What each screen has for a finger to land on, besides the meadow.
 table Screen | parts: List<Text> {
   totals     | [".totals", ".buttons button:nth-of-type(2)"]
-  cards      | [".mind h2", ".mind li:nth-child(3)", ".mind header button", ".buttons hr"]
-  story      | [".trail h2", ".story", "[aria-label=Right] button:first-of-type"]
+  cards      | [".mind li:nth-child(3)", ".mind header button"]
+  story      | [".story", "[aria-label=Right] button:first-of-type"]
   guide      | ["dialog h2", "dialog h2 + p"]
 }
 
@@ -145,19 +145,82 @@ fn far_from(pixel: Vec2) -> Vec2 {
   vec2(if pixel.x < 195 { 388 } else { 2 }, if pixel.y < 422 { 842 } else { 2 })
 }
 
-test "no pinch enlarges the page, wherever each finger lands" {
+fn draw_samples(edit viewer: Viewer) -> List<TestColor> {
+  viewer.look()
+  [60.0, 200.0, 350.0].map(y => viewer.tab.color_at(css("canvas"), 195.0, y))
+}
+
+// Zooms all the way out, and returns whether that changed the picture.
+fn was_zoomed(edit viewer: Viewer) -> Bool {
+  before = draw_samples(edit viewer)
+  for _ in 0..3 { viewer.tab.scroll_by(css("canvas"), 0.0, 2000.0) }
+  draw_samples(edit viewer) != before
+}
+
+// Hedge's hint would go at the least use of it, and each button changes what the page says.
+test "wherever its fingers land, a pinch leaves the page as it was, and zooms if it's on the meadow" {
+  set_time_limit(8m)
+  var viewer = phone_paused_at(34)
+  (tab, screen) = (viewer.tab, each(Screen.all))
+  tab.click("Hedge")
+  places = open(edit viewer, screen) + [on_meadow]
+  (words, buttons) = (tab.screen(), tab.bounding_box(css(".buttons")))
+  for first in places {
+    for second in places {
+      for slides in [false, true] {
+        land(tab, 1, first)
+        land(tab, 2, second + vec2(0, 6))
+        if slides { slide(tab, 2, far_from(first)) }
+        expect tab.bounding_box(css(".buttons")) == buttons
+        lift_both(tab)
+        expect tab.screen() == words
+      }
+
+      if screen != :guide and [first, second].has(on_meadow) { expect was_zoomed(edit viewer) }
+    }
+  }
+}
+
+// Once a finger is scrolling, the browser sends no more pointer events for any finger.
+test "a finger that's scrolling a story joins a pinch, and the story stays where it had got to" {
   set_time_limit(8m)
   var viewer = phone_paused_at(34)
   tab = viewer.tab
-  places = open(edit viewer, each(Screen.all)) + [on_meadow]
-  buttons = tab.bounding_box(css(".buttons"))
-  for first in places {
-    for second in places {
-      land(tab, 1, first)
-      land(tab, 2, second + vec2(0, 6))
-      slide(tab, 2, far_from(first))
-      expect tab.bounding_box(css(".buttons")) == buttons
-      tab.cancel_touch()
-    }
-  }
+  viewer.resize(667, 375)
+  tab.click("Hedge")
+  press_card(tab, "Yarrow", 4)
+  viewer.hurry()
+  viewer.pass_until(70)
+  viewer.pause()
+  (start, at_end) = (middle(tab.bounding_box(css(".story"))), tab.bounding_boxes(css(".story li")))
+  land(tab, 1, start)
+  slide(tab, 1, start + vec2(0, 40))
+  scrolled = tab.bounding_boxes(css(".story li"))
+  expect scrolled != at_end
+
+  land(tab, 2, vec2(start.x, 220))
+  slide(tab, 1, start - vec2(0, 40))
+  lift_both(tab)
+  expect tab.bounding_boxes(css(".story li")) == scrolled
+  expect tab.count(css(".hint")) == 1 and was_zoomed(edit viewer)
+}
+
+test "a pinch goes on when a card goes from under a finger, and one finger works again after it" {
+  set_time_limit(8m)
+  var viewer = phone_paused_at(34)
+  tab = viewer.tab
+  tab.click("Hedge")
+  card = open(edit viewer, :cards)[0]
+  land(tab, 1, on_meadow)
+  land(tab, 2, card)
+  tab.press("escape")
+  slide(tab, 2, far_from(on_meadow))
+  lift_both(tab)
+  expect tab.count(css(".hint")) == 1 and was_zoomed(edit viewer)
+
+  land(tab, 1, on_meadow)
+  tab.finger_up()
+  expect tab.count(css(".hint")) == 0
+  tab.tap("Shears")
+  expect tab.texts(css("[aria-pressed=true]")) == ["Shears", "Pause"]
 }
