@@ -14,6 +14,9 @@ html, body { margin: 0; height: 100%; overflow: hidden; background: #7d9148; }
 *, ::backdrop { touch-action: pan-x pan-y; }
 canvas { position: fixed; inset: 0; width: 100%; height: 100%; touch-action: none; }
 
+/* A scroll that one finger began stops when a second lands. */
+.pinching :is(.story, .believers, dialog) { overflow: hidden !important; }
+
 h1, h2 { font-family: var(--font-heading); }
 
 .paper {

@@ -107,11 +107,18 @@ pub fn move(event: PointerEvent) {
   @hovered = thing_at(place_at(event.x, event.y))
   motion = @pointers.move(event) else return
   @held = grab(@held)
-  if @held is :pinching | :picking(_) | :touching(:grass | :mound(_)) {
+  if @held is :picking(_) | :touching(:grass | :mound(_)) {
     session.move_camera(motion)
   } else {
     drag(@held, place_at(motion.x - motion.dx, motion.y - motion.dy), place_at(motion.x, motion.y))
   }
+}
+
+// A second finger has landed somewhere on the page, so the gesture is now for pinch.stet to follow.
+pub fn let_go() {
+  claim @held == :pinching
+
+  @held = :pinching
 }
 
 pub fn turn_wheel(event: PointerEvent) {

@@ -1,6 +1,6 @@
 // Two fingers at once, on a phone. Places here are in the page's pixels, unless they say otherwise.
 import shading { Vec2, vec2 }
-import test_tabs { BoundingBox, BrowserTab, TestColor, css }
+import test_tabs { BoundingBox, BrowserTab, css }
 import extra/gestures { Motion }
 import ../viewer { Viewer, is_holly }
 import ./trail_panel { press_card }
@@ -116,7 +116,7 @@ test "a pinch from a mound to the buttons digs nothing up, and presses no button
 // What each screen has for a finger to land on, besides the meadow.
 table Screen | parts: List<Text> {
   totals     | [".totals", ".buttons button:nth-of-type(2)"]
-  cards      | [".mind li:nth-child(3)", ".mind header button"]
+  cards      | [".mind li:nth-child(3)", ".mind header button", ".buttons > :first-child"]
   story      | [".story", "[aria-label=Right] button:first-of-type"]
   guide      | ["dialog h2", "dialog h2 + p"]
 }
@@ -145,16 +145,11 @@ fn far_from(pixel: Vec2) -> Vec2 {
   vec2(if pixel.x < 195 { 388 } else { 2 }, if pixel.y < 422 { 842 } else { 2 })
 }
 
-fn draw_samples(edit viewer: Viewer) -> List<TestColor> {
-  viewer.look()
-  [60.0, 200.0, 350.0].map(y => viewer.tab.color_at(css("canvas"), 195.0, y))
-}
-
-// Zooms all the way out, and returns whether that changed the picture.
-fn was_zoomed(edit viewer: Viewer) -> Bool {
-  before = draw_samples(edit viewer)
-  for _ in 0..3 { viewer.tab.scroll_by(css("canvas"), 0.0, 2000.0) }
-  draw_samples(edit viewer) != before
+// Zooms all the way out, and returns whether that moved the pins' numbers or the jays' names.
+fn was_zoomed(tab: BrowserTab) -> Bool {
+  before = tab.bounding_boxes(css(".pin-number, .name-tag"))
+  for _ in 0..3 { tab.scroll_by(css("canvas"), 0.0, 2000.0) }
+  tab.bounding_boxes(css(".pin-number, .name-tag")) != before
 }
 
 // Hedge's hint would go at the least use of it, and each button changes what the page says.
@@ -176,7 +171,7 @@ test "wherever its fingers land, a pinch leaves the page as it was, and zooms if
         expect tab.screen() == words
       }
 
-      if screen != :guide and [first, second].has(on_meadow) { expect was_zoomed(edit viewer) }
+      if screen is :cards | :story { expect was_zoomed(tab) == [first, second].has(on_meadow) }
     }
   }
 }
@@ -202,7 +197,7 @@ test "a finger that's scrolling a story joins a pinch, and the story stays where
   slide(tab, 1, start - vec2(0, 40))
   lift_both(tab)
   expect tab.bounding_boxes(css(".story li")) == scrolled
-  expect tab.count(css(".hint")) == 1 and was_zoomed(edit viewer)
+  expect tab.count(css(".hint")) == 1 and was_zoomed(tab)
 }
 
 test "a pinch goes on when a card goes from under a finger, and one finger works again after it" {
@@ -213,10 +208,10 @@ test "a pinch goes on when a card goes from under a finger, and one finger works
   card = open(edit viewer, :cards)[0]
   land(tab, 1, on_meadow)
   land(tab, 2, card)
-  tab.press("escape")
+  for key in ["escape", "j"] { tab.press(key) }
   slide(tab, 2, far_from(on_meadow))
   lift_both(tab)
-  expect tab.count(css(".hint")) == 1 and was_zoomed(edit viewer)
+  expect tab.count(css(".hint")) == 1 and was_zoomed(tab)
 
   land(tab, 1, on_meadow)
   tab.finger_up()
