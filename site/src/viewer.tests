@@ -65,6 +65,12 @@ pub fn Viewer.hurry(edit self) {
   @pace = :hurried
 }
 
+// A frame is then a quarter of a second of the world's time.
+pub fn Viewer.stop_hurrying(edit self) {
+  @tab.click("Hurry")
+  @pace = :usual
+}
+
 // Lets one frame be drawn.
 pub fn Viewer.look(edit self) {
   @tab.set_gpu_drawing(true)

@@ -135,6 +135,40 @@ test "a click digs from close by but not from 3 paces, and another leaves the ac
   }
 }
 
+test "a click or a tap digs up a mound on the grass below an oak's leaves, and shakes nothing" {
+  set_time_limit(8m)
+  var viewer = paused_at(70)
+  expect hidden(viewer) == "25 hidden"
+  dig(edit viewer, Spot { x: 25, y: 26 })
+  viewer.finger_down(1, vec2(22, 26))
+  viewer.tab.finger_up()
+  expect hidden(viewer) == "23 hidden" and viewer.twin.dig_up(Spot { x: 22, y: 26 })
+  viewer.hurry()
+  viewer.pass_until(90)
+  expect_totals_as_twin(viewer)
+}
+
+test "a click digs up a mound that's near a jay, and one on the grass nearer still picks the jay" {
+  set_time_limit(8m)
+  var viewer = hurried_to(209)
+  viewer.stop_hurrying()
+  viewer.pass(500ms)
+  viewer.pause()
+  expect hidden(viewer) == "58 hidden"
+  viewer.click_at(vec2(167, 53))
+  expect hidden(viewer) == "57 hidden" and viewer.tab.count(css(".mind")) == 0
+  viewer.click_at(vec2(168, 57))
+  expect viewer.tab.has_text(css(".mind h2"), "Tansy")
+}
+
+test "a click digs up a mound that shows among bare boughs" {
+  set_time_limit(8m)
+  viewer = paused_at(540)
+  expect hidden(viewer) == "75 hidden"
+  for at in [vec2(92, 0), vec2(37, 20)] { viewer.click_at(at) }
+  expect hidden(viewer) == "73 hidden"
+}
+
 test "a click on an oak shakes it, and leaves the mound behind its crown" {
   set_time_limit(8m)
   var viewer = hurried_to(200)
@@ -162,6 +196,16 @@ fn guarded_mound(world: World) -> Vec2? {
   world.hoard.acorns.hiding_places()
     .map(center_of)
     .first_where(at => world.flock.jay_near(at) is not none)
+}
+
+test "a click on a jay picks it, and leaves the mound behind it" {
+  set_time_limit(8m)
+  viewer = paused_at(81)
+  expect viewer.twin.hoard.acorns.has(:buried(Spot { x: 86, y: 57 }))
+  viewer.click_at(vec2(86, 57))
+  expect viewer.tab.has_text(css(".mind h2"), "Hazel")
+  viewer.tab.press("escape")
+  expect hidden(viewer) == "28 hidden"
 }
 
 test "a tap or U digs, but not a drag, a pinch or another tool" {
