@@ -2,12 +2,9 @@
 import browser
 import shading { Vec2, vec2 }
 import extra/gestures
-import ../rules/acorns { JayId, Spot }
-import ./picking { Find }
+import ./picking { Find, Thing }
 import ./session
 import ./tools { Tool }
-
-type Thing = grass | oak(Int) | jay(JayId) | mound(Spot)
 
 // What a gesture is for. That's settled at the press, and only a second finger changes it. So
 // a finger is only `poised` to touch something until it taps or drags, since it may begin a pinch.
@@ -55,7 +52,7 @@ fn reach(at: Vec2) -> Grip {
   claim (result is :picking(_)) == (tools.tool == :follow)
 
   match tools.tool {
-    :touch => :poised(thing_at(at))
+    :touch => :poised(picking.thing_at(at, session.world))
     :hedge => :planting
     :shears => :cutting
     :follow => :picking(picking.find_at(at, session.world))
@@ -81,12 +78,6 @@ fn grab(grip: Grip) -> Grip {
   :touching(thing)
 }
 
-fn thing_at(at: Vec2) -> Thing {
-  if session.world.flock.jay_near(at) is some(jay) { return :jay(jay) }
-  if session.world.wood.oak_under(at) is some(oak) { return :oak(oak) }
-  if picking.mound_near(at, session.world) is some(spot) { :mound(spot) } else { :grass }
-}
-
 pub fn move(event: PointerEvent) {
   claim if old @held == :pinching {
     @held == :pinching
@@ -104,7 +95,7 @@ pub fn move(event: PointerEvent) {
     identical(session.world, old session.world) and session.chosen == old session.chosen
   }
 
-  @hovered = thing_at(place_at(event.x, event.y))
+  @hovered = picking.thing_at(place_at(event.x, event.y), session.world)
   motion = @pointers.move(event) else return
   @held = grab(@held)
   if @held is :picking(_) | :touching(:grass | :mound(_)) {

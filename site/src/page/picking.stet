@@ -1,10 +1,10 @@
-// What Follow finds at a place in the picture, and which mound Touch does.
+// What Follow and Touch find at a place in the picture.
 import shading { Vec2 }
 import ../life/meadow { center_of, distance }
 import ../life/oak { Oak }
 import ../life/world { World }
 import ../picture/nuts
-import ../rules/acorns { AcornId, Spot }
+import ../rules/acorns { AcornId, JayId, Spot }
 
 const reach: F32 = 4
 const digging_reach: F32 = 2
@@ -45,6 +45,14 @@ fn candidates(world: World) -> List<Candidate> {
 
 fn source_of(oak: Oak) -> Find {
   if oak.origin is some(origin) { :acorn(origin.acorn) } else { :first_oak(oak.id) }
+}
+
+pub type Thing = grass | oak(Int) | jay(JayId) | mound(Spot)
+
+pub fn thing_at(at: Vec2, world: World) -> Thing {
+  if world.flock.jay_near(at) is some(jay) { return :jay(jay) }
+  if world.wood.oak_under(at) is some(oak) { return :oak(oak) }
+  if mound_near(at, world) is some(spot) { :mound(spot) } else { :grass }
 }
 
 pub fn mound_near(at: Vec2, world: World) -> Spot? {
