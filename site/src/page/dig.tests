@@ -186,7 +186,8 @@ test "a click on a jay picks it, and leaves the mound that it stands by" {
   var viewer = Viewer()
   viewer.shake_oak()
   while guarded_mound(viewer.twin) is none { viewer.pass(250ms) }
-  viewer.click_at(guarded_mound(viewer.twin) else panic("the loop found one"))
+  guard = viewer.twin.flock.jay_near(guarded_mound(viewer.twin) else panic("the loop found one"))
+  viewer.click_at(viewer.twin.flock.jays[guard else panic("a jay stands by it")].body())
   expect viewer.tab.count(css(".mind")) == 1
   viewer.tab.press("escape")
   expect_totals_as_twin(viewer)

@@ -3,11 +3,15 @@ import shading { Vec2 }
 import ../life/meadow { center_of, distance }
 import ../life/oak { Oak }
 import ../life/world { World }
+import ../picture/birds { Bird }
 import ../picture/nuts
+import ../picture/trees
+import ../picture/weather { Weather }
 import ../rules/acorns { AcornId, JayId, Spot }
 
 const reach: F32 = 4
 const digging_reach: F32 = 2
+const on_mound: F32 = 1.5
 
 pub type Find = acorn(AcornId) | first_oak(Int) | empty_beak | grass
 
@@ -49,10 +53,33 @@ fn source_of(oak: Oak) -> Find {
 
 pub type Thing = grass | oak(Int) | jay(JayId) | mound(Spot)
 
+// Jays and oaks are wider targets than they look, so a mound that shows gets in ahead of them.
 pub fn thing_at(at: Vec2, world: World) -> Thing {
+  spec buried = world.hoard.acorns.hiding_places()
+  spec shows = buried.any(spot => distance(center_of(spot), at) <= 1.5) and not is_hidden(at, world)
+  spec is_alone = world.flock.jay_near(at) is none and world.wood.oak_under(at) is none
+  claim (result is :mound(_)) == (shows or (is_alone and mound_near(at, world) is not none))
+  claim if result is :mound(spot) { mound_near(at, world) == spot }
+
+  mound = mound_near(at, world)
+  if mound is some(spot)
+      and distance(center_of(spot), at) <= on_mound
+      and not is_hidden(at, world) {
+    return :mound(spot)
+  }
+
   if world.flock.jay_near(at) is some(jay) { return :jay(jay) }
   if world.wood.oak_under(at) is some(oak) { return :oak(oak) }
-  if mound_near(at, world) is some(spot) { :mound(spot) } else { :grass }
+  if mound is some(spot) { :mound(spot) } else { :grass }
+}
+
+// Whether a jay, a trunk or a crown in leaf is drawn here.
+fn is_hidden(at: Vec2, world: World) -> Bool {
+  weather = Weather(world.time(), world.date().phase)
+  world.wood.oaks.any(oak => trees.hides(oak, weather, at))
+    or world.flock.jays.any(
+      jay => Bird.of(jay, world.hoard.is_carrying(jay.id), weather.time).hides(at)
+    )
 }
 
 pub fn mound_near(at: Vec2, world: World) -> Spot? {

@@ -2,7 +2,7 @@
 import shading { Quad, Rgb, Rgba, Vec2, abs, direction, noise, sin, smoothstep, srgb, vec2 }
 import ../life/jay { Jay }
 import ./nuts
-import ./paint { Paint, circle, oval, stroke }
+import ./paint { Paint, circle, oval, rough_pixel, stroke }
 
 const size: F32 = 1.15
 const body_to_head = vec2(1.45, -0.42)
@@ -51,6 +51,8 @@ pub fn Bird.acorn(self) -> Vec2 {
   on_body = body_to_head + head_to_acorn.rotate(direction(-min(@pitch, 0)))
   @center + on_body.rotate(direction(@pitch)) * vec2(@facing, 1) * size
 }
+
+pub fn Bird.hides(self, at: Vec2) -> Bool { @color_at(at, rough_pixel).a > 0 }
 
 pub fn Bird.quad(self) -> Quad { Quad.square(@center, 4 * size) }
 

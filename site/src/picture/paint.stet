@@ -9,6 +9,9 @@ pub fn Paint.coat(edit self, shape: F32, color: Rgb, opacity: F32 = 1) {
   @color = @color.mix(color.opaque(), saturate(0.5 - shape / @pixel) * opacity)
 }
 
+// Painted with a pixel this wide, a shape reaches a quarter of a pace beyond its outline.
+pub const rough_pixel: F32 = 0.5
+
 pub fn circle(at: Vec2, center: Vec2, radius: F32) -> F32 { (at - center).length() - radius }
 
 // This is only close to the true distance near the outline, which is where it matters.

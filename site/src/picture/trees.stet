@@ -5,7 +5,7 @@ import shading {
 }
 import ../life/oak { Oak, bough_count, fruiting_growth }
 import ./figure { Figure }
-import ./paint { Paint, circle, scatter, stroke, vary }
+import ./paint { Paint, circle, rough_pixel, scatter, stroke, vary }
 import ./skeleton { Branch, Joint }
 import ./weather { Weather }
 
@@ -15,6 +15,9 @@ const young_green = srgb(0xa4cf4a)
 const old_green = srgb(0x3f9450)
 const amber = srgb(0xf2b632)
 const rust = srgb(0xd9572b)
+
+// With less than this share of its leaves, more of a crown is gaps than not, so it counts as bare.
+const least_in_leaf: F32 = 0.25
 
 // The opacity of each part of a crown. Many clumps of leaves overlap, so each has to be very faint.
 pub table Crowns | leaves: F32 | boughs: F32 | acorns: F32 {
@@ -34,7 +37,7 @@ pub fn in_the_wind(oak: Oak, weather: Weather) -> Oak {
 pub fn add_oak(edit figures: List<Figure>, upright: Oak, weather: Weather, crowns: Crowns) {
   oak = in_the_wind(upright, weather)
   (depth, opacity) = (oak.root.y, smoothstep(1, 0.8, oak.decay))
-  branches = skeleton.forms[oak.form()].filter(branch => extent(oak, branch) > 0)
+  branches = branches_of(oak)
   for limb in boughs(oak, branches) {
     figures.push(Figure { depth, opacity: opacity * crowns.boughs, shape: :limb(limb) })
   }
@@ -47,6 +50,21 @@ pub fn add_oak(edit figures: List<Figure>, upright: Oak, weather: Weather, crown
       shape: :foliage(clump(oak, branch, weather)),
     })
   }
+}
+
+// Whether its trunk or its leaves are drawn at this place. Each clump of leaves counts as a disc.
+pub fn hides(upright: Oak, weather: Weather, at: Vec2) -> Bool {
+  oak = in_the_wind(upright, weather)
+  if oak.has_faded() { return false }
+  if trunk(oak).any(limb => limb.color_at(at, rough_pixel, weather).a > 0) { return true }
+  branches_of(oak).any(branch => {
+    leaves = clump(oak, branch, weather)
+    leaves.fullness >= least_in_leaf and circle(at, leaves.center, leaves.radius * 0.9) < 0
+  })
+}
+
+fn branches_of(oak: Oak) -> List<Branch> {
+  skeleton.forms[oak.form()].filter(branch => extent(oak, branch) > 0)
 }
 
 // How much of a branch has grown, from 0 to 1.
