@@ -7,10 +7,13 @@ import ../picture/birds { Bird }
 import ../picture/marks { Mark }
 import ../picture/nuts
 import ../picture/weather { Weather }
-import ../rules/acorns { JayId }
+import ../rules/acorns { AcornId, JayId }
 
 // One of the first oaks grew from no acorn, so it's chosen for itself.
 pub type Choice = nothing | jay(JayId) | acorn(Trail) | first_oak(Int)
+
+// What a card, a name or a line of gossip stands for.
+pub type Offer = jay(JayId) | acorn(AcornId)
 
 // The place for the view to keep in the clear, unless there's nothing left to see. An acorn bobs
 // about in a beak, so there the view goes by the jay.

@@ -1,5 +1,6 @@
 // The title, the date, the running totals and the latest gossip.
 import ../life/chronicle { Event }
+import ./chooser { Chooser }
 import ./session
 import ./wording
 
@@ -45,9 +46,7 @@ pub view Gossip() {
     <ul class="paper gossip" aria-label="Gossip">
       for news in @told key "{news.jay} {news.time}" {
         <li>
-          <button class="plain" on.click={session.select(news.jay)}>
-            {wording.gossip(news) else ""}
-          </button>
+          <Chooser class="plain" offer={:jay(news.jay)}>{wording.gossip(news) else ""}</Chooser>
         </li>
       }
     </ul>

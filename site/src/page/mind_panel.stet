@@ -4,6 +4,7 @@ import ../life/characters { names }
 import ../life/insight { Insight, insights }
 import ../rules/acorns { JayId }
 import ../rules/mind { capacity }
+import ./chooser { Chooser }
 import ./pin_numbers
 import ./session
 import ./wording
@@ -48,10 +49,7 @@ pub view MindPanel(id: JayId) {
 
 view Memory(number: Int, insight: Insight) {
   <li>
-    <button
-      class="plain memory {insight.kind.name}"
-      on.click={session.follow(insight.belief.acorn)}
-    >
+    <Chooser class="plain memory {insight.kind.name}" offer={:acorn(insight.belief.acorn)}>
       <b>{number}</b>
       <q>{wording.belief(insight)}</q>
       <small class.mistaken={not insight.is_right()}>{wording.truth(insight)}</small>
@@ -60,6 +58,6 @@ view Memory(number: Int, insight: Insight) {
         max={insight.belief.until - insight.belief.since}
         value={insight.belief.until - session.world.hoard.now}
       ></progress>
-    </button>
+    </Chooser>
   </li>
 }

@@ -6,7 +6,7 @@ import ../life/trail { Trail }
 import ../life/world { World, step_seconds }
 import ../rules/acorns { AcornId, JayId, Spot, jay_count }
 import ./camera { Band, Camera }
-import ./choice { Choice }
+import ./choice { Choice, Offer }
 import ./tools
 
 // A hidden tab gets no frames, and the world shouldn't leap ahead when it comes back.
@@ -23,6 +23,10 @@ pub var camera = Camera()
 pub var chosen = Choice.nothing
 pub live selected: JayId? = if @chosen is :jay(jay) { jay } else { none }
 pub var pace = Pace.usual
+
+// What the last card or name showed when it was pressed. A story is opened then, since the world
+// may let it go before the release.
+var reserved = Choice.nothing
 
 // Starting part of a step ahead keeps a screen of 60 frames a second at one step for each frame.
 var unspent_seconds = step_seconds / 4.0
@@ -54,7 +58,11 @@ pub fn select(jay: JayId) {
 pub fn follow(acorn: AcornId) {
   claim identical(@world, old @world)
 
-  @chosen = :acorn(Trail.open(@world, acorn) else return)
+  open(Trail.open(@world, acorn) else return)
+}
+
+fn open(take trail: Trail) {
+  @chosen = :acorn(trail)
   aim_camera()
   tools.note_use(:follow)
 }
@@ -67,10 +75,46 @@ pub fn follow_first_oak(oak: Int) {
   tools.note_use(:follow)
 }
 
+pub fn reserve(offer: Offer) {
+  claim identical(@world, old @world) and @chosen == old @chosen
+  claim if offer is :jay(jay) { @reserved == :jay(jay) }
+  claim if offer is :acorn(acorn) {
+    if @world.hoard.stories.told.has(acorn) {
+      acorn_of(@reserved) == acorn
+    } else {
+      @reserved == :nothing
+    }
+  }
+
+  @reserved = match offer {
+    :jay(jay) => :jay(jay)
+    :acorn(acorn) => if Trail.open(@world, acorn) is some(trail) { :acorn(trail) } else { :nothing }
+  }
+}
+
+spec fn acorn_of(choice: Choice) -> AcornId? {
+  if choice is :acorn(trail) { trail.acorn } else { none }
+}
+
+pub fn choose_reserved() {
+  claim identical(@world, old @world)
+  claim if old @reserved is :jay(_) | :acorn(_) {
+    @chosen == old @reserved
+  } else {
+    @chosen == old @chosen
+  }
+
+  match replace(edit @reserved, :nothing) {
+    :jay(jay) => select(jay)
+    :acorn(trail) => open(trail)
+    :nothing | :first_oak(_) => return
+  }
+}
+
 pub fn leave() {
   claim identical(@world, old @world)
 
-  @chosen = :nothing
+  (@chosen, @reserved) = (:nothing, :nothing)
   @camera.leave_target()
 }
 
@@ -116,8 +160,15 @@ pub fn dig_up(spot: Spot) {
   tools.note_use(:touch)
 
   // During a pause, no step will come to bring these up to date.
-  if edit @chosen is :acorn(trail) { trail.keep_up(@world) }
+  keep_up_stories()
   if @chosen.target(@world) != target { aim_camera() }
+}
+
+fn keep_up_stories() {
+  claim acorn_of(@reserved) == acorn_of(old @reserved)
+
+  if edit @chosen is :acorn(trail) { trail.keep_up(@world) }
+  if edit @reserved is :acorn(trail) { trail.keep_up(@world) }
 }
 
 pub fn plant_hedge(from: Vec2, to: Vec2) {
@@ -144,7 +195,7 @@ pub fn advance(frame_seconds: F64) {
   @unspent_seconds += min(frame_seconds, longest_frame) * F64(@pace.speed)
   while @unspent_seconds >= step_seconds {
     @world.step()
-    if edit @chosen is :acorn(trail) { trail.keep_up(@world) }
+    keep_up_stories()
     aim_camera()
     @unspent_seconds -= step_seconds
   }

@@ -3,6 +3,7 @@ import icons { Icon }
 import ../life/characters { names }
 import ../life/trail { Trail }
 import ../rules/acorns { JayId }
+import ./chooser { Chooser }
 import ./name_tags
 import ./session
 import ./wording
@@ -61,7 +62,7 @@ view Believers(title: Str, jays: [JayId]) {
     <div role="group" aria-label={title}>
       <h3>{title}</h3>
       for jay in jays {
-        <button class="plain" on.click={session.select(jay)}>{names[jay]}</button>
+        <Chooser class="plain" offer={:jay(jay)}>{names[jay]}</Chooser>
       }
     </div>
   }
