@@ -127,3 +127,18 @@ test "on any screen, the panel ends above the middle, with room for its names an
     }
   }
 }
+
+fn shows_newest(tab: BrowserTab) -> Bool { shows_line(tab, tab.count(css(".story li")) - 1) }
+
+test "a story goes on showing its newest line once a phone has been turned" {
+  set_time_limit(8m)
+  var viewer = hurried_to(34)
+  viewer.resize(667, 375)
+  tab = viewer.tab
+  press_card(tab, "Yarrow", 4)
+  viewer.pass_until(70)
+  viewer.resize(375, 667)
+  expect shows_newest(tab)
+  viewer.pass_until(100)
+  expect story(tab).last() == "Sorrel dug where it used to be." and shows_newest(tab)
+}
