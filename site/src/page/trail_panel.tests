@@ -1,3 +1,4 @@
+import shading { vec2 }
 import test_tabs { BrowserTab, css }
 import ../viewer { Viewer }
 
@@ -141,4 +142,60 @@ test "a story goes on showing its newest line once a phone has been turned" {
   expect shows_newest(tab)
   viewer.pass_until(100)
   expect story(tab).last() == "Sorrel dug where it used to be." and shows_newest(tab)
+}
+
+const windows = [(667, 375), (375, 667), (568, 320), (320, 568), (390, 844), (1440, 900)]
+
+// The story grows meanwhile, and the lists of names above it grow and shrink.
+test "a story shows its newest line from any size of window to any other" {
+  set_time_limit(8m)
+  var viewer = hurried_to(34)
+  tab = viewer.tab
+  press_card(tab, "Yarrow", 4)
+  viewer.pass_until(55)
+  for index, from in windows {
+    for to in windows[index + 1..] {
+      for (width, height) in [from, to, from] {
+        tab.resize(width, height)
+        expect shows_newest(tab)
+        viewer.pass(250ms)
+        expect shows_newest(tab)
+      }
+    }
+  }
+}
+
+test "a story that's scrolled back stays so through a turn, until it's scrolled to its end" {
+  set_time_limit(8m)
+  var viewer = hurried_to(34)
+  viewer.resize(568, 320)
+  tab = viewer.tab
+  press_card(tab, "Yarrow", 4)
+  viewer.pass_until(70)
+  tab.scroll_by(css(".story"), 0.0, -1000.0)
+  viewer.resize(320, 568)
+  viewer.pass_until(80)
+  expect shows_line(tab, 0) and not shows_newest(tab)
+
+  tab.scroll_by(css(".story"), 0.0, 1000.0)
+  viewer.resize(568, 320)
+  viewer.pass_until(100)
+  expect shows_newest(tab) and not shows_line(tab, 0)
+}
+
+test "a story that takes the place of one that's scrolled back shows its newest line" {
+  set_time_limit(8m)
+  var viewer = hurried_to(90)
+  tab = viewer.tab
+  viewer.pause()
+  tab.click("Follow")
+  viewer.resize(568, 320)
+  viewer.pass(250ms)
+  for (mound, lines) in [(vec2(9, 52), 6), (vec2(72, 31), 12)] {
+    viewer.click_at(mound)
+    expect tab.count(css(".story li")) == lines
+    expect shows_newest(tab)
+    tab.scroll_by(css(".story"), 0.0, -1000.0)
+    expect not shows_newest(tab)
+  }
 }
