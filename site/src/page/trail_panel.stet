@@ -1,4 +1,5 @@
 // The followed acorn in words: where it is, who remembers it, and its story.
+import browser
 import icons { Icon }
 import ../life/characters { names }
 import ../life/trail { Trail }
@@ -25,16 +26,46 @@ pub view TrailPanel(trail: Trail) {
       <Believers title="Mistaken" jays={@mistaken}/>
       if @right.is_empty() and @mistaken.is_empty() { <p>"No jay remembers it."</p> }
     </div>
-    // While this has the focus, the arrows scroll it and leave the keyboard's ring alone.
-    <div
-      class="story"
-      role="region"
-      aria-label="Its story"
-      tabindex="0"
-      follow={trail.acorn}
-      on.keydown.up={event.stop_propagation()}
-      on.keydown.down={event.stop_propagation()}
-    >
+    <Story key={trail.acorn} trail={trail}/>
+  </Panel>
+}
+
+// The `follow` attribute won't do here, as it takes the scroll that a turned phone causes for the
+// viewer's. So a scroll counts as theirs only if nothing has changed size.
+view Story(trail: Trail) {
+  var is_at_end = true
+  var last_sizes = (0, 0, 0)
+
+  fn keep_up(box: Element) {
+    sizes = (box.client_width, box.client_height, box.scroll_height)
+    end = F64(box.scroll_height - box.client_height)
+    if sizes == @last_sizes {
+      @is_at_end = box.scroll_top > end - 2.0
+    } else if @is_at_end {
+      box.scroll_top = end + 1.0
+    }
+
+    @last_sizes = sizes
+  }
+
+  fn watch(box: Element) {
+    observer = ResizeObserver(_ => keep_up(box))
+    observer.observe(box)
+    observer.observe(box.first_element_child else panic("the lines are in a box of their own"))
+    box.on_scroll(_ => keep_up(box))
+  }
+
+  // While this has the focus, the arrows scroll it and leave the keyboard's ring alone.
+  <div
+    class="story"
+    role="region"
+    aria-label="Its story"
+    tabindex="0"
+    on.mount={watch(element)}
+    on.keydown.up={event.stop_propagation()}
+    on.keydown.down={event.stop_propagation()}
+  >
+    <div>
       for chapter in wording.chapters(trail.story) key chapter.heading {
         <h3>{chapter.heading}</h3>
         <ol>
@@ -42,7 +73,7 @@ pub view TrailPanel(trail: Trail) {
         </ol>
       }
     </div>
-  </Panel>
+  </div>
 }
 
 pub view Panel(title: Str, children: view()) {
