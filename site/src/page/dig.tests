@@ -161,12 +161,23 @@ test "a click digs up a mound that's near a jay, and one on the grass nearer sti
   expect viewer.tab.has_text(css(".mind h2"), "Tansy")
 }
 
-test "a click digs up a mound that shows among bare boughs" {
+test "a click or U digs up a mound that shows among bare boughs" {
   set_time_limit(8m)
   viewer = paused_at(540)
   expect hidden(viewer) == "75 hidden"
   for at in [vec2(92, 0), vec2(37, 20)] { viewer.click_at(at) }
   expect hidden(viewer) == "73 hidden"
+
+  // The ring moves in steps of 16 pixels from the window's middle, so it can't reach every mound.
+  in_reach = viewer.twin.hoard.acorns.hiding_places().map(center_of).last_where(at => {
+    steps = (viewer.camera.to_window(at) - viewer.camera.middle()) / 16
+    (steps - vec2(steps.x.round(), steps.y.round())).length() < 0.3
+      and viewer.twin.wood.oak_under(at) is not none
+  })
+
+  aim_at(viewer, in_reach else panic("no mound under an oak is in the ring's reach"))
+  viewer.tab.press("u")
+  expect hidden(viewer) == "72 hidden"
 }
 
 test "a click on an oak shakes it, and leaves the mound behind its crown" {

@@ -79,3 +79,12 @@ test "of two mounds within reach, the nearer is dug" {
 
   expect pairs > 0
 }
+
+test "an oak that has faded out of the picture hides no mound" {
+  var world = World()
+  run_for(edit world, 752.75s)
+  for spot in [Spot { x: 164, y: 39 }, Spot { x: 164, y: 42 }, Spot { x: 176, y: 34 }] {
+    expect world.wood.oak_under(center_of(spot)) is not none
+    expect thing_at(center_of(spot), world) == :mound(spot)
+  }
+}
