@@ -1,6 +1,7 @@
-// Helpers for the tests that open the page and look at it.
+// Helpers for the tests that open the page, use it and look at it. Any that two files need go here.
 import shading { Vec2, vec2 }
 import test_tabs { BoundingBox, BrowserTab, TestColor, css, open_blank_tab, wait }
+import ./life/characters { names }
 import ./life/trials { run_for }
 import ./life/world { World }
 import ./page/camera { Band, Camera }
@@ -27,6 +28,31 @@ pub fn Viewer.new(has_touch_screen: Bool = false) -> Viewer {
   wait(10ms)
   Viewer { tab, twin: World() }
 }
+
+pub fn hurried_to(seconds: Int, has_touch_screen: Bool = false) -> Viewer {
+  var viewer = Viewer(has_touch_screen: has_touch_screen)
+  viewer.hurry()
+  viewer.pass_until(seconds)
+  viewer
+}
+
+pub table Device | width: Int | height: Int | has_touch_screen: Bool {
+  laptop         | 960        | 600         | false
+  narrow_window  | 390        | 780         | false
+  phone          | 390        | 844         | true
+}
+
+pub fn paused_at(seconds: Int, device: Device = :laptop) -> Viewer {
+  var viewer = hurried_to(seconds, has_touch_screen: device.has_touch_screen)
+  viewer.pause()
+  viewer.resize(device.width, device.height)
+
+  // The page's camera learns the window's size at the next frame.
+  viewer.pass(frame_time)
+  viewer
+}
+
+// ## Time and the window
 
 pub fn Viewer.pass(edit self, time: Duration) {
   wait(time)
@@ -70,6 +96,8 @@ pub fn Viewer.stop_hurrying(edit self) {
   @tab.click("Hurry")
   @pace = :usual
 }
+
+// ## The picture
 
 // Lets one frame be drawn.
 pub fn Viewer.look(edit self) {
@@ -118,12 +146,43 @@ pub fn is_in_the_open(world: World, at: Vec2) -> Bool {
     )
 }
 
+pub fn is_red(color: TestColor) -> Bool { color.r > color.g + 100 and color.r > color.b + 100 }
+
+pub fn is_pink(color: TestColor) -> Bool { color.r > color.g + 40 and color.b > color.g + 40 }
+
+pub fn is_blue(color: TestColor) -> Bool { color.b > color.r + 30 }
+
+pub fn is_green(color: TestColor) -> Bool { color.g > color.r + 15 and color.g > color.b + 15 }
+
+pub fn is_brown(color: TestColor) -> Bool { 170 > color.r > color.g > color.b }
+
+pub fn is_golden(color: TestColor) -> Bool { color.r > color.g + 20 and color.r > color.b + 70 }
+
+pub fn is_white(color: TestColor) -> Bool { color.r > 190 and color.g > 190 and color.b > 190 }
+
+// Holly is a bluer green than any grass.
+pub fn is_holly(color: TestColor) -> Bool { color.g > color.r + 20 and color.b > color.r }
+
+// ## The layout
+
+pub fn middle_of(box: BoundingBox) -> Vec2 {
+  vec2(F32(box.x + box.width / 2.0), F32(box.y + box.height / 2.0))
+}
+
 // Whether all of this box is in the window, below the cards or the panel and above the buttons.
 pub fn Viewer.is_clear(self, box: BoundingBox) -> Bool {
   (cards, buttons) = (@tab.bounding_box(css(".mind, .trail")), @tab.bounding_box(css(".buttons")))
   0.0 <= box.x <= @tab.bounding_box(css("canvas")).width - box.width
     and cards.y + cards.height <= box.y <= buttons.y - box.height
 }
+
+// The same for all that's within `reach` paces of a place in the picture.
+pub fn Viewer.is_clear_around(self, at: Vec2, reach: F32) -> Bool {
+  (low, high) = (@camera.to_window(at - reach).to_f64(), @camera.to_window(at + reach).to_f64())
+  @is_clear(BoundingBox { x: low.x, y: low.y, width: high.x - low.x, height: high.y - low.y })
+}
+
+// ## The controls
 
 pub fn Viewer.point_at(self, at: Vec2) {
   pixel = @camera.to_window(at).to_f64()
@@ -158,19 +217,52 @@ pub fn Viewer.shake_oak(edit self) {
   @twin.shake(0, 1)
 }
 
-pub fn is_red(color: TestColor) -> Bool { color.r > color.g + 100 and color.r > color.b + 100 }
+pub fn Viewer.ring_pixel(self) -> Vec2 { middle_of(@tab.bounding_box(css(".ring"))) }
 
-pub fn is_pink(color: TestColor) -> Bool { color.r > color.g + 40 and color.b > color.g + 40 }
+// Steers the ring as near to this place as the arrows can take it.
+pub fn Viewer.aim_at(self, at: Vec2) {
+  @tab.press("down")
+  steps = (@camera.to_window(at) - @ring_pixel()) / 16
+  for (key, count) in [
+    ("right", steps.x),
+    ("left", -steps.x),
+    ("down", steps.y),
+    ("up", -steps.y),
+  ] {
+    for _ in 0..count.round().to_int_clamped(0, 99) { @tab.press(key) }
+  }
+}
 
-pub fn is_blue(color: TestColor) -> Bool { color.b > color.r + 30 }
+pub fn press_card(tab: BrowserTab, jay: Str, number: Int) {
+  for _ in 0..=(names.find(jay) else panic("there's no such jay")) { tab.press("j") }
+  tab.click(css(".mind li:nth-child({number}) button"))
+}
 
-pub fn is_green(color: TestColor) -> Bool { color.g > color.r + 15 and color.g > color.b + 15 }
+// ## The words
 
-pub fn is_brown(color: TestColor) -> Bool { 170 > color.r > color.g > color.b }
+pub fn hints(tab: BrowserTab) -> List<Text> { tab.texts(css(".hint")) }
 
-pub fn is_golden(color: TestColor) -> Bool { color.r > color.g + 20 and color.r > color.b + 70 }
+pub fn hidden(tab: BrowserTab) -> Text { tab.texts(css(".totals li"))[0] }
 
-pub fn is_white(color: TestColor) -> Bool { color.r > 190 and color.g > 190 and color.b > 190 }
+pub fn totals(tab: BrowserTab) -> Text { tab.texts(css(".totals b")).join(" ") }
 
-// Holly is a bluer green than any grass.
-pub fn is_holly(color: TestColor) -> Bool { color.g > color.r + 20 and color.b > color.r }
+// A shake or a dig that the twin didn't have would have sent the jays elsewhere, and changed these.
+pub fn Viewer.expect_totals_as_twin(self) {
+  (acorns, chronicle) = (@twin.hoard.acorns, @twin.flock.chronicle)
+  expect @tab.texts(css(".totals li")) == [
+    "{acorns.hiding_places().size} hidden",
+    "{chronicle.thefts} stolen",
+    "{chronicle.moves} moved",
+    "{acorns.sprouted} sprouted",
+    "{@twin.wood.oaks.count(oak => oak.is_alive())} oaks",
+  ]
+}
+
+// These four read a followed acorn's panel.
+pub fn title(tab: BrowserTab) -> Text { tab.texts(css(".trail h2")).join(" ") }
+
+pub fn story(tab: BrowserTab) -> List<Text> { tab.texts(css(".story h3, .story li")) }
+
+pub fn right(tab: BrowserTab) -> List<Text> { tab.texts(css("[aria-label=Right] button")) }
+
+pub fn mistaken(tab: BrowserTab) -> List<Text> { tab.texts(css("[aria-label=Mistaken] button")) }

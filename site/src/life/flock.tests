@@ -1,7 +1,6 @@
 import shading { Vec2, vec3 }
-import ../rules/acorns { Twig }
 import ./jay { Mood }
-import ./trials { grown_hedge, standing }
+import ./trials { give_acorn, grown_hedge, standing }
 
 const owner: JayId = 0
 const spectator: JayId = 1
@@ -23,13 +22,6 @@ fn Stage.new(spectator_at: Vec2, seed: u8) -> Stage {
 
   give_acorn(edit hoard, owner)
   Stage { flock: Flock { jays }, hoard, rng: random.new(seed) }
-}
-
-fn give_acorn(edit hoard: Hoard, jay: JayId) {
-  twig = Twig { oak: 0, number: 0 }
-  hoard.grow(twig)
-  expect hoard.drop(twig, cache)
-  expect hoard.pick_up(jay, cache)
 }
 
 fn Stage.bury(edit self) {

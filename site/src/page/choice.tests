@@ -1,12 +1,13 @@
 // What the meadow shows of a followed acorn.
 import shading { direction, vec2 }
-import test_tabs { BoundingBox, TestColor, css, wait }
+import test_tabs { TestColor, css, wait }
 import ../life/characters { names }
 import ../life/trials
 import ../life/world { steps_per_second }
 import ../rules/acorns { AcornId, Spot }
-import ../viewer { Viewer, frame_time, is_golden, is_pink }
-import ./trail_panel { hurried_to, press_card, title }
+import ../viewer {
+  Viewer, frame_time, hurried_to, is_golden, is_pink, middle_of, press_card, title,
+}
 
 with test_tabs
 
@@ -22,15 +23,8 @@ fn has_ring(viewer: Viewer, at: Vec2) -> Bool {
   around.count(point => is_bright_gold(viewer.color_at(point))) >= 5
 }
 
-fn is_clear(viewer: Viewer, at: Vec2) -> Bool {
-  (low, high) =
-    (viewer.camera.to_window(at - 2.5).to_f64(), viewer.camera.to_window(at + 2.5).to_f64())
-  viewer.is_clear(BoundingBox { x: low.x, y: low.y, width: high.x - low.x, height: high.y - low.y })
-}
-
 fn has_name_beside(viewer: Viewer, jay: JayId) -> Bool {
-  box = viewer.tab.bounding_box(css(".name-tag", text: names[jay]))
-  middle = vec2(F32(box.x + box.width / 2.0), F32(box.y + box.height / 2.0))
+  middle = middle_of(viewer.tab.bounding_box(css(".name-tag", text: names[jay])))
   (viewer.camera.to_meadow(middle) - viewer.twin.flock.jays[jay].body()).length() < 8
 }
 
@@ -123,11 +117,12 @@ test "on a phone, the ring stays between the panel and the buttons as the acorn 
   press_card(viewer.tab, "Yarrow", 4)
   follow_until(edit viewer, acorn, 49)
   expect title(viewer.tab) == "In Yarrow's beak."
-  expect has_ring(viewer, in_beak(viewer, yarrow)) and is_clear(viewer, in_beak(viewer, yarrow))
+  expect has_ring(viewer, in_beak(viewer, yarrow))
+  expect viewer.is_clear_around(in_beak(viewer, yarrow), 2.5)
 
   follow_until(edit viewer, acorn, 52)
   expect title(viewer.tab) == "Buried."
-  expect has_ring(viewer, vec2(72, 31)) and is_clear(viewer, vec2(72, 31))
+  expect has_ring(viewer, vec2(72, 31)) and viewer.is_clear_around(vec2(72, 31), 2.5)
 }
 
 test "the ring stays with an acorn's oak until that fades, and then the view stays put" {

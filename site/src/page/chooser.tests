@@ -2,8 +2,7 @@
 import test_tabs { BrowserTab, css }
 import ../life/characters { names }
 import ../life/trail { Trail }
-import ../viewer { Viewer }
-import ./trail_panel { hurried_to, press_card, story, title }
+import ../viewer { Viewer, hurried_to, press_card, story, title }
 import ./wording
 
 with test_tabs

@@ -5,11 +5,11 @@ import extra/gestures { Motion }
 import ../life/meadow { center_of }
 import ../life/world { World }
 import ../rules/acorns { Spot }
-import ../viewer { Viewer, is_brown, is_golden, is_pink }
-import ./follow { expect_totals_as_twin }
+import ../viewer {
+  Viewer, hidden, hurried_to, is_brown, is_golden, is_pink, mistaken, paused_at, right, story,
+  title, totals,
+}
 import ./hand { pinch }
-import ./toolbar { aim_at }
-import ./trail_panel { hurried_to, mistaken, right, story, title }
 import ./picking
 
 with test_tabs
@@ -17,16 +17,6 @@ with test_tabs
 // At 90 seconds, these are mounds that no jay remembers.
 const far_mound = Spot { x: 111, y: 13 }
 const near_mound = Spot { x: 138, y: 75 }
-
-fn paused_at(seconds: Int) -> Viewer {
-  var viewer = hurried_to(seconds)
-  viewer.pause()
-  viewer
-}
-
-fn totals(viewer: Viewer) -> Text { viewer.tab.texts(css(".totals b")).join(" ") }
-
-fn hidden(viewer: Viewer) -> Text { viewer.tab.texts(css(".totals li"))[0] }
 
 fn dig(edit viewer: Viewer, spot: Spot) {
   viewer.click_at(center_of(spot))
@@ -46,11 +36,11 @@ test "a click turns an acorn out of its mound, and a jay takes it before it can 
   (tab, at) = (viewer.tab, center_of(far_mound))
   acorn = viewer.twin.hoard.acorns.held[:buried(far_mound)]
   viewer.look()
-  expect totals(viewer) == "22 14 12 0 4" and tab.count(css(".hint")) == 1
+  expect totals(tab) == "22 14 12 0 4" and tab.count(css(".hint")) == 1
   expect not shows_acorn(viewer, at) and not shows_hole(viewer, at)
 
   dig(edit viewer, far_mound)
-  expect totals(viewer) == "21 14 12 0 4" and tab.count(css(".hint")) == 0
+  expect totals(tab) == "21 14 12 0 4" and tab.count(css(".hint")) == 0
   viewer.look()
   expect shows_acorn(viewer, at) and shows_hole(viewer, at)
 
@@ -63,7 +53,7 @@ test "a click turns an acorn out of its mound, and a jay takes it before it can 
   viewer.look()
   expect not shows_acorn(viewer, at) and not shows_hole(viewer, at)
   expect viewer.twin.wood.oaks.all(oak => oak.root != at)
-  expect_totals_as_twin(viewer)
+  viewer.expect_totals_as_twin()
 }
 
 test "a followed acorn stays chosen as it's dug up, and its story says so at once" {
@@ -118,34 +108,34 @@ test "a mound that goes between the press and the release isn't dug" {
   expect not viewer.twin.hoard.acorns.has(:buried(far_mound))
   viewer.tab.finger_up()
   expect viewer.tab.count(css(".hint")) == 1
-  expect_totals_as_twin(viewer)
+  viewer.expect_totals_as_twin()
 }
 
 test "a click digs from close by but not from 3 paces, and another leaves the acorn lying" {
   set_time_limit(8m)
   var viewer = paused_at(200)
   at = vec2(174, 36)
-  expect hidden(viewer) == "53 hidden"
+  expect hidden(viewer.tab) == "53 hidden"
   viewer.click_at(vec2(174, 39))
-  expect hidden(viewer) == "53 hidden" and viewer.tab.count(css(".hint")) == 1
+  expect hidden(viewer.tab) == "53 hidden" and viewer.tab.count(css(".hint")) == 1
   for click in [vec2(174, 37.5), at] {
     viewer.click_at(click)
     viewer.look()
-    expect hidden(viewer) == "52 hidden" and shows_acorn(viewer, at)
+    expect hidden(viewer.tab) == "52 hidden" and shows_acorn(viewer, at)
   }
 }
 
 test "a click or a tap digs up a mound on the grass below an oak's leaves, and shakes nothing" {
   set_time_limit(8m)
   var viewer = paused_at(70)
-  expect hidden(viewer) == "25 hidden"
+  expect hidden(viewer.tab) == "25 hidden"
   dig(edit viewer, Spot { x: 25, y: 26 })
   viewer.finger_down(1, vec2(22, 26))
   viewer.tab.finger_up()
-  expect hidden(viewer) == "23 hidden" and viewer.twin.dig_up(Spot { x: 22, y: 26 })
+  expect hidden(viewer.tab) == "23 hidden" and viewer.twin.dig_up(Spot { x: 22, y: 26 })
   viewer.hurry()
   viewer.pass_until(90)
-  expect_totals_as_twin(viewer)
+  viewer.expect_totals_as_twin()
 }
 
 test "a click digs up a mound that's near a jay, and one on the grass nearer still picks the jay" {
@@ -154,9 +144,9 @@ test "a click digs up a mound that's near a jay, and one on the grass nearer sti
   viewer.stop_hurrying()
   viewer.pass(500ms)
   viewer.pause()
-  expect hidden(viewer) == "58 hidden"
+  expect hidden(viewer.tab) == "58 hidden"
   viewer.click_at(vec2(167, 53))
-  expect hidden(viewer) == "57 hidden" and viewer.tab.count(css(".mind")) == 0
+  expect hidden(viewer.tab) == "57 hidden" and viewer.tab.count(css(".mind")) == 0
   viewer.click_at(vec2(168, 57))
   expect viewer.tab.has_text(css(".mind h2"), "Tansy")
 }
@@ -164,9 +154,9 @@ test "a click digs up a mound that's near a jay, and one on the grass nearer sti
 test "a click or U digs up a mound that shows among bare boughs" {
   set_time_limit(8m)
   viewer = paused_at(540)
-  expect hidden(viewer) == "75 hidden"
+  expect hidden(viewer.tab) == "75 hidden"
   for at in [vec2(92, 0), vec2(37, 20)] { viewer.click_at(at) }
-  expect hidden(viewer) == "73 hidden"
+  expect hidden(viewer.tab) == "73 hidden"
 
   // The ring moves in steps of 16 pixels from the window's middle, so it can't reach every mound.
   in_reach = viewer.twin.hoard.acorns.hiding_places().map(center_of).last_where(at => {
@@ -175,9 +165,9 @@ test "a click or U digs up a mound that shows among bare boughs" {
       and viewer.twin.wood.oak_under(at) is not none
   })
 
-  aim_at(viewer, in_reach else panic("no mound under an oak is in the ring's reach"))
+  viewer.aim_at(in_reach else panic("no mound under an oak is in the ring's reach"))
   viewer.tab.press("u")
-  expect hidden(viewer) == "72 hidden"
+  expect hidden(viewer.tab) == "72 hidden"
 }
 
 test "a click on an oak shakes it, and leaves the mound behind its crown" {
@@ -186,10 +176,10 @@ test "a click on an oak shakes it, and leaves the mound behind its crown" {
   at = vec2(89, 10)
   expect picking.mound_near(at, viewer.twin) is not none
   viewer.click_at(at)
-  expect hidden(viewer) == "53 hidden" and viewer.tab.count(css(".hint")) == 0
+  expect hidden(viewer.tab) == "53 hidden" and viewer.tab.count(css(".hint")) == 0
   viewer.twin.shake(0, 1)
   viewer.pass_until(220)
-  expect_totals_as_twin(viewer)
+  viewer.expect_totals_as_twin()
 }
 
 test "a click on a jay picks it, and leaves the mound that it stands by" {
@@ -201,7 +191,7 @@ test "a click on a jay picks it, and leaves the mound that it stands by" {
   viewer.click_at(viewer.twin.flock.jays[guard else panic("a jay stands by it")].body())
   expect viewer.tab.count(css(".mind")) == 1
   viewer.tab.press("escape")
-  expect_totals_as_twin(viewer)
+  viewer.expect_totals_as_twin()
 }
 
 fn guarded_mound(world: World) -> Vec2? {
@@ -217,7 +207,7 @@ test "a click on a jay picks it, and leaves the mound behind it" {
   viewer.click_at(vec2(86, 57))
   expect viewer.tab.has_text(css(".mind h2"), "Hazel")
   viewer.tab.press("escape")
-  expect hidden(viewer) == "28 hidden"
+  expect hidden(viewer.tab) == "28 hidden"
 }
 
 test "a tap or U digs, but not a drag, a pinch or another tool" {
@@ -236,15 +226,15 @@ test "a tap or U digs, but not a drag, a pinch or another tool" {
 
   tab.click("Touch")
   viewer.finger_down(1, at)
-  expect hidden(viewer) == "22 hidden"
+  expect hidden(viewer.tab) == "22 hidden"
   tab.finger_up()
-  expect hidden(viewer) == "21 hidden"
+  expect hidden(viewer.tab) == "21 hidden"
 
-  aim_at(viewer, center_of(near_mound))
+  viewer.aim_at(center_of(near_mound))
   for key in ["shift+left", "shift+right"] { tab.press(key) }
-  expect hidden(viewer) == "21 hidden"
+  expect hidden(viewer.tab) == "21 hidden"
   tab.press("u")
-  expect hidden(viewer) == "20 hidden"
+  expect hidden(viewer.tab) == "20 hidden"
 }
 
 test "a drag that begins on a mound moves the view" {
@@ -255,12 +245,12 @@ test "a drag that begins on a mound moves the view" {
   viewer.pass(250ms)
   viewer.drag(at, at - vec2(20, 0))
   viewer.camera.follow(Motion { x: 0, y: 0, dx: -20.0 * 780.0 / 117.0 })
-  expect hidden(viewer) == "22 hidden"
+  expect hidden(viewer.tab) == "22 hidden"
   viewer.click_at(at)
-  expect hidden(viewer) == "21 hidden"
+  expect hidden(viewer.tab) == "21 hidden"
 }
 
 test "with nothing dug up, the world plays as it always has" {
   set_time_limit(8m)
-  expect totals(hurried_to(150)) == "32 18 19 6 9"
+  expect totals(hurried_to(150).tab) == "32 18 19 6 9"
 }

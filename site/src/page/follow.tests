@@ -2,8 +2,7 @@
 import shading { vec2 }
 import test_tabs { css }
 import extra/gestures { Motion }
-import ../viewer { Viewer }
-import ./trail_panel { hurried_to, mistaken, right, story, title }
+import ../viewer { Viewer, hurried_to, mistaken, right, story, title }
 
 with test_tabs
 
@@ -53,19 +52,6 @@ test "a mound that's picked during a pause has its whole story, and a jay in bot
   expect mistaken(tab) == ["Tansy", "Juniper", "Clover"]
 }
 
-// Any shake would have sent the jays elsewhere, and changed these.
-pub fn expect_totals_as_twin(viewer: Viewer) {
-  (acorns, chronicle) = (viewer.twin.hoard.acorns, viewer.twin.flock.chronicle)
-  expect viewer.tab.texts(css(".totals b"))
-    == [
-      acorns.hiding_places().size,
-      chronicle.thefts,
-      chronicle.moves,
-      acorns.sprouted,
-      viewer.twin.wood.oaks.count(oak => oak.is_alive()),
-    ].map(count => "{count}")
-}
-
 test "a seedling tells of its acorn, and one of the first oaks has nothing to tell" {
   set_time_limit(8m)
   var viewer = hurried_to(110)
@@ -93,7 +79,7 @@ test "a seedling tells of its acorn, and one of the first oaks has nothing to te
   expect tab.texts(css(".trail")) == ["This oak was here before the jays."]
   viewer.pass_until(130)
   tab.press("escape")
-  expect_totals_as_twin(viewer)
+  viewer.expect_totals_as_twin()
 }
 
 test "a story outlasts its oak and a change of tool, and following it changes no total" {
@@ -119,7 +105,7 @@ test "a story outlasts its oak and a change of tool, and following it changes no
 
   tab.press("escape")
   viewer.pass_until(150)
-  expect_totals_as_twin(viewer)
+  viewer.expect_totals_as_twin()
 }
 
 test "an acorn of the next generation names the jay that planted its oak" {

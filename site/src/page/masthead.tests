@@ -16,13 +16,7 @@ test "the date, the totals and the gossip follow the world, four times as fast i
   (acorns, chronicle) = (viewer.twin.hoard.acorns, viewer.twin.flock.chronicle)
   expect viewer.tab.is_visible("Spring, year 1")
   expect chronicle.thefts > 0 and chronicle.moves > 0 and acorns.sprouted > 0
-  expect viewer.tab.texts(css(".totals li")) == [
-    "{acorns.hiding_places().size} hidden",
-    "{chronicle.thefts} stolen",
-    "{chronicle.moves} moved",
-    "{acorns.sprouted} sprouted",
-    "{viewer.twin.wood.oaks.count(oak => oak.is_alive())} oaks",
-  ]
+  viewer.expect_totals_as_twin()
 
   lines = viewer.tab.texts(css(".gossip li"))
   news = chronicle.events.last_where(event => wording.gossip(event) == lines[0])

@@ -1,21 +1,10 @@
 // Two fingers at once, on a phone. Places here are in the page's pixels, unless they say otherwise.
 import shading { Vec2, vec2 }
-import test_tabs { BoundingBox, BrowserTab, css }
+import test_tabs { BrowserTab, css }
 import extra/gestures { Motion }
-import ../viewer { Viewer, is_holly }
-import ./trail_panel { press_card }
+import ../viewer { Viewer, hidden, is_holly, middle_of, paused_at, press_card }
 
 with test_tabs
-
-fn phone_paused_at(seconds: Int) -> Viewer {
-  var viewer = Viewer(has_touch_screen: true)
-  viewer.hurry()
-  viewer.pass_until(seconds)
-  viewer.pause()
-  viewer.resize(390, 844)
-  viewer.pass(250ms)
-  viewer
-}
 
 // While the Guide is open, a step can name nothing that's behind it.
 fn on_top(tab: BrowserTab, pixel: Vec2) -> (Text, F64, F64) {
@@ -46,7 +35,7 @@ fn lift_both(tab: BrowserTab) {
 
 test "a pinch on the cards or the Guide doesn't enlarge them, and one finger scrolls the Guide" {
   set_time_limit(8m)
-  tab = phone_paused_at(34).tab
+  tab = paused_at(34, device: :phone).tab
   tab.press("j")
   parts = css(".mind, .buttons button")
   before = tab.bounding_boxes(parts)
@@ -69,7 +58,7 @@ test "a pinch on the cards or the Guide doesn't enlarge them, and one finger scr
 
 test "a pinch with one finger on the cards zooms in, and leaves the hedge that it crosses" {
   set_time_limit(8m)
-  var viewer = phone_paused_at(34)
+  var viewer = paused_at(34, device: :phone)
   tab = viewer.tab
   tab.press("j")
   viewer.pass(250ms)
@@ -103,13 +92,13 @@ test "a pinch with one finger on the cards zooms in, and leaves the hedge that i
 
 test "a pinch from a mound to the buttons digs nothing up, and presses no button" {
   set_time_limit(8m)
-  viewer = phone_paused_at(90)
+  viewer = paused_at(90, device: :phone)
   tab = viewer.tab
   viewer.finger_down(1, vec2(111, 13))
-  land(tab, 2, middle(tab.bounding_box("Pause")))
+  land(tab, 2, middle_of(tab.bounding_box("Pause")))
   slide(tab, 2, vec2(300, 500))
   lift_both(tab)
-  expect tab.texts(css(".totals li"))[0] == "22 hidden"
+  expect hidden(tab) == "22 hidden"
   expect tab.texts(css("[aria-pressed=true]")) == ["Touch", "Pause"]
 }
 
@@ -134,11 +123,7 @@ fn open(edit viewer: Viewer, screen: Screen) -> List<Vec2> {
   }
 
   viewer.pass(250ms)
-  screen.parts.map(part => middle(viewer.tab.bounding_box(css(part))))
-}
-
-fn middle(box: BoundingBox) -> Vec2 {
-  vec2(F32(box.x + box.width / 2.0), F32(box.y + box.height / 2.0))
+  screen.parts.map(part => middle_of(viewer.tab.bounding_box(css(part))))
 }
 
 fn far_from(pixel: Vec2) -> Vec2 {
@@ -155,7 +140,7 @@ fn was_zoomed(tab: BrowserTab) -> Bool {
 // Hedge's hint would go at the least use of it, and each button changes what the page says.
 test "wherever its fingers land, a pinch leaves the page as it was, and zooms if it's on the meadow" {
   set_time_limit(8m)
-  var viewer = phone_paused_at(34)
+  var viewer = paused_at(34, device: :phone)
   (tab, screen) = (viewer.tab, each(Screen.all))
   tab.click("Hedge")
   places = open(edit viewer, screen) + [on_meadow]
@@ -179,7 +164,7 @@ test "wherever its fingers land, a pinch leaves the page as it was, and zooms if
 // Once a finger is scrolling, the browser sends no more pointer events for any finger.
 test "a finger that's scrolling a story joins a pinch, and the story stays where it had got to" {
   set_time_limit(8m)
-  var viewer = phone_paused_at(34)
+  var viewer = paused_at(34, device: :phone)
   tab = viewer.tab
   viewer.resize(667, 375)
   tab.click("Hedge")
@@ -187,7 +172,8 @@ test "a finger that's scrolling a story joins a pinch, and the story stays where
   viewer.hurry()
   viewer.pass_until(70)
   viewer.pause()
-  (start, at_end) = (middle(tab.bounding_box(css(".story"))), tab.bounding_boxes(css(".story li")))
+  (start, at_end) =
+    (middle_of(tab.bounding_box(css(".story"))), tab.bounding_boxes(css(".story li")))
   land(tab, 1, start)
   slide(tab, 1, start + vec2(0, 40))
   scrolled = tab.bounding_boxes(css(".story li"))
@@ -202,7 +188,7 @@ test "a finger that's scrolling a story joins a pinch, and the story stays where
 
 test "a pinch goes on when a card goes from under a finger, and one finger works again after it" {
   set_time_limit(8m)
-  var viewer = phone_paused_at(34)
+  var viewer = paused_at(34, device: :phone)
   tab = viewer.tab
   tab.click("Hedge")
   card = open(edit viewer, :cards)[0]

@@ -2,7 +2,7 @@ import shading { vec2 }
 import test_tabs { BoundingBox, css }
 import ../life/characters { names }
 import ../life/meadow { center_of }
-import ../viewer { Viewer, frame_time, is_blue }
+import ../viewer { Viewer, frame_time, is_blue, paused_at }
 
 with test_tabs
 
@@ -25,48 +25,34 @@ test "on a phone, the view goes to a jay that's chosen during a pause" {
   expect shows_jay(edit viewer, 0)
 }
 
-fn is_uncovered(viewer: Viewer, id: JayId) -> Bool {
-  body = viewer.twin.flock.jays[id].body()
-  (low, high) =
-    (viewer.camera.to_window(body - 3).to_f64(), viewer.camera.to_window(body + 3).to_f64())
-  viewer.is_clear(BoundingBox { x: low.x, y: low.y, width: high.x - low.x, height: high.y - low.y })
-}
-
-fn paused_phone() -> Viewer {
-  var viewer = Viewer()
-  viewer.resize(390, 780)
-  viewer.pass(35s)
-  viewer.pause()
-  viewer
-}
-
 test "on a phone, Burdock shows between its cards and the buttons" {
   set_time_limit(8m)
-  var viewer = paused_phone()
+  var viewer = paused_at(35, device: :narrow_window)
   for id in 0..9 {
     viewer.tab.press("j")
     viewer.camera.jump_to(viewer.twin.flock.jays[id].body())
   }
 
   expect viewer.tab.has_text(css(".mind h2"), "Burdock")
+  burdock = viewer.twin.flock.jays[8].body()
   expect shows_jay(edit viewer, 8)
-  expect is_uncovered(viewer, 8)
+  expect viewer.is_clear_around(burdock, 3)
 
   // It stays there when the phone is turned on its side.
   viewer.resize(780, 390)
-  expect shows_jay(edit viewer, 8) and is_uncovered(viewer, 8)
+  expect shows_jay(edit viewer, 8) and viewer.is_clear_around(burdock, 3)
 }
 
 test "on a phone, each jay in turn is in the clear, with a number for each of its beliefs" {
   set_time_limit(8m)
-  var viewer = paused_phone(), out_of_view = 0
+  var viewer = paused_at(35, device: :narrow_window), out_of_view = 0
   for id in 0..jay_count {
     viewer.tab.press("j")
     viewer.camera.jump_to(viewer.twin.flock.jays[id].body())
     viewer.pass(frame_time)
     viewer.measure()
     viewer.camera.uncover_target()
-    expect is_uncovered(viewer, id)
+    expect viewer.is_clear_around(viewer.twin.flock.jays[id].body(), 3)
 
     beliefs = viewer.twin.hoard.minds[id].beliefs
     expect viewer.tab.texts(css(".pin-number"))
@@ -101,7 +87,7 @@ test "a pause finds a jay that the view hasn't caught up with" {
   viewer.camera.track(body)
   viewer.measure()
   viewer.camera.uncover_target()
-  expect viewer.finds(body, 0.6, color => color.r > 100) and is_uncovered(viewer, 0)
+  expect viewer.finds(body, 0.6, color => color.r > 100) and viewer.is_clear_around(body, 3)
 }
 
 type Way = pointer | key | gossip

@@ -1,4 +1,4 @@
-import shading { Vec2, vec2 }
+import shading { vec2 }
 import test_tabs { css, open_blank_tab, open_tab }
 import extra/gestures { Motion }
 import ../viewer { Viewer, is_brown, is_holly }
@@ -44,25 +44,6 @@ test "a hedge can be grown from the keyboard" {
   expect viewer.finds(viewer.camera.to_meadow(vec2(488, 300)), 0.4, is_holly)
 }
 
-fn ring_pixel(viewer: Viewer) -> Vec2 {
-  box = viewer.tab.bounding_box(css(".ring"))
-  vec2(F32(box.x + box.width / 2.0), F32(box.y + box.height / 2.0))
-}
-
-// Steers the ring as near to this place as the arrows can take it.
-pub fn aim_at(viewer: Viewer, at: Vec2) {
-  viewer.tab.press("down")
-  steps = (viewer.camera.to_window(at) - ring_pixel(viewer)) / 16
-  for (key, count) in [
-    ("right", steps.x),
-    ("left", -steps.x),
-    ("down", steps.y),
-    ("up", -steps.y),
-  ] {
-    for _ in 0..count.round().to_int_clamped(0, 99) { viewer.tab.press(key) }
-  }
-}
-
 test "the keys can do with each tool whatever the pointer can" {
   set_time_limit(8m)
   var viewer = Viewer()
@@ -71,11 +52,11 @@ test "the keys can do with each tool whatever the pointer can" {
     viewer.tab.press("{Int(tool) + 1}")
     match tool {
       :touch => {
-        aim_at(viewer, viewer.twin.flock.jays[5].body())
+        viewer.aim_at(viewer.twin.flock.jays[5].body())
         viewer.tab.press("u")
         expect viewer.tab.has_text(css(".mind h2"), "Juniper")
         for at in [left, viewer.twin.wood.oaks[2].crown()] {
-          aim_at(viewer, at)
+          viewer.aim_at(at)
           viewer.tab.press("u")
         }
 
@@ -84,21 +65,21 @@ test "the keys can do with each tool whatever the pointer can" {
         expect viewer.tab.is_visible("{viewer.twin.hoard.acorns.hiding_places().size} hidden")
       }
       :hedge => {
-        aim_at(viewer, left)
+        viewer.aim_at(left)
         for _ in 0..10 { viewer.tab.press("shift+right") }
         viewer.pass(1s)
         viewer.look()
         expect [left, middle, right].all(at => viewer.finds(at, 0.6, is_holly))
       }
       :shears => {
-        aim_at(viewer, middle)
+        viewer.aim_at(middle)
         viewer.tab.press("u")
         viewer.pass(500ms)
         viewer.look()
         expect viewer.finds(right, 0.6, is_holly) and not viewer.finds(middle, 0.6, is_holly)
       }
       :follow => {
-        aim_at(viewer, viewer.twin.wood.oaks[3].crown() - vec2(0, 6))
+        viewer.aim_at(viewer.twin.wood.oaks[3].crown() - vec2(0, 6))
         viewer.tab.press("u")
         expect viewer.tab.count(css(".trail")) == 1
       }
@@ -128,7 +109,7 @@ test "the keys zoom in on the ring, which pushes the view along at the window's 
   viewer.camera.follow(Motion { x: 480, y: 300, scale: 1.25 * 1.25 })
   strike(viewer, "left", 39, is_held)
   viewer.camera.follow(Motion { x: 16, y: 300, dx: 160 })
-  expect ring_pixel(viewer) == vec2(16, 300)
+  expect viewer.ring_pixel() == vec2(16, 300)
 
   viewer.look()
   trunk = viewer.twin.wood.oaks[0].root - vec2(0, 3)

@@ -1,10 +1,8 @@
 import shading { vec2 }
-import test_tabs { BrowserTab, css, open_tab }
-import ../viewer { Viewer, is_holly }
+import test_tabs { open_tab }
+import ../viewer { Viewer, hints, is_holly }
 
 with test_tabs
-
-fn hints(tab: BrowserTab) -> List<Text> { tab.texts(css(".hint")) }
 
 test "a hint goes once its tool has been used, and returns when a tool is chosen" {
   set_time_limit(8m)

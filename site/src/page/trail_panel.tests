@@ -1,28 +1,8 @@
 import shading { vec2 }
 import test_tabs { BrowserTab, css }
-import ../viewer { Viewer }
+import ../viewer { hurried_to, mistaken, press_card, right, story, title }
 
 with test_tabs
-
-pub fn hurried_to(seconds: Int) -> Viewer {
-  var viewer = Viewer()
-  viewer.hurry()
-  viewer.pass_until(seconds)
-  viewer
-}
-
-pub fn title(tab: BrowserTab) -> Text { tab.texts(css(".trail h2")).join(" ") }
-
-pub fn story(tab: BrowserTab) -> List<Text> { tab.texts(css(".story h3, .story li")) }
-
-pub fn right(tab: BrowserTab) -> List<Text> { tab.texts(css("[aria-label=Right] button")) }
-
-pub fn mistaken(tab: BrowserTab) -> List<Text> { tab.texts(css("[aria-label=Mistaken] button")) }
-
-pub fn press_card(tab: BrowserTab, jay: Str, number: Int) {
-  for _ in 0..=(names.find(jay) else panic("there's no such jay")) { tab.press("j") }
-  tab.click(css(".mind li:nth-child({number}) button"))
-}
 
 test "a card leads to an acorn that's been eaten, and a name leads back to a jay" {
   set_time_limit(8m)

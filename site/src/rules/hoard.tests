@@ -1,3 +1,4 @@
+import ../life/trials { give_acorn }
 import ./stories { Happening }
 
 const owner: JayId = 0
@@ -5,13 +6,6 @@ const thief: JayId = 1
 const bystander: JayId = 2
 const stranger: JayId = 3
 const cache = Spot { x: 10, y: 10 }
-
-fn give_acorn(edit hoard: Hoard, jay: JayId) {
-  (twig, below) = (Twig { oak: 0, number: 0 }, Spot { x: 0, y: 0 })
-  hoard.grow(twig)
-  expect hoard.drop(twig, below)
-  expect hoard.pick_up(jay, below)
-}
 
 // The owner has buried acorn 0 in front of the thief and the bystander.
 fn watched_hoard() -> Hoard {
