@@ -146,6 +146,17 @@ pub fn is_in_the_open(world: World, at: Vec2) -> Bool {
     )
 }
 
+// Any shake would have sent the jays elsewhere by now. Call `look` first.
+pub fn Viewer.expect_jays_as_twin(self) {
+  expect @tab.is_visible("{@twin.hoard.acorns.hiding_places().size} hidden")
+  jays = @twin.flock.jays
+  alone = jays.filter(jay => jays.count(other => (other.body() - jay.body()).length() < 7) == 1)
+  expect alone.size >= 3
+  for jay in alone {
+    expect @finds(jay.body(), 1.2, is_blue) or @finds(jay.body(), 0.5, is_blue)
+  }
+}
+
 pub fn is_red(color: TestColor) -> Bool { color.r > color.g + 100 and color.r > color.b + 100 }
 
 pub fn is_pink(color: TestColor) -> Bool { color.r > color.g + 40 and color.b > color.g + 40 }
@@ -215,6 +226,13 @@ pub fn Viewer.finger_move(self, finger: Int, at: Vec2) {
 pub fn Viewer.shake_oak(edit self) {
   @click_at(@twin.wood.oaks[0].crown())
   @twin.shake(0, 1)
+}
+
+// This leaves Hedge as the tool. A bush's root is 2 paces below the leaves that are pointed at.
+pub fn Viewer.plant_bush(edit self, at: Vec2) {
+  @tab.click("Hedge")
+  @click_at(at)
+  @twin.plant_hedge(at + vec2(0, 2), at + vec2(0, 2))
 }
 
 pub fn Viewer.ring_pixel(self) -> Vec2 { middle_of(@tab.bounding_box(css(".ring"))) }

@@ -9,7 +9,6 @@ import ../viewer {
   Viewer, hidden, hurried_to, is_brown, is_golden, is_pink, mistaken, paused_at, right, story,
   title, totals,
 }
-import ./hand { pinch }
 import ./picking
 
 with test_tabs
@@ -210,7 +209,7 @@ test "a click on a jay picks it, and leaves the mound behind it" {
   expect hidden(viewer.tab) == "28 hidden"
 }
 
-test "a tap or U digs, but not a drag, a pinch or another tool" {
+test "a tap or U digs, but not a drag or another tool" {
   set_time_limit(8m)
   var viewer = paused_at(90)
   (tab, at) = (viewer.tab, center_of(far_mound))
@@ -218,7 +217,6 @@ test "a tap or U digs, but not a drag, a pinch or another tool" {
   viewer.finger_down(1, at)
   viewer.finger_move(1, at + vec2(8, 0))
   tab.finger_up()
-  for last in 0..2 { pinch(viewer, [at, center_of(near_mound)], last: last) }
   for tool in ["Shears", "Hedge"] {
     tab.click(tool)
     viewer.click_at(at)

@@ -1,4 +1,4 @@
-// Two fingers at once, on a phone. Places here are in the page's pixels, unless they say otherwise.
+// Two fingers at once. The helpers here take the page's pixels, unless they say otherwise.
 import shading { Vec2, vec2 }
 import test_tabs { BrowserTab, css }
 import extra/gestures { Motion }
@@ -32,6 +32,98 @@ fn spread(tab: BrowserTab, from: [Vec2; 2], to: [Vec2; 2]) {
 fn lift_both(tab: BrowserTab) {
   for finger in 1..=2 { tab.finger_up(finger: finger) }
 }
+
+// The places are in paces. Closing can't zoom out any further, and the last finger slips as it
+// lifts.
+fn close_fingers(viewer: Viewer, places: [Vec2; 2], last: Int = 0) {
+  (tab, camera, first) = (viewer.tab, viewer.camera, 1 - last)
+  for index, at in places { land(tab, index + 1, camera.to_window(at)) }
+  slide(tab, first + 1, camera.to_window(places[first].mix(places[last], 0.2)))
+  tab.finger_up(finger: first + 1)
+  slide(tab, last + 1, camera.to_window(places[last] + vec2(0.4, 0)))
+  tab.finger_up(finger: last + 1)
+}
+
+// ## On the meadow
+
+// These are in paces.
+const on_hedge = vec2(95, 64)
+const on_grass = vec2(10, 60)
+
+test "a pinch over a hedge doesn't cut it down" {
+  set_time_limit(8m)
+  var viewer = Viewer()
+  viewer.plant_bush(on_hedge)
+  viewer.tab.click("Shears")
+  close_fingers(viewer, [on_hedge, on_grass])
+  viewer.pass(1s)
+  viewer.look()
+  expect viewer.finds(on_hedge, 0.6, is_holly)
+}
+
+test "a pinch that begins on an oak or a jay leaves both alone" {
+  set_time_limit(8m)
+  var viewer = Viewer()
+  close_fingers(viewer, [viewer.twin.wood.oaks[0].crown(), on_grass])
+  close_fingers(viewer, [viewer.twin.flock.jays[5].body(), on_grass])
+  expect viewer.tab.count(css(".mind")) == 0
+  viewer.pass(10s)
+  viewer.look()
+  viewer.expect_jays_as_twin()
+}
+
+test "a pinch changes nothing in the world, whatever the tool and wherever each finger lands" {
+  set_time_limit(8m)
+  var viewer = Viewer()
+  viewer.plant_bush(on_hedge)
+  viewer.tab.click(each("Touch", "Hedge", "Shears", "Follow"))
+  places = [on_grass, on_hedge, viewer.twin.wood.oaks[0].crown(), viewer.twin.flock.jays[5].body()]
+  for first in places {
+    for second in places.filter(at => at != first) {
+      for last in 0..2 { close_fingers(viewer, [first, second], last: last) }
+    }
+  }
+
+  expect viewer.tab.count(css(".mind, .trail")) == 0
+  viewer.pass(9s)
+  viewer.look()
+  expect viewer.finds(on_hedge, 0.6, is_holly) and not viewer.finds(on_grass, 0.6, is_holly)
+  viewer.expect_jays_as_twin()
+}
+
+test "a pinch zooms in, and a drag on the grass then moves the view" {
+  set_time_limit(8m)
+  var viewer = Viewer()
+  viewer.plant_bush(on_hedge)
+  viewer.tab.click("Touch")
+  land(viewer.tab, 1, vec2(600, 500))
+  land(viewer.tab, 2, vec2(700, 500))
+  slide(viewer.tab, 2, vec2(800, 500))
+  lift_both(viewer.tab)
+  viewer.camera.follow(Motion { x: 600, y: 500, scale: 2 })
+
+  viewer.drag(viewer.camera.to_meadow(vec2(600, 500)), viewer.camera.to_meadow(vec2(700, 460)))
+  viewer.camera.follow(Motion { x: 700, y: 460, dx: 100, dy: -40 })
+  viewer.pass(1s)
+  viewer.look()
+  expect viewer.finds(on_hedge, 0.6, is_holly)
+  expect not viewer.finds(on_hedge + vec2(0, 8), 0.6, is_holly)
+}
+
+test "a pinch on two mounds digs up neither, and a tap then digs" {
+  set_time_limit(8m)
+  viewer = paused_at(90)
+  for last in 0..2 {
+    close_fingers(viewer, [vec2(111, 13), vec2(138, 75)], last: last)
+  }
+
+  viewer.finger_down(1, vec2(111, 13))
+  expect hidden(viewer.tab) == "22 hidden"
+  viewer.tab.finger_up()
+  expect hidden(viewer.tab) == "21 hidden"
+}
+
+// ## Anywhere on a phone's page
 
 test "a pinch on the cards or the Guide doesn't enlarge them, and one finger scrolls the Guide" {
   set_time_limit(8m)
