@@ -3,7 +3,6 @@ import shading { Vec2, vec2 }
 import test_tabs { css }
 import extra/gestures { Motion }
 import ../life/meadow { center_of }
-import ../life/world { World }
 import ../rules/acorns { Spot }
 import ../viewer {
   Viewer, hidden, hurried_to, is_brown, is_golden, is_pink, mistaken, paused_at, right, story,
@@ -181,32 +180,18 @@ test "a click on an oak shakes it, and leaves the mound behind its crown" {
   viewer.expect_totals_as_twin()
 }
 
-test "a click on a jay picks it, and leaves the mound that it stands by" {
-  set_time_limit(8m)
-  var viewer = Viewer()
-  viewer.shake_oak()
-  while guarded_mound(viewer.twin) is none { viewer.pass(250ms) }
-  guard = viewer.twin.flock.jay_near(guarded_mound(viewer.twin) else panic("the loop found one"))
-  viewer.click_at(viewer.twin.flock.jays[guard else panic("a jay stands by it")].body())
-  expect viewer.tab.count(css(".mind")) == 1
-  viewer.tab.press("escape")
-  viewer.expect_totals_as_twin()
-}
-
-fn guarded_mound(world: World) -> Vec2? {
-  world.hoard.acorns.hiding_places()
-    .map(center_of)
-    .first_where(at => world.flock.jay_near(at) is not none)
-}
-
-test "a click on a jay picks it, and leaves the mound behind it" {
+test "a click on a jay picks it, and leaves the mound that's behind it or beside it" {
   set_time_limit(8m)
   viewer = paused_at(81)
-  expect viewer.twin.hoard.acorns.has(:buried(Spot { x: 86, y: 57 }))
-  viewer.click_at(vec2(86, 57))
-  expect viewer.tab.has_text(css(".mind h2"), "Hazel")
-  viewer.tab.press("escape")
-  expect hidden(viewer.tab) == "28 hidden"
+  (mound, hazel) = (Spot { x: 86, y: 57 }, viewer.twin.flock.jays[7])
+  expect viewer.twin.hoard.acorns.has(:buried(mound))
+  for at in [center_of(mound), hazel.body()] {
+    viewer.click_at(at)
+    expect viewer.tab.has_text(css(".mind h2"), "Hazel")
+    viewer.tab.press("escape")
+    expect hidden(viewer.tab) == "28 hidden"
+    viewer.expect_totals_as_twin()
+  }
 }
 
 test "a tap or U digs, but not a drag or another tool" {
