@@ -72,6 +72,24 @@ test "the ring goes with an acorn from the ground to a beak, and the carrier is 
   expect viewer.tab.texts(css(".name-tag")) == ["Yarrow"] and has_name_beside(viewer, yarrow)
 }
 
+test "an acorn that's still falling is picked and ringed where it's drawn" {
+  set_time_limit(8m)
+  var viewer = Viewer()
+  (tab, in_the_air, landing) = (viewer.tab, vec2(35.15, 21.35), Spot { x: 34, y: 36 })
+  viewer.pass(5.25s)
+  viewer.pause()
+  expect viewer.twin.crop.falls.any(fall => fall.to == landing)
+  tab.click("Follow")
+  viewer.click_at(vec2(35, 21))
+  viewer.look()
+  expect title(tab) == "On the ground."
+  expect has_ring(viewer, in_the_air) and not has_ring(viewer, center_of(landing))
+
+  tab.press("escape")
+  viewer.click_at(vec2(35, 14))
+  expect title(tab) == "This oak was here before the jays."
+}
+
 test "the jays that remember an acorn are named, with a line to each hole, in a bright meadow" {
   set_time_limit(8m)
   var viewer = hurried_to(34)

@@ -2,7 +2,7 @@
 import test_tabs { BrowserTab, css }
 import ../life/characters { names }
 import ../life/trail { Trail }
-import ../viewer { Viewer, hurried_to, press_card, story, title }
+import ../viewer { Viewer, hurried_to, paused_at, press_card, story, title }
 import ./wording
 
 with test_tabs
@@ -134,4 +134,27 @@ test "a card gives nothing if it came after the press, or if the press was taken
   tab.press("escape")
   let_up(tab, means)
   expect tab.count(css(".mind, .trail")) == 0
+}
+
+test "a right click on a card gives nothing, and Enter gives a card's acorn or a name's jay" {
+  set_time_limit(8m)
+  tab = paused_at(34).tab
+  card = css(".mind li:nth-child(4) button")
+  for _ in names { tab.press("j") }
+  tab.right_click(card)
+  expect tab.has_text(css(".mind h2"), "Yarrow")
+  tab.press_in(card, "enter")
+  expect title(tab) == "Buried."
+  tab.press_in(css("[aria-label=Mistaken] button:last-of-type"), "enter")
+  expect tab.has_text(css(".mind h2"), "Clover")
+}
+
+test "the space bar on one name takes back the mouse's press on another" {
+  set_time_limit(8m)
+  tab = paused_at(34).tab
+  press_card(tab, "Yarrow", 4)
+  hold_down(tab, :mouse, "[aria-label=Right] button:first-of-type")
+  hold_down(tab, :space_bar, "[aria-label=Mistaken] button:last-of-type")
+  for means in [Means.space_bar, :mouse] { let_up(tab, means) }
+  expect tab.has_text(css(".mind h2"), "Clover")
 }

@@ -220,6 +220,35 @@ test "a tap or U digs, but not a drag or another tool" {
   expect hidden(viewer.tab) == "20 hidden"
 }
 
+test "a touch that's interrupted digs nothing up, and the next tap does" {
+  set_time_limit(8m)
+  viewer = paused_at(90, device: :phone)
+  tab = viewer.tab
+  viewer.finger_down(1, center_of(far_mound))
+  tab.cancel_touch()
+  expect hidden(tab) == "22 hidden" and tab.count(css(".hint")) == 1
+  viewer.finger_down(1, center_of(far_mound))
+  tab.finger_up()
+  expect hidden(tab) == "21 hidden"
+}
+
+test "a right click on a mound digs nothing up" {
+  set_time_limit(8m)
+  var viewer = paused_at(90)
+  (tab, canvas) = (viewer.tab, css("canvas"))
+
+  // A test can right-click only the middle of the canvas, so this brings the mound there.
+  for _ in 0..8 { tab.scroll_by(canvas, 0.0, -100.0) }
+  viewer.camera.follow(Motion { x: 480, y: 300, scale: 4 })
+  (grass, middle) = (vec2(111, 26), viewer.camera.to_meadow(viewer.camera.middle()))
+  viewer.drag(grass, grass + middle - center_of(far_mound))
+
+  tab.right_click(canvas)
+  expect hidden(tab) == "22 hidden"
+  tab.click(canvas)
+  expect hidden(tab) == "21 hidden"
+}
+
 test "a drag that begins on a mound moves the view" {
   set_time_limit(8m)
   var viewer = paused_at(90)
@@ -236,4 +265,13 @@ test "a drag that begins on a mound moves the view" {
 test "with nothing dug up, the world plays as it always has" {
   set_time_limit(8m)
   expect totals(hurried_to(150).tab) == "32 18 19 6 9"
+}
+
+test "two digs in the first winter give the same totals in the third autumn on every run" {
+  set_time_limit(8m)
+  var viewer = paused_at(90)
+  for mound in [far_mound, near_mound] { dig(edit viewer, mound) }
+  viewer.hurry()
+  viewer.pass_until(300)
+  expect viewer.tab.is_visible("Autumn, year 3") and totals(viewer.tab) == "30 42 51 47 24"
 }

@@ -1,6 +1,6 @@
 // One pointer on the meadow. pinch.tests has two at once.
 import test_tabs { css }
-import ../viewer { Viewer, is_holly }
+import ../viewer { Viewer, is_holly, paused_at }
 
 with test_tabs
 
@@ -51,4 +51,20 @@ test "a drag goes on with the tool that it began with" {
   viewer.pass(1s)
   viewer.look()
   expect viewer.finds(on_hedge, 0.6, is_holly)
+}
+
+fn cursor_over(viewer: Viewer, at: Vec2) -> Text? {
+  viewer.point_at(at)
+  viewer.tab.attribute(css("canvas"), "style")
+}
+
+test "the cursor tells what a click would do" {
+  set_time_limit(8m)
+  viewer = paused_at(70)
+  (mound, oak, grass) = (vec2(25, 26), vec2(88, 20), vec2(10, 70))
+  expect cursor_over(viewer, mound) == "cursor: pointer;"
+  expect cursor_over(viewer, oak) == "cursor: grab;"
+  expect cursor_over(viewer, grass) == "cursor: default;"
+  viewer.tab.click("Hedge")
+  expect cursor_over(viewer, mound) == "cursor: crosshair;"
 }

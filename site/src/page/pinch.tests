@@ -2,7 +2,7 @@
 import shading { Vec2, vec2 }
 import test_tabs { BrowserTab, css }
 import extra/gestures { Motion }
-import ../viewer { Viewer, hidden, is_holly, middle_of, paused_at, press_card }
+import ../viewer { Viewer, hidden, hints, is_holly, middle_of, paused_at, press_card }
 
 with test_tabs
 
@@ -44,6 +44,8 @@ fn close_fingers(viewer: Viewer, places: [Vec2; 2], last: Int = 0) {
   tab.finger_up(finger: last + 1)
 }
 
+fn shows_hedge(viewer: Viewer, at: Vec2) -> Bool { viewer.finds(at, 0.6, is_holly) }
+
 // ## On the meadow
 
 // These are in paces.
@@ -58,7 +60,7 @@ test "a pinch over a hedge doesn't cut it down" {
   close_fingers(viewer, [on_hedge, on_grass])
   viewer.pass(1s)
   viewer.look()
-  expect viewer.finds(on_hedge, 0.6, is_holly)
+  expect shows_hedge(viewer, on_hedge)
 }
 
 test "a pinch that begins on an oak or a jay leaves both alone" {
@@ -87,7 +89,7 @@ test "a pinch changes nothing in the world, whatever the tool and wherever each 
   expect viewer.tab.count(css(".mind, .trail")) == 0
   viewer.pass(9s)
   viewer.look()
-  expect viewer.finds(on_hedge, 0.6, is_holly) and not viewer.finds(on_grass, 0.6, is_holly)
+  expect shows_hedge(viewer, on_hedge) and not shows_hedge(viewer, on_grass)
   viewer.expect_jays_as_twin()
 }
 
@@ -106,8 +108,8 @@ test "a pinch zooms in, and a drag on the grass then moves the view" {
   viewer.camera.follow(Motion { x: 700, y: 460, dx: 100, dy: -40 })
   viewer.pass(1s)
   viewer.look()
-  expect viewer.finds(on_hedge, 0.6, is_holly)
-  expect not viewer.finds(on_hedge + vec2(0, 8), 0.6, is_holly)
+  expect shows_hedge(viewer, on_hedge)
+  expect not shows_hedge(viewer, on_hedge + vec2(0, 8))
 }
 
 test "a pinch on two mounds digs up neither, and a tap then digs" {
@@ -121,6 +123,74 @@ test "a pinch on two mounds digs up neither, and a tap then digs" {
   expect hidden(viewer.tab) == "22 hidden"
   viewer.tab.finger_up()
   expect hidden(viewer.tab) == "21 hidden"
+}
+
+test "a second finger ends a stroke, and the hedge that was drawn before it stands" {
+  set_time_limit(8m)
+  var viewer = paused_at(0, device: :phone)
+  tab = viewer.tab
+  (start, end) = (viewer.camera.to_meadow(vec2(60, 600)), viewer.camera.to_meadow(vec2(190, 600)))
+  tab.click("Hedge")
+  land(tab, 1, vec2(60, 600))
+  slide(tab, 1, vec2(190, 600))
+  land(tab, 2, vec2(330, 700))
+  slide(tab, 1, vec2(250, 600))
+  lift_both(tab)
+
+  viewer.camera.follow(Motion { x: 290, y: 650, dx: 30 })
+  viewer.look()
+  expect (end.x - start.x).round() == 18
+  for paces in 0..=18 by 3 { expect shows_hedge(viewer, start + vec2(F32(paces), 0)) }
+  for paces in [F32(4), 6, 8] { expect not shows_hedge(viewer, end + vec2(paces, 0)) }
+}
+
+test "the last of three fingers still only moves the view, and a tap after it cuts" {
+  set_time_limit(8m)
+  var viewer = paused_at(0, device: :phone)
+  tab = viewer.tab
+  (start, end) = (viewer.camera.to_meadow(vec2(60, 600)), viewer.camera.to_meadow(vec2(330, 600)))
+  tab.click("Hedge")
+  viewer.drag(start, end)
+  tab.click("Shears")
+  for finger in 1..=3 { land(tab, finger, vec2(F32(finger) * 100, 600)) }
+  for finger in [1, 3] { tab.finger_up(finger: finger) }
+  slide(tab, 2, vec2(260, 600))
+  tab.finger_up(finger: 2)
+
+  viewer.camera.follow(Motion { x: 260, y: 600, dx: 60 })
+  viewer.look()
+  expect not shows_hedge(viewer, viewer.camera.to_meadow(vec2(60, 600)))
+  for twelfths in 0..12 {
+    expect shows_hedge(viewer, start.mix(end, F32(twelfths) / 12))
+  }
+
+  expect hints(tab) == ["Drag over a hedge to cut it down."]
+
+  land(tab, 1, vec2(200, 600))
+  tab.finger_up()
+  viewer.look()
+  expect not shows_hedge(viewer, viewer.camera.to_meadow(vec2(200, 600)))
+  expect shows_hedge(viewer, start) and hints(tab).is_empty()
+}
+
+// Hedge's hint would go at the least use of it.
+test "a finger on the meadow, or a pinch elsewhere, ends what the mouse was doing" {
+  set_time_limit(8m)
+  viewer = paused_at(0, device: :phone)
+  (tab, on_totals) = (viewer.tab, middle_of(viewer.tab.bounding_box(css(".totals"))))
+  tab.click("Hedge")
+  for fingers in [List.filled(1, vec2(300, 500)), [on_totals, on_totals + vec2(30, 0)]] {
+    viewer.point_at(vec2(80, 55))
+    tab.pointer_down()
+    for index, pixel in fingers { land(tab, index + 1, pixel) }
+    for finger in 1..=fingers.size { tab.finger_up(finger: finger) }
+    viewer.point_at(vec2(90, 55))
+    tab.pointer_up()
+    expect hints(tab).size == 1
+  }
+
+  viewer.drag(vec2(80, 55), vec2(90, 55))
+  expect hints(tab).is_empty()
 }
 
 // ## Anywhere on a phone's page
@@ -178,7 +248,7 @@ test "a pinch with one finger on the cards zooms in, and leaves the hedge that i
   viewer.look()
   for pixel in [F32(20), 110, 200, 290, 370] {
     at = vec2(viewer.camera.to_meadow(vec2(pixel, 0)).x, left.y)
-    expect viewer.finds(at, 0.6, is_holly) and not viewer.finds(at - vec2(0, 8), 0.6, is_holly)
+    expect shows_hedge(viewer, at) and not shows_hedge(viewer, at - vec2(0, 8))
   }
 }
 
