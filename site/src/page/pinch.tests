@@ -36,12 +36,12 @@ fn lift_both(tab: BrowserTab) {
 // The places are in paces. Closing can't zoom out any further, and the last finger slips as it
 // lifts.
 fn close_fingers(viewer: Viewer, places: [Vec2; 2], last: Int = 0) {
-  (tab, camera, first) = (viewer.tab, viewer.camera, 1 - last)
-  for index, at in places { land(tab, index + 1, camera.to_window(at)) }
-  slide(tab, first + 1, camera.to_window(places[first].mix(places[last], 0.2)))
-  tab.finger_up(finger: first + 1)
-  slide(tab, last + 1, camera.to_window(places[last] + vec2(0.4, 0)))
-  tab.finger_up(finger: last + 1)
+  for index, at in places { viewer.finger_down(index + 1, at) }
+  first = 1 - last
+  viewer.finger_move(first + 1, places[first].mix(places[last], 0.2))
+  viewer.tab.finger_up(finger: first + 1)
+  viewer.finger_move(last + 1, places[last] + vec2(0.4, 0))
+  viewer.tab.finger_up(finger: last + 1)
 }
 
 fn shows_hedge(viewer: Viewer, at: Vec2) -> Bool { viewer.finds(at, 0.6, is_holly) }
