@@ -7,6 +7,7 @@ import shading { vec2 }
 import ./life/flock { Flock }
 import ./life/hedges { Hedges }
 import ./page/camera { Band }
+import ./page/grip
 import ./page/hand
 import ./page/masthead { Gossip, Masthead }
 import ./page/mind_panel { MindPanel }
@@ -25,7 +26,7 @@ claim never uses Hoard.dig except [Flock.dig]
 claim never uses Hoard.turn_out except [Flock.turn_out]
 
 // Only a click, a tap or U digs up a mound, so time alone never does.
-claim never uses Flock.turn_out except [hand.tap]
+claim never uses Flock.turn_out except [grip.tap]
 
 // Only the viewer's shears cut a hedge.
 claim never uses Hedges.cut except [session.cut_hedge]

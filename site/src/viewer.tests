@@ -235,12 +235,12 @@ pub fn Viewer.plant_bush(edit self, at: Vec2) {
   @twin.plant_hedge(at + vec2(0, 2), at + vec2(0, 2))
 }
 
-pub fn Viewer.ring_pixel(self) -> Vec2 { middle_of(@tab.bounding_box(css(".ring"))) }
+pub fn Viewer.key_pointer_pixel(self) -> Vec2 { middle_of(@tab.bounding_box(css(".key-pointer"))) }
 
-// Steers the ring as near to this place as the arrows can take it.
+// Steers the key pointer as near to this place as the arrows can take it.
 pub fn Viewer.aim_at(self, at: Vec2) {
   @tab.press("down")
-  steps = (@camera.to_window(at) - @ring_pixel()) / 16
+  steps = (@camera.to_window(at) - @key_pointer_pixel()) / 16
   for (key, count) in [
     ("right", steps.x),
     ("left", -steps.x),

@@ -156,14 +156,14 @@ test "a click or U digs up a mound that shows among bare boughs" {
   for at in [vec2(92, 0), vec2(37, 20)] { viewer.click_at(at) }
   expect hidden(viewer.tab) == "73 hidden"
 
-  // The ring moves in steps of 16 pixels from the window's middle, so it can't reach every mound.
+  // The key pointer moves in steps of 16 pixels from the middle, so it can't reach every mound.
   in_reach = viewer.twin.hoard.acorns.hiding_places().map(center_of).last_where(at => {
     steps = (viewer.camera.to_window(at) - viewer.camera.middle()) / 16
     (steps - vec2(steps.x.round(), steps.y.round())).length() < 0.3
       and viewer.twin.wood.oak_under(at) is not none
   })
 
-  viewer.aim_at(in_reach else panic("no mound under an oak is in the ring's reach"))
+  viewer.aim_at(in_reach else panic("no mound under an oak is in the key pointer's reach"))
   viewer.tab.press("u")
   expect hidden(viewer.tab) == "72 hidden"
 }

@@ -20,7 +20,7 @@
 .buttons button[aria-pressed="true"] { color: white; background: var(--primary); }
 .buttons hr { width: 1px; height: auto; margin: 0.3rem 0.2rem; border: 0; background: #d9ccb0; }
 
-.ring {
+.key-pointer {
   position: fixed;
   width: 28px;
   height: 28px;

@@ -4,7 +4,7 @@ import icons { Icon }
 import shading { Vec2, vec2 }
 import widgets/shortcuts { Command }
 import ./guide { Guide }
-import ./hand
+import ./key_pointer
 import ./session
 import ./tools { Tool }
 
@@ -12,8 +12,8 @@ const zoom_step = 1.25
 
 pub type Action =
   | choose(Tool)
-  | move_ring(Vec2)
-  | drag_ring(Vec2)
+  | move_pointer(Vec2)
+  | drag_pointer(Vec2)
   | tap
   | zoom(F64)
   | shake
@@ -45,14 +45,14 @@ pub const commands: List<Command<Action>> = [
 // The guide's list leaves these out. Most keyboards need Shift for a plus.
 const unlisted: List<Command<Action>> = [
   Command { id: :zoom(zoom_step), label: "Zoom in", keys: "shift+plus" },
-  Command { id: :move_ring(vec2(-1, 0)), label: "Move left", keys: "left" },
-  Command { id: :move_ring(vec2(1, 0)), label: "Move right", keys: "right" },
-  Command { id: :move_ring(vec2(0, -1)), label: "Move up", keys: "up" },
-  Command { id: :move_ring(vec2(0, 1)), label: "Move down", keys: "down" },
-  Command { id: :drag_ring(vec2(-1, 0)), label: "Drag left", keys: "shift+left" },
-  Command { id: :drag_ring(vec2(1, 0)), label: "Drag right", keys: "shift+right" },
-  Command { id: :drag_ring(vec2(0, -1)), label: "Drag up", keys: "shift+up" },
-  Command { id: :drag_ring(vec2(0, 1)), label: "Drag down", keys: "shift+down" },
+  Command { id: :move_pointer(vec2(-1, 0)), label: "Move left", keys: "left" },
+  Command { id: :move_pointer(vec2(1, 0)), label: "Move right", keys: "right" },
+  Command { id: :move_pointer(vec2(0, -1)), label: "Move up", keys: "up" },
+  Command { id: :move_pointer(vec2(0, 1)), label: "Move down", keys: "down" },
+  Command { id: :drag_pointer(vec2(-1, 0)), label: "Drag left", keys: "shift+left" },
+  Command { id: :drag_pointer(vec2(1, 0)), label: "Drag right", keys: "shift+right" },
+  Command { id: :drag_pointer(vec2(0, -1)), label: "Drag up", keys: "shift+up" },
+  Command { id: :drag_pointer(vec2(0, 1)), label: "Drag down", keys: "shift+down" },
 ]
 
 var listener = shortcuts.Listener()
@@ -66,10 +66,10 @@ pub fn press_key(event: KeyEvent) {
 fn perform(chosen: Action) {
   match chosen {
     :choose(tool) => tools.choose(tool)
-    :move_ring(heading) => hand.move_ring(heading)
-    :drag_ring(heading) => hand.drag_ring(heading)
-    :tap => hand.tap_at_ring()
-    :zoom(scale) => hand.zoom_at_ring(scale)
+    :move_pointer(heading) => key_pointer.move(heading)
+    :drag_pointer(heading) => key_pointer.drag(heading)
+    :tap => key_pointer.tap()
+    :zoom(scale) => key_pointer.zoom(scale)
     :shake => session.shake_fullest()
     :next_jay => session.select_next()
     :leave => session.leave()
@@ -94,8 +94,8 @@ pub view Toolbar() {
       <Button does={:guide} icon={icons.book_open}/>
     </div>
   </footer>
-  if hand.ring is some(pixel) {
-    <span class="ring" style.left="{F64(pixel.x)}px" style.top="{F64(pixel.y)}px"></span>
+  if key_pointer.pixel is some(pixel) {
+    <span class="key-pointer" style.left="{F64(pixel.x)}px" style.top="{F64(pixel.y)}px"></span>
   }
   if @shows_guide { <Guide on.close={@shows_guide = false}/> }
 }

@@ -87,7 +87,7 @@ test "the keys can do with each tool whatever the pointer can" {
   }
 
   viewer.click_at(middle)
-  expect viewer.tab.count(css(".ring")) == 0
+  expect viewer.tab.count(css(".key-pointer")) == 0
 }
 
 fn strike(viewer: Viewer, key: Str, times: Int, is_held: Bool) {
@@ -100,7 +100,7 @@ fn strike(viewer: Viewer, key: Str, times: Int, is_held: Bool) {
   }
 }
 
-test "the keys zoom in on the ring, which pushes the view along at the window's edge" {
+test "the keys zoom in on the key pointer, which pushes the view along at the window's edge" {
   set_time_limit(8m)
   var viewer = Viewer()
   is_held = each(false, true)
@@ -109,7 +109,7 @@ test "the keys zoom in on the ring, which pushes the view along at the window's 
   viewer.camera.follow(Motion { x: 480, y: 300, scale: 1.25 * 1.25 })
   strike(viewer, "left", 39, is_held)
   viewer.camera.follow(Motion { x: 16, y: 300, dx: 160 })
-  expect viewer.ring_pixel() == vec2(16, 300)
+  expect viewer.key_pointer_pixel() == vec2(16, 300)
 
   viewer.look()
   trunk = viewer.twin.wood.oaks[0].root - vec2(0, 3)

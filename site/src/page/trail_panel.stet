@@ -55,7 +55,7 @@ view Story(trail: Trail) {
     box.on_scroll(_ => keep_up(box))
   }
 
-  // While this has the focus, the arrows scroll it and leave the keyboard's ring alone.
+  // While this has the focus, the arrows scroll it and leave the key pointer alone.
   <div
     class="story"
     role="region"

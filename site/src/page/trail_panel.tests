@@ -84,7 +84,7 @@ test "a story keeps up with its newest line, unless the viewer has scrolled back
   expect shows_line(tab, count - 1) and not shows_line(tab, 0)
 
   tab.press_in(css(".story"), "up")
-  expect tab.count(css(".ring")) == 0
+  expect tab.count(css(".key-pointer")) == 0
   tab.scroll_by(css(".story"), 0.0, -1000.0)
   viewer.pass_until(100)
   expect count < 14 and shows_line(tab, 0) and not shows_line(tab, 13)

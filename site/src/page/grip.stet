@@ -1,0 +1,68 @@
+// What the chosen tool does in the meadow, whether a pointer or the keyboard is using it.
+import shading { Vec2, vec2 }
+import ./picking { Find, Thing }
+import ./session
+import ./tools
+
+// What a gesture is for, which is settled at the press. A finger is only `poised` to touch
+// something until it taps or drags, since it may begin a pinch.
+pub type Grip = poised(Thing) | touching(Thing) | planting | cutting | picking(Find) | pinching
+
+// A bush's leaves are about this far above its root, and it's those that the viewer points at.
+const to_root = vec2(0, 2)
+
+pub spec fn may_dig(grip: Grip) -> Bool { grip is :poised(:mound(_)) | :touching(:mound(_)) }
+
+// A jay is singled out at the press, since it may have flown on by the time that a finger lifts.
+pub fn reach_for(at: Vec2) -> Grip {
+  claim (result is :picking(_)) == (tools.tool == :follow)
+
+  match tools.tool {
+    :touch => :poised(picking.thing_at(at, session.world))
+    :hedge => :planting
+    :shears => :cutting
+    :follow => :picking(picking.find_at(at, session.world))
+  }
+}
+
+pub fn grab(grip: Grip) -> Grip {
+  claim identical(session.world.hoard, old session.world.hoard)
+  claim may_dig(result) == may_dig(grip)
+  claim if grip is not :poised(_) { result == grip }
+  claim if grip is not :poised(_) or may_dig(grip) {
+    identical(session.world, old session.world) and session.chosen == old session.chosen
+  }
+
+  :poised(thing) = grip else return grip
+  if thing is :jay(jay) { session.select(jay) }
+  if thing is :oak(oak) { session.shake(oak, 1) }
+  :touching(thing)
+}
+
+pub fn tap(grip: Grip, at: Vec2) {
+  claim if not may_dig(grip) { identical(session.world.hoard, old session.world.hoard) }
+  claim if grip is :picking(_) | :pinching { identical(session.world, old session.world) }
+  claim if grip == :pinching { session.chosen == old session.chosen }
+
+  match grip {
+    :touching(:grass) | :picking(:grass) => session.leave()
+    :touching(:mound(spot)) => session.dig_up(spot)
+    :picking(:acorn(acorn)) => session.follow(acorn)
+    :picking(:first_oak(oak)) => session.follow_first_oak(oak)
+    else => drag(grip, at, at)
+  }
+}
+
+pub fn drag(grip: Grip, from: Vec2, to: Vec2) {
+  claim identical(session.world.hoard, old session.world.hoard)
+  claim if grip is :picking(_) | :pinching {
+    identical(session.world, old session.world) and session.chosen == old session.chosen
+  }
+
+  match grip {
+    :touching(:oak(oak)) => session.shake(oak, (to - from).dot(vec2(0.15, 0.1)))
+    :planting => session.plant_hedge(from + to_root, to + to_root)
+    :cutting => session.cut_hedge(from + to_root, to + to_root)
+    :poised(_) | :touching(_) | :picking(_) | :pinching => return
+  }
+}
