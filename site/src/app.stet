@@ -11,7 +11,6 @@ import ./page/grip
 import ./page/hand
 import ./page/masthead { Gossip, Masthead }
 import ./page/mind_panel { MindPanel }
-import ./page/pinch
 import ./page/session
 import ./page/toolbar { Toolbar }
 import ./page/tools
@@ -75,7 +74,7 @@ view Page() {
   // A trackpad's pinch comes as the wheel with Ctrl, and would enlarge the page.
   <main
     class="light"
-    class.pinching={pinch.is_under_way}
+    class.pinching={hand.is_pinching}
     on.keydown={toolbar.press_key(event)}
     on.wheel={if event.ctrl { event.prevent_default() }}
   >

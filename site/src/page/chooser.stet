@@ -3,7 +3,7 @@
 import browser
 import page { Rect }
 import ./choice { Offer }
-import ./pinch
+import ./hand
 import ./session
 
 // A finger that just misses a button is counted as on it, and may slip a little. This is in pixels.
@@ -57,12 +57,12 @@ fn hold(event: PointerEvent, offer: Offer) {
 
 fn release(x: F64, y: F64) {
   claim identical(session.world, old session.world)
-  claim if old pinch.is_under_way { session.chosen == old session.chosen }
+  claim if old hand.is_pinching { session.chosen == old session.chosen }
 
   :held(box) = @press else return
   @press = :spent
   is_inside = box.x <= x <= box.x + box.width and box.y <= y <= box.y + box.height
-  if is_inside and not pinch.is_under_way { session.choose_reserved() }
+  if is_inside and not hand.is_pinching { session.choose_reserved() }
 }
 
 // A press that has been dealt with clicks nothing in the panel that it opened, and one that began

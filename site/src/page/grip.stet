@@ -6,7 +6,7 @@ import ./tools
 
 // What a gesture is for, which is settled at the press. A finger is only `poised` to touch
 // something until it taps or drags, since it may begin a pinch.
-pub type Grip = poised(Thing) | touching(Thing) | planting | cutting | picking(Find) | pinching
+pub type Grip = poised(Thing) | touching(Thing) | planting | cutting | picking(Find)
 
 // A bush's leaves are about this far above its root, and it's those that the viewer points at.
 const to_root = vec2(0, 2)
@@ -41,8 +41,7 @@ pub fn grab(grip: Grip) -> Grip {
 
 pub fn tap(grip: Grip, at: Vec2) {
   claim if not may_dig(grip) { identical(session.world.hoard, old session.world.hoard) }
-  claim if grip is :picking(_) | :pinching { identical(session.world, old session.world) }
-  claim if grip == :pinching { session.chosen == old session.chosen }
+  claim if grip is :picking(_) { identical(session.world, old session.world) }
 
   match grip {
     :touching(:grass) | :picking(:grass) => session.leave()
@@ -55,7 +54,7 @@ pub fn tap(grip: Grip, at: Vec2) {
 
 pub fn drag(grip: Grip, from: Vec2, to: Vec2) {
   claim identical(session.world.hoard, old session.world.hoard)
-  claim if grip is :picking(_) | :pinching {
+  claim if grip is :picking(_) {
     identical(session.world, old session.world) and session.chosen == old session.chosen
   }
 
@@ -63,6 +62,6 @@ pub fn drag(grip: Grip, from: Vec2, to: Vec2) {
     :touching(:oak(oak)) => session.shake(oak, (to - from).dot(vec2(0.15, 0.1)))
     :planting => session.plant_hedge(from + to_root, to + to_root)
     :cutting => session.cut_hedge(from + to_root, to + to_root)
-    :poised(_) | :touching(_) | :picking(_) | :pinching => return
+    :poised(_) | :touching(_) | :picking(_) => return
   }
 }
