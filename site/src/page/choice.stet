@@ -15,6 +15,35 @@ pub type Choice = nothing | jay(JayId) | acorn(Trail) | first_oak(Int)
 // What a card, a name or a line of gossip stands for.
 pub type Offer = jay(JayId) | acorn(AcornId)
 
+// An offer that's ready to be chosen. An acorn's has its story, which the world may then let go.
+pub type Opened = Choice where it is :jay(_) | :acorn(_)
+
+// Returns none for an acorn whose story has already gone.
+pub fn Offer.open(self, world: World) -> Opened? {
+  claim if @can_open(world) {
+    result is some(opened) and offer_of(opened) == self
+  } else {
+    result is none
+  }
+
+  match self {
+    :jay(jay) => Choice.jay(jay)
+    :acorn(acorn) => Choice.acorn(try Trail.open(world, acorn))
+  }
+}
+
+pub spec fn Offer.can_open(self, world: World) -> Bool {
+  if self is :acorn(acorn) { world.hoard.stories.told.has(acorn) } else { true }
+}
+
+pub spec fn offer_of(choice: Choice) -> Offer? {
+  match choice {
+    :jay(jay) => Offer.jay(jay)
+    :acorn(trail) => Offer.acorn(trail.acorn)
+    :nothing | :first_oak(_) => none
+  }
+}
+
 // The place for the view to keep in the clear, unless there's nothing left to see. An acorn bobs
 // about in a beak, so there the view goes by the jay.
 pub fn Choice.target(self, world: World) -> Vec2? {

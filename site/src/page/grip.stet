@@ -1,5 +1,6 @@
 // What the chosen tool does in the meadow, whether a pointer or the keyboard is using it.
 import shading { Vec2, vec2 }
+import ./choice { Offer }
 import ./picking { Find, Thing }
 import ./session
 import ./tools
@@ -34,11 +35,12 @@ pub fn grab(grip: Grip) -> Grip {
   }
 
   :poised(thing) = grip else return grip
-  if thing is :jay(jay) { session.select(jay) }
+  if thing is :jay(jay) { session.choose(:jay(jay)) }
   if thing is :oak(oak) { session.shake(oak, 1) }
   :touching(thing)
 }
 
+// A mound or a story can go between a press and its release, and then nothing happens.
 pub fn tap(grip: Grip, at: Vec2) {
   claim if not may_dig(grip) { identical(session.world.hoard, old session.world.hoard) }
   claim if grip is :picking(_) { identical(session.world, old session.world) }
@@ -46,8 +48,8 @@ pub fn tap(grip: Grip, at: Vec2) {
   match grip {
     :touching(:grass) | :picking(:grass) => session.leave()
     :touching(:mound(spot)) => session.dig_up(spot)
-    :picking(:acorn(acorn)) => session.follow(acorn)
-    :picking(:first_oak(oak)) => session.follow_first_oak(oak)
+    :picking(:acorn(acorn)) => session.choose(Offer.acorn(acorn).open(session.world) else return)
+    :picking(:first_oak(oak)) => session.choose(:first_oak(oak))
     else => drag(grip, at, at)
   }
 }

@@ -2,11 +2,11 @@
 import shading { Vec2 }
 import extra/gestures { Motion }
 import ../life/crop
-import ../life/trail { Trail }
 import ../life/world { World, step_seconds }
-import ../rules/acorns { AcornId, JayId, Spot, jay_count }
+import ../rules/acorns { JayId, Spot, jay_count }
 import ./camera { Band, Camera }
-import ./choice { Choice, Offer }
+import ./choice { Choice }
+import ./chooser
 import ./tools
 
 // A hidden tab gets no frames, and the world shouldn't leap ahead when it comes back.
@@ -23,10 +23,6 @@ pub var camera = Camera()
 pub var chosen = Choice.nothing
 pub live selected: JayId? = if @chosen is :jay(jay) { jay } else { none }
 pub var pace = Pace.usual
-
-// What the last card or name showed when it was pressed. A story is opened then, since the world
-// may let it go before the release.
-var reserved = Choice.nothing
 
 // Starting part of a step ahead keeps a screen of 60 frames a second at one step for each frame.
 var unspent_seconds = step_seconds / 4.0
@@ -46,75 +42,25 @@ pub fn move_camera(motion: Motion) {
   @camera.follow(motion)
 }
 
-pub fn select(jay: JayId) {
-  claim identical(@world, old @world)
+// Every jay, acorn or oak is chosen by this, whether from the meadow, a card or a key.
+pub fn choose(take choice: Choice) {
+  proved require choice != :nothing
+  claim identical(@world, old @world) and @chosen == choice
 
-  @chosen = :jay(jay)
+  @chosen = choice
   aim_camera()
-  tools.note_use(:touch)
+  tools.note_use(if @chosen is :jay(_) { :touch } else { :follow })
 }
 
-// A story can go between a press and its release, and then there's nothing to follow.
-pub fn follow(acorn: AcornId) {
-  claim identical(@world, old @world)
-
-  open(Trail.open(@world, acorn) else return)
-}
-
-fn open(take trail: Trail) {
-  @chosen = :acorn(trail)
-  aim_camera()
-  tools.note_use(:follow)
-}
-
-pub fn follow_first_oak(oak: Int) {
-  claim identical(@world, old @world)
-
-  @chosen = :first_oak(oak)
-  aim_camera()
-  tools.note_use(:follow)
-}
-
-pub fn reserve(offer: Offer) {
-  claim identical(@world, old @world) and @chosen == old @chosen
-  claim if offer is :jay(jay) { @reserved == :jay(jay) }
-  claim if offer is :acorn(acorn) {
-    if @world.hoard.stories.told.has(acorn) {
-      acorn_of(@reserved) == acorn
-    } else {
-      @reserved == :nothing
-    }
-  }
-
-  @reserved = match offer {
-    :jay(jay) => :jay(jay)
-    :acorn(acorn) => if Trail.open(@world, acorn) is some(trail) { :acorn(trail) } else { :nothing }
-  }
-}
-
-spec fn acorn_of(choice: Choice) -> AcornId? {
-  if choice is :acorn(trail) { trail.acorn } else { none }
-}
-
-pub fn choose_reserved() {
-  claim identical(@world, old @world)
-  claim if old @reserved is :jay(_) | :acorn(_) {
-    @chosen == old @reserved
-  } else {
-    @chosen == old @chosen
-  }
-
-  match replace(edit @reserved, :nothing) {
-    :jay(jay) => select(jay)
-    :acorn(trail) => open(trail)
-    :nothing | :first_oak(_) => return
-  }
+pub fn choose_next_jay() {
+  choose(:jay(if @chosen is :jay(jay) { (jay + 1) % jay_count } else { 0 }))
 }
 
 pub fn leave() {
   claim identical(@world, old @world)
 
-  (@chosen, @reserved) = (:nothing, :nothing)
+  chooser.take_back()
+  @chosen = :nothing
   @camera.leave_target()
 }
 
@@ -125,10 +71,6 @@ fn aim_camera() {
     some(at) if @pace == :paused => @camera.jump_to(at)
     some(at) => @camera.track(at)
   }
-}
-
-pub fn select_next() {
-  select(if @selected is some(jay) { (jay + 1) % jay_count } else { 0 })
 }
 
 pub fn toggle_pace(wanted: Pace) {
@@ -165,10 +107,8 @@ pub fn dig_up(spot: Spot) {
 }
 
 fn keep_up_stories() {
-  claim acorn_of(@reserved) == acorn_of(old @reserved)
-
   if edit @chosen is :acorn(trail) { trail.keep_up(@world) }
-  if edit @reserved is :acorn(trail) { trail.keep_up(@world) }
+  chooser.keep_up()
 }
 
 pub fn plant_hedge(from: Vec2, to: Vec2) {

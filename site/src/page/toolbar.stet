@@ -71,7 +71,7 @@ fn perform(chosen: Action) {
     :tap => key_pointer.tap()
     :zoom(scale) => key_pointer.zoom(scale)
     :shake => session.shake_fullest()
-    :next_jay => session.select_next()
+    :next_jay => session.choose_next_jay()
     :leave => session.leave()
     :pause => session.toggle_pace(:paused)
     :hurry => session.toggle_pace(:hurried)
