@@ -8,7 +8,7 @@ import ./world { World }
 pub type Kind = secret | exposed | spied
 
 // `truth` is where the acorn really is, or none if it's been eaten or has sprouted.
-pub data Insight { belief: Belief, kind: Kind, truth: Place? }
+pub data Insight { belief: Belief, kind: Kind, is_right: Bool, truth: Place? }
 
 pub fn insights(world: World, jay: JayId) -> List<Insight> {
   claim result.map(insight => insight.belief) == world.hoard.minds[jay].beliefs
@@ -21,7 +21,7 @@ pub fn insights(world: World, jay: JayId) -> List<Insight> {
   // A belief is right only if that very acorn is in that hole, and its truth is wherever it is.
   spec held = world.hoard.acorns.held
   claim every insight in result {
-    insight.is_right() == (held.get(:buried(insight.belief.spot)) == insight.belief.acorn)
+    insight.is_right == (held.get(:buried(insight.belief.spot)) == insight.belief.acorn)
   }
 
   claim every insight in result {
@@ -39,20 +39,9 @@ pub fn insights(world: World, jay: JayId) -> List<Insight> {
     } else {
       :exposed
     },
+    is_right: world.hoard.is_right(belief),
     truth: world.hoard.acorns.place_of(belief.acorn),
   })
 }
 
-pub fn Insight.is_right(self) -> Bool { @truth == Place.buried(@belief.spot) }
-
 pub fn Insight.believed_at(self) -> Vec2 { center_of(@belief.spot) }
-
-// Where the picture shows the acorn, if that's not where the jay thinks it is.
-pub fn Insight.moved_to(self, world: World) -> Vec2? {
-  match try @truth {
-    :buried(spot) if spot != @belief.spot => center_of(spot)
-    :fallen(spot) => center_of(spot)
-    :carried(jay) => world.flock.jays[jay].body()
-    else => none
-  }
-}

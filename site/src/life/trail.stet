@@ -2,7 +2,6 @@
 // any of this.
 import ../rules/acorns { AcornId, JayId, Place, Spot, all_jays, jay_count }
 import ../rules/hoard { Hoard }
-import ../rules/mind { Belief }
 import ../rules/stories { Line }
 import ./oak { Oak }
 import ./world { World }
@@ -69,7 +68,7 @@ pub fn Trail.leads(self, world: World) -> List<Lead> {
     found.extend(beliefs.map(belief => Lead {
       jay,
       spot: belief.spot,
-      is_right: is_right(belief, world),
+      is_right: world.hoard.is_right(belief),
     }))
   }
 
@@ -96,11 +95,7 @@ pub fn Trail.believers(self, world: World, are_right: Bool) -> List<JayId> {
 
   all_jays.filter(jay => {
     world.hoard.minds[jay].beliefs.any(
-      belief => belief.acorn == @acorn and is_right(belief, world) == are_right
+      belief => belief.acorn == @acorn and world.hoard.is_right(belief) == are_right
     )
   })
-}
-
-fn is_right(belief: Belief, world: World) -> Bool {
-  world.hoard.acorns.held.get(:buried(belief.spot)) == belief.acorn
 }

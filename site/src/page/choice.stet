@@ -1,6 +1,5 @@
 // What the viewer has chosen, and where that is in the picture.
 import shading { Vec2 }
-import ../life/meadow { center_of }
 import ../life/trail { Trail }
 import ../life/world { World }
 import ../picture/birds { Bird }
@@ -44,28 +43,25 @@ pub spec fn offer_of(choice: Choice) -> Offer? {
   }
 }
 
-// The place for the view to keep in the clear, unless there's nothing left to see. An acorn bobs
-// about in a beak, so there the view goes by the jay.
+// The place for the view to keep in the clear, unless there's nothing left to see.
 pub fn Choice.target(self, world: World) -> Vec2? {
   match self {
     :nothing => none
     :jay(jay) => world.flock.jays[jay].body()
     :first_oak(id) => world.wood.oaks.first_where(oak => oak.id == id and not oak.has_faded())?.root
     :acorn(trail) => match trail.whereabouts(world) {
-      :at(:fallen(spot)) => nuts.fallen_at(spot, world)
-      :at(:carried(jay)) => world.flock.jays[jay].body()
-      :at(:buried(spot)) => center_of(spot)
+      :at(place) => nuts.point_of(place, world)
       :oak(oak) => oak.root
-      :at(:hanging(_)) | :eaten | :dead_oak => none
+      :eaten | :dead_oak => none
     }
   }
 }
 
+// The ring goes round the target, except that it's round a carried acorn itself.
 pub fn Choice.ring(self, world: World) -> Vec2? {
   if self is :jay(_) { return none }
   if self is :acorn(trail) and trail.whereabouts(world) is :at(:carried(jay)) {
-    weather = Weather(world.time(), world.date().phase)
-    return Bird.of(world.flock.jays[jay], true, weather.time).acorn()
+    return Bird.of(world.flock.jays[jay], world, Weather.of(world)).acorn()
   }
 
   @target(world)

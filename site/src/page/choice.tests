@@ -2,6 +2,7 @@
 import shading { direction, vec2 }
 import test_tabs { TestColor, css, wait }
 import ../life/characters { names }
+import ../life/meadow { center_of }
 import ../life/trials
 import ../life/world { steps_per_second }
 import ../rules/acorns { AcornId, Spot }
@@ -52,7 +53,7 @@ fn follow_until(edit viewer: Viewer, acorn: AcornId, seconds: Int) {
 }
 
 fn in_beak(viewer: Viewer, jay: JayId) -> Vec2 {
-  Bird.of(viewer.twin.flock.jays[jay], true, viewer.weather().time).acorn()
+  Bird(viewer.twin.flock.jays[jay], true, viewer.weather().time).acorn()
 }
 
 test "the ring goes with an acorn from the ground to a beak, and the carrier is named" {

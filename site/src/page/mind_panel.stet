@@ -52,7 +52,7 @@ view Memory(number: Int, insight: Insight) {
     <Chooser class="plain memory {insight.kind.name}" offer={:acorn(insight.belief.acorn)}>
       <b>{number}</b>
       <q>{wording.belief(insight)}</q>
-      <small class.mistaken={not insight.is_right()}>{wording.truth(insight)}</small>
+      <small class.mistaken={not insight.is_right}>{wording.truth(insight)}</small>
       <progress
         aria-label="How well it's remembered"
         max={insight.belief.until - insight.belief.since}

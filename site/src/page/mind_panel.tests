@@ -2,7 +2,7 @@ import shading { vec2 }
 import test_tabs { css, open_tab }
 import ../life/sight
 import ../life/world { World }
-import ../picture/minds_eye { to_pin_head }
+import ../picture/minds_eye { moved_to, to_pin_head }
 import ../viewer { Viewer, is_blue, is_golden, is_holly, is_pink, is_red }
 
 with test_tabs
@@ -11,8 +11,8 @@ with test_tabs
 fn fooled_jay(world: World) -> JayId? {
   world.flock.jays.first_where(jay => {
     known = insights(world, jay.id)
-    known.any(insight => insight.is_right())
-      and known.any(insight => not insight.is_right() and insight.truth is some(:buried(_)))
+    known.any(insight => insight.is_right)
+      and known.any(insight => not insight.is_right and insight.truth is some(:buried(_)))
       and known.all(a => known.count(b => (a.believed_at() - b.believed_at()).length() < 8) == 1)
   })?.id
 }
@@ -41,7 +41,7 @@ test "a selected jay's beliefs are listed and pinned, and its mistakes are marke
     expect is_blue(stem) == (insight.belief.hider != id)
     expect is_red(stem) == (insight.belief.spectator is not none)
     expect is_blue(stem) or is_golden(stem)
-    if insight.moved_to(viewer.twin) is some(at) { expect viewer.finds(at, 2.2, is_pink) }
+    if moved_to(insight, viewer.twin) is some(at) { expect viewer.finds(at, 2.2, is_pink) }
   }
 }
 

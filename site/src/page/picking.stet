@@ -30,13 +30,7 @@ data Candidate { at: Vec2, find: Find }
 fn candidates(world: World) -> List<Candidate> {
   var found = List<Candidate>()
   for place, acorn in world.hoard.acorns.held {
-    at = match place {
-      :hanging(_) => continue
-      :fallen(spot) => nuts.fallen_at(spot, world)
-      :carried(jay) => world.flock.jays[jay].body()
-      :buried(spot) => center_of(spot)
-    }
-
+    at = nuts.point_of(place, world) else continue
     found.push(Candidate { at, find: :acorn(acorn) })
   }
 
@@ -75,11 +69,9 @@ pub fn thing_at(at: Vec2, world: World) -> Thing {
 
 // Whether a jay, a trunk or a crown in leaf is drawn here.
 fn is_hidden(at: Vec2, world: World) -> Bool {
-  weather = Weather(world.time(), world.date().phase)
+  weather = Weather.of(world)
   world.wood.oaks.any(oak => trees.hides(oak, weather, at))
-    or world.flock.jays.any(
-      jay => Bird.of(jay, world.hoard.is_carrying(jay.id), weather.time).hides(at)
-    )
+    or world.flock.jays.any(jay => Bird.of(jay, world, weather).hides(at))
 }
 
 pub fn mound_near(at: Vec2, world: World) -> Spot? {

@@ -121,7 +121,7 @@ fn covers_by_oak(oak: Oak, at: Vec2, weather: Weather) -> List<Cover> {
 fn cover_at(at: Vec2, world: World) -> Cover {
   weather = Weather(world.time(), world.date().phase)
   by_jays = world.flock.jays.map(jay => {
-    bird = Bird.of(jay, world.hoard.is_carrying(jay.id), weather.time)
+    bird = Bird(jay, world.hoard.is_carrying(jay.id), weather.time)
     cover_by(Figure { depth: 0, shape: :bird(bird) }, at, weather)
   })
 

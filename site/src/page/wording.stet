@@ -30,7 +30,7 @@ pub fn belief(insight: Insight) -> Text {
 }
 
 pub fn truth(insight: Insight) -> Text {
-  if insight.is_right() { return "It's still there." }
+  if insight.is_right { return "It's still there." }
   match insight.truth {
     some(:carried(jay)) => "Really, {names[jay]} has it."
     some(:fallen(_)) => "Really, it's on the ground."

@@ -3,7 +3,8 @@ import ../rules/mind { Belief }
 
 const spot = Spot { x: 1, y: 1 }
 const own = Belief { spot, acorn: 0, hider: 0, since: 0, until: 9 }
-const secret = Insight { belief: own, kind: :secret, truth: :buried(spot) }
+const secret = Insight { belief: own, kind: :secret, is_right: true, truth: :buried(spot) }
+const mistaken = Insight { ..secret, is_right: false, truth: none }
 
 expect belief(secret) == "Mine, and I saw nobody."
 expect belief(Insight { ..secret, kind: :spied }) == "I saw Bramble hide one."
@@ -12,13 +13,13 @@ expect belief(Insight { ..secret, belief: Belief { ..own, spectator: 1 }, kind: 
   == "Mine, but Moss was watching."
 
 expect truth(secret) == "It's still there."
-expect truth(Insight { ..secret, truth: :carried(2) }) == "Really, Pip has it."
-expect truth(Insight { ..secret, truth: :fallen(spot) }) == "Really, it's on the ground."
+expect truth(Insight { ..mistaken, truth: :carried(2) }) == "Really, Pip has it."
+expect truth(Insight { ..mistaken, truth: :fallen(spot) }) == "Really, it's on the ground."
 
-expect truth(Insight { ..secret, truth: :buried(Spot { x: 2, y: 1 }) })
+expect truth(Insight { ..mistaken, truth: :buried(Spot { x: 2, y: 1 }) })
   == "Really, it's been moved."
 
-expect truth(Insight { ..secret, truth: none }) == "Really, it's gone for good."
+expect truth(mistaken) == "Really, it's gone for good."
 
 expect doing(:rescue(spot, 1)) == "Sneaking back for the acorn that Moss saw."
 

@@ -1,8 +1,10 @@
 // Jays, seen from the side. A jay is painted facing right, about the middle of its body.
 import shading { Quad, Rgb, Rgba, Vec2, abs, direction, noise, sin, smoothstep, srgb, vec2 }
 import ../life/jay { Jay }
+import ../life/world { World }
 import ./nuts
 import ./paint { Paint, circle, oval, rough_pixel, stroke }
+import ./weather { Weather }
 
 const size: F32 = 1.15
 const body_to_head = vec2(1.45, -0.42)
@@ -19,7 +21,12 @@ const leg_color = srgb(0x5c3d30)
 // none while they're folded. `crest` runs from 0 for flat to 1.
 pub data Bird { center: Vec2, facing: F32, pitch: F32, wings: F32?, crest: F32, is_carrying: Bool }
 
-pub fn Bird.of(jay: Jay, is_carrying: Bool, time: F32) -> Bird {
+// Drawing, picking and the ring all go by this, so that a click hits what's drawn.
+pub fn Bird.of(jay: Jay, world: World, weather: Weather) -> Bird {
+  Bird(jay, world.hoard.is_carrying(jay.id), weather.time)
+}
+
+pub fn Bird.new(jay: Jay, is_carrying: Bool, time: F32) -> Bird {
   own_time = time + F32(jay.id) * 3.7
   beat = sin(own_time * 19)
   Bird {

@@ -2,9 +2,8 @@
 import shading { Quad, Rgba, Vec2, abs, smoothstep, srgb, vec2 }
 import ../life/jay { Jay, Mood, mood_seconds }
 import ./paint { Paint, circle, oval, stroke }
+import ./palette { ink, paper }
 
-const paper = srgb(0xfffaee)
-const ink = srgb(0x33283a)
 const alarm = srgb(0xe0402c)
 const iris = srgb(0x2b86de)
 

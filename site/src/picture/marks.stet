@@ -7,13 +7,12 @@ import ../life/meadow { center_of }
 import ../life/trail { Lead }
 import ../life/world { World }
 import ./paint { Paint, stroke }
+import ./palette { ink, pink }
 
 pub const ring_radius: F32 = 2.2
-const ink = srgb(0x33283a)
 
-// These go with the names in trail_panel.css.
+// This goes with the names under "Right" in trail_panel.css.
 const gold = srgb(0xffd84a)
-const pink = srgb(0xff9df0)
 
 // A straight stroke, or with a `radius` the outline round one.
 pub data Mark { from: Vec2, to: Vec2, color: Rgb, half_width: F32, radius: F32 = 0 }

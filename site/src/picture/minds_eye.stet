@@ -3,20 +3,18 @@ import gpu
 import graphics { RenderPass }
 import math { tau }
 import shading { Quad, Rgb, Rgba, Vec2, direction, fract, mix, rgb, smoothstep, srgb, vec2, white }
-import ../life/insight { Kind, insights }
+import ../life/insight { Insight, Kind, insights }
 import ../life/jay { Jay }
 import ../life/sight
 import ../life/world { World }
 import ./nuts
 import ./paint { Paint, stroke }
+import ./palette { ink, paper, pink }
 import ./threads { Thread }
 
 const ray_count = 720
 const dusk_tint = rgb(0.11, 0.26, 0.42)
 const dusk_glow = rgb(0.004, 0.018, 0.11)
-const paper = srgb(0xfffaee)
-const ink = srgb(0x33283a)
-const truth_color = srgb(0xff9df0)
 
 // A pin's head is this far from the spot that it marks.
 pub const to_pin_head = vec2(0, -3.8)
@@ -35,10 +33,10 @@ pub fn draw_beliefs(edit pass: RenderPass, jay: Jay, world: World, time: F32, pi
   lines.push(Thread { from: jay.body() - vec2(1, 0), to: jay.body(), color: paper, ring: 4.4 })
   for insight in insights(world, jay.id) {
     (head, color) = (insight.believed_at() + to_pin_head, color_of(insight.kind))
-    pins.push(Pin { head, color, is_right: insight.is_right() })
+    pins.push(Pin { head, color, is_right: insight.is_right })
     lines.push(Thread { from: jay.body(), to: head, color })
-    if insight.moved_to(world) is some(to) {
-      lines.push(Thread { from: head, to, color: truth_color, ring: 2.2 })
+    if moved_to(insight, world) is some(to) {
+      lines.push(Thread { from: head, to, color: pink, ring: 2.2 })
     }
   }
 
@@ -49,6 +47,11 @@ pub fn draw_beliefs(edit pass: RenderPass, jay: Jay, world: World, time: F32, pi
     pin => Quad.square(pin.head, 4.2),
     (pixel, pin) => pin.color_at(pixel.position_2d(), pixel_size),
   )
+}
+
+// Where the picture shows the acorn, if that's not where the jay thinks it is.
+pub fn moved_to(insight: Insight, world: World) -> Vec2? {
+  if insight.is_right { none } else { nuts.point_of(try insight.truth, world) }
 }
 
 // Dims all that the jay can't see.
@@ -93,7 +96,7 @@ fn Pin.color_at(self, at: Vec2, pixel: F32) -> Rgba {
   if @is_right {
     nuts.paint_acorn(edit paint, local, 1.15, nuts.ripe)
   } else {
-    paint.coat(stroke(local.abs(), Vec2.zero(), vec2(0.65, 0.65), 0.22, 0.22), truth_color)
+    paint.coat(stroke(local.abs(), Vec2.zero(), vec2(0.65, 0.65), 0.22, 0.22), pink)
   }
 
   paint.color

@@ -7,7 +7,7 @@ import ../life/chronicle { hole_seconds }
 import ../life/crop { Fall, fall_seconds }
 import ../life/meadow { center_of }
 import ../life/world { World }
-import ../rules/acorns { Spot, Twig }
+import ../rules/acorns { Place, Spot, Twig }
 import ./figure { Figure }
 import ./paint { Paint, oval, stroke }
 import ./trees { Crowns }
@@ -72,8 +72,19 @@ fn fallen(spot: Spot, luck: F32, world: World) -> Figure {
   Figure { depth: F32(spot.y), shape: :nut(nut) }
 }
 
-// Where the picture shows a fallen acorn, which may still be on its way down.
-pub fn fallen_at(spot: Spot, world: World) -> Vec2 {
+// The point in the picture that stands for an acorn's place, once it has left its twig. An acorn
+// bobs about in a beak, so there it's the jay's body.
+pub fn point_of(place: Place, world: World) -> Vec2? {
+  match place {
+    :hanging(_) => none
+    :fallen(spot) => fallen_at(spot, world)
+    :carried(jay) => world.flock.jays[jay].body()
+    :buried(spot) => center_of(spot)
+  }
+}
+
+// A fallen acorn may still be on its way down.
+fn fallen_at(spot: Spot, world: World) -> Vec2 {
   world.crop.falls.first_where(fall => fall.to == spot).map(on_the_way) else center_of(spot)
 }
 

@@ -28,7 +28,7 @@ pub fn draw(
   crowns: Crowns,
 ) {
   var frame = Frame.new(canvas)
-  weather = Weather(world.time(), world.date().phase)
+  weather = Weather.of(world)
   pixel_size = camera.size.y / F32(frame.height)
   overhead = draw_cover(edit frame, camera, cover.patches(world, weather))
   frame.render_to_screen(black, (edit pass) => {
@@ -68,15 +68,11 @@ fn draw_cover(edit frame: Frame, camera: Camera2d, patches: [Patch]) -> Texture 
   })
 }
 
-fn bird_of(jay: Jay, world: World, weather: Weather) -> Bird {
-  Bird.of(jay, world.hoard.is_carrying(jay.id), weather.time)
-}
-
 // Drawing the jays again, faintly, lets them show through whatever is in front of them.
 fn draw_hidden_jays(edit pass: RenderPass, world: World, weather: Weather, pixel_size: F32) {
   pass.draw_quads(
     gpu.Buffer.of(
-      world.flock.jays.sorted_by(jay => jay.at.y).map(jay => bird_of(jay, world, weather))
+      world.flock.jays.sorted_by(jay => jay.at.y).map(jay => Bird.of(jay, world, weather))
     ),
     :premultiplied,
     bird => bird.quad(),
@@ -109,7 +105,7 @@ fn figures(world: World, weather: Weather, crowns: Crowns) -> List<Figure> {
   nuts.add_holes(edit found, world)
   nuts.add_acorns(edit found, world, weather, crowns)
   for jay in world.flock.jays {
-    found.push(Figure { depth: jay.at.y, shape: :bird(bird_of(jay, world, weather)) })
+    found.push(Figure { depth: jay.at.y, shape: :bird(Bird.of(jay, world, weather)) })
   }
 
   // The sort is stable, so the parts of each tree stay in order.

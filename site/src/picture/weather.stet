@@ -1,8 +1,11 @@
 // How the time of year looks. Everything is painted by the same Weather, so that it all agrees.
 import shading { Rgb, Vec2, noise, rgb, smoothstep, vec2 }
+import ../life/world { World }
 
 // All but `time` run from 0 to 1. `gold` is how far the leaves have turned.
 pub data Weather { time: F32, gold: F32, leaves: F32, snow: F32, bloom: F32 }
+
+pub fn Weather.of(world: World) -> Weather { Weather(world.time(), world.date().phase) }
 
 // `phase` is a calendar Date's.
 pub fn Weather.new(time: F64, phase: F32) -> Weather {

@@ -97,6 +97,11 @@ pub fn Hoard.is_carrying(self, jay: JayId) -> Bool {
 
 pub fn Hoard.is_remembered(self, spot: Spot) -> Bool { @minds.any(mind => mind.knows(spot)) }
 
+// Whether that very acorn is in that hole. This is only for the viewer, and no jay goes by it.
+pub fn Hoard.is_right(self, belief: Belief) -> Bool {
+  @acorns.held.get(:buried(belief.spot)) == belief.acorn
+}
+
 // ## Above the ground
 
 pub fn Hoard.grow(edit self, twig: Twig) {
