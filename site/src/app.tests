@@ -4,6 +4,7 @@ import ./life/crop
 import ./life/jay { Jay, Mood }
 import ./life/meadow { center_of }
 import ./life/world { World }
+import ./page/picking
 import ./picture/bubbles { Bubble }
 import ./picture/motes
 import ./picture/threads
@@ -75,7 +76,7 @@ test "an oak has a trunk, a crown and a shadow, and a click brings its acorns do
     mote.kind == :leaf
       and mote.opacity == 1
       and viewer.twin.wood.oak_under(mote.center) is none
-      and viewer.twin.flock.jay_near(mote.center) is none
+      and picking.jay_near(mote.center, viewer.twin) is none
   })
 
   expect leaves.size >= 3

@@ -243,7 +243,7 @@ fn Audit.turn_out(edit self, edit world: World, mound: u8) {
 
   @stories[cache.acorn].push(Line { time: @now(), happening: :turned_out })
   has_room = not world.hoard.acorns.has(:fallen(spot))
-  expect world.dig_up(spot)
+  expect world.turn_out(spot)
   expect world.hoard.acorns.place_of(cache.acorn) is some(:fallen(at)) and (at == spot) == has_room
 }
 

@@ -36,12 +36,6 @@ pub fn Flock.new(edit rng: Rng) -> Flock {
   Flock { jays }
 }
 
-// The jay that's at or close to this place in the picture.
-pub fn Flock.jay_near(self, at: Vec2) -> JayId? {
-  nearest = try @jays.min_by(jay => meadow.distance(jay.body(), at))
-  if meadow.distance(nearest.body(), at) < 4.5 { nearest.id } else { none }
-}
-
 pub fn Flock.step(edit self, seconds: F32, habitat: Habitat, edit hoard: Hoard, edit rng: Rng) {
   // Jays make no acorns, and lose only those that they eat.
   claim hoard.acorns.grown == old hoard.acorns.grown

@@ -59,8 +59,9 @@ pub fn World.shake(edit self, oak: Int, force: F32) {
   @wood.push(oak, force)
 }
 
-// Turns a buried acorn out onto the grass. Returns false if there's none at this spot.
-pub fn World.dig_up(edit self, spot: Spot) -> Bool {
+// The viewer's dig is `turn_out` throughout, and a jay's is `dig`. It leaves a buried acorn on the
+// grass, and returns false if there's none at this spot.
+pub fn World.turn_out(edit self, spot: Spot) -> Bool {
   claim result == old @hoard.acorns.has(:buried(spot))
   claim identical(self, World { ..old self, hoard: @hoard, flock: @flock })
   claim if not result { identical(self, old self) }

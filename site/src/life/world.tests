@@ -194,13 +194,13 @@ fn lay_acorn(edit world: World, spot: Spot) {
 }
 
 // Buries an acorn at this spot, covers the ground around it, and returns where a dig leaves it.
-fn dug_up_under_heap(spot: Spot, heap: [Spot]) -> Place? {
+fn turned_out_under_heap(spot: Spot, heap: [Spot]) -> Place? {
   var world = World()
   lay_acorn(edit world, spot)
   expect world.hoard.pick_up(0, spot) and world.hoard.bury(Burial { hider: 0, spot })
   for other in heap { lay_acorn(edit world, other) }
   before = copy world.hoard.acorns.held
-  expect world.dig_up(spot) and world.hoard.acorns.held.size == before.size
+  expect world.turn_out(spot) and world.hoard.acorns.held.size == before.size
   for place, acorn in before {
     expect place == :buried(spot) or world.hoard.acorns.held.get(place) == acorn
   }
@@ -220,7 +220,7 @@ test "an acorn that's dug up lies right there, or at the nearest dry spot that h
 
   land.sort_by(other => squared_distance(other, spot))
   heap = land[..each(0, 1, 5, 12, 400)]
-  some(:fallen(room)) = dug_up_under_heap(spot, heap) else panic("it isn't on the ground")
+  some(:fallen(room)) = turned_out_under_heap(spot, heap) else panic("it isn't on the ground")
   expect land.has(room) and not heap.has(room)
   expect squared_distance(room, spot) == squared_distance(land[heap.size], spot)
 }
@@ -230,9 +230,9 @@ fn squared_distance(a: Spot, b: Spot) -> Int { (a.x - b.x).pow(2) + (a.y - b.y).
 test "digging where nothing is buried changes nothing" {
   var world = World()
   run_for(edit world, 90s)
-  expect world.dig_up(Spot { x: 111, y: 13 })
+  expect world.turn_out(Spot { x: 111, y: 13 })
   var before = copy world
-  for x in [110, 111] { expect not world.dig_up(Spot { x, y: 13 }) }
+  for x in [110, 111] { expect not world.turn_out(Spot { x, y: 13 }) }
   for _ in 0..2 {
     expect (world.hoard.acorns, world.hoard.minds) == (before.hoard.acorns, before.hoard.minds)
     expect world.hoard.stories == before.hoard.stories and world.flock == before.flock
@@ -245,12 +245,12 @@ test "digging up every mound makes no news, and its holes are let go once they'v
   var world = World()
   run_for(edit world, 90s)
   (mounds, events) = (world.hoard.acorns.hiding_places(), copy world.flock.chronicle.events)
-  for spot in mounds { expect world.dig_up(spot) }
+  for spot in mounds { expect world.turn_out(spot) }
   expect world.flock.chronicle.events == events and world.flock.chronicle.hiders.is_empty()
   expect world.flock.chronicle.turned_out.map(hole => hole.spot) == mounds
 
   run_for(edit world, 20s)
-  expect world.dig_up(world.hoard.acorns.hiding_places()[0])
+  expect world.turn_out(world.hoard.acorns.hiding_places()[0])
   expect world.flock.chronicle.turned_out.size == 1
 }
 

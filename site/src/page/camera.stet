@@ -54,7 +54,7 @@ pub fn Camera.resize(edit self, window: Vec2, clear: Band) {
 
 // Pans and zooms, so that what was under the gesture stays under it. A drag can look away from
 // the target, but a zoom doesn't lose it.
-pub fn Camera.follow(edit self, motion: Motion) {
+pub fn Camera.pan_and_zoom(edit self, motion: Motion) {
   keeps_target = motion.scale != 1.0 and @shows_target()
   pixel = vec2(F32(motion.x), F32(motion.y))
   held = @to_meadow(pixel - vec2(F32(motion.dx), F32(motion.dy)))

@@ -6,7 +6,7 @@ import ../viewer { Viewer, is_brown }
 test "zooming keeps the same place under the pointer" {
   var camera = Camera()
   before = camera.to_meadow(vec2(300, 400))
-  camera.follow(Motion { x: 300, y: 400, scale: 2 })
+  camera.pan_and_zoom(Motion { x: 300, y: 400, scale: 2 })
   expect camera.size().y == 58.5
   expect (camera.to_meadow(vec2(300, 400)) - before).length() < 0.001
 }
@@ -14,13 +14,13 @@ test "zooming keeps the same place under the pointer" {
 test "a phone can be dragged to the edge of the meadow, and no further" {
   var camera = Camera()
   camera.resize(vec2(390, 800), Band { top: 0, bottom: 745 })
-  camera.follow(Motion { x: 200, y: 400, dx: 9000, dy: 50 })
+  camera.pan_and_zoom(Motion { x: 200, y: 400, dx: 9000, dy: 50 })
   expect (camera.visible().top_left - vec2(-3, -28)).length() < 0.001
 }
 
 test "tracking brings a jay in the far corner into view" {
   var camera = Camera()
-  camera.follow(Motion { x: 0, y: 0, scale: 99 })
+  camera.pan_and_zoom(Motion { x: 0, y: 0, scale: 99 })
   for _ in 0..120 { camera.track(meadow.size) }
   at = camera.to_window(meadow.size)
   expect 0 < at.x < 960 and 0 < at.y < 600
@@ -39,7 +39,7 @@ fn Screen.camera(self) -> Camera {
   var camera = Camera()
   camera.resize(@window(), Band { top: @top(), bottom: @bottom() })
   at = (vec2(F32(@looks_at.0), F32(@looks_at.1)) / 255 * @window()).to_f64()
-  camera.follow(Motion { x: at.x, y: at.y, scale: 1.0 + F64(@zoom) / 85.0 })
+  camera.pan_and_zoom(Motion { x: at.x, y: at.y, scale: 1.0 + F64(@zoom) / 85.0 })
   camera
 }
 
@@ -86,7 +86,7 @@ test "a zoom about any point keeps a chosen jay in the clear" (
   var camera = screen.camera()
   camera.jump_to(perch(x, y))
   for (across, down, amount) in zooms {
-    camera.follow(Motion {
+    camera.pan_and_zoom(Motion {
       x: F64(across) * 8.0,
       y: F64(down) * 4.0,
       scale: (F64(amount) + 0.5) / 64.0,
@@ -103,7 +103,7 @@ test "the view passes the scene's top only as far as a jay needs, and not at all
 ) {
   var camera = screen.camera()
   camera.jump_to(perch(x, y))
-  camera.follow(Motion { x: 0, y: 0, dy: 9000 })
+  camera.pan_and_zoom(Motion { x: 0, y: 0, dy: 9000 })
   if camera.visible().top_left.y < -28.01 {
     expect (camera.to_meadow(vec2(0, screen.top())).y + 6 - perch(x, y).y).abs() < 1.2
   }
@@ -135,7 +135,7 @@ test "the wheel zooms in on the great oak" with test_tabs {
   set_time_limit(8m)
   var viewer = Viewer()
   for _ in 0..8 { viewer.tab.scroll_by(css("canvas"), 0.0, -100.0) }
-  viewer.camera.follow(Motion { x: 480, y: 300, scale: 4 })
+  viewer.camera.pan_and_zoom(Motion { x: 480, y: 300, scale: 4 })
   viewer.look()
 
   trunk = viewer.twin.wood.oaks[0].root - vec2(0, 3)

@@ -18,7 +18,7 @@ const near_mound = Spot { x: 138, y: 75 }
 
 fn dig(edit viewer: Viewer, spot: Spot) {
   viewer.click_at(center_of(spot))
-  expect viewer.twin.dig_up(spot)
+  expect viewer.twin.turn_out(spot)
 }
 
 // Call `look` before either of these. A hole's rim is wider than a mound or an acorn.
@@ -130,7 +130,7 @@ test "a click or a tap digs up a mound on the grass below an oak's leaves, and s
   dig(edit viewer, Spot { x: 25, y: 26 })
   viewer.finger_down(1, vec2(22, 26))
   viewer.tab.finger_up()
-  expect hidden(viewer.tab) == "23 hidden" and viewer.twin.dig_up(Spot { x: 22, y: 26 })
+  expect hidden(viewer.tab) == "23 hidden" and viewer.twin.turn_out(Spot { x: 22, y: 26 })
   viewer.hurry()
   viewer.pass_until(90)
   viewer.expect_totals_as_twin()
@@ -239,7 +239,7 @@ test "a right click on a mound digs nothing up" {
 
   // A test can right-click only the middle of the canvas, so this brings the mound there.
   for _ in 0..8 { tab.scroll_by(canvas, 0.0, -100.0) }
-  viewer.camera.follow(Motion { x: 480, y: 300, scale: 4 })
+  viewer.camera.pan_and_zoom(Motion { x: 480, y: 300, scale: 4 })
   (grass, middle) = (vec2(111, 26), viewer.camera.to_meadow(viewer.camera.middle()))
   viewer.drag(grass, grass + middle - center_of(far_mound))
 
@@ -256,7 +256,7 @@ test "a drag that begins on a mound moves the view" {
   viewer.resize(390, 780)
   viewer.pass(250ms)
   viewer.drag(at, at - vec2(20, 0))
-  viewer.camera.follow(Motion { x: 0, y: 0, dx: -20.0 * 780.0 / 117.0 })
+  viewer.camera.pan_and_zoom(Motion { x: 0, y: 0, dx: -20.0 * 780.0 / 117.0 })
   expect hidden(viewer.tab) == "22 hidden"
   viewer.click_at(at)
   expect hidden(viewer.tab) == "21 hidden"

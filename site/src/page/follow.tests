@@ -147,11 +147,11 @@ test "with Follow, a drag moves the view and picks nothing, and a tap picks" {
   tab.click("Follow")
   oak = viewer.twin.wood.oaks[0].root
   viewer.drag(oak, oak + vec2(25, 0))
-  viewer.camera.follow(Motion { x: 0, y: 0, dx: 25.0 * 780.0 / 117.0 })
+  viewer.camera.pan_and_zoom(Motion { x: 0, y: 0, dx: 25.0 * 780.0 / 117.0 })
   viewer.finger_down(1, vec2(50, 68))
   viewer.finger_move(1, vec2(70, 68))
   tab.finger_up()
-  viewer.camera.follow(Motion { x: 0, y: 0, dx: 20.0 * 780.0 / 117.0 })
+  viewer.camera.pan_and_zoom(Motion { x: 0, y: 0, dx: 20.0 * 780.0 / 117.0 })
   expect tab.count(css(".trail")) == 0
 
   viewer.finger_down(1, acorn)

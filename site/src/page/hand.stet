@@ -5,7 +5,7 @@ import shading { Vec2, vec2 }
 import extra/gestures
 import ./grip { Grip, drag, grab, may_dig, reach_for, tap }
 import ./key_pointer
-import ./picking { Thing }
+import ./picking { TouchPick }
 import ./session
 import ./tools { Tool }
 
@@ -17,10 +17,10 @@ var pointers = gestures.Pointers.new()
 // gesture.
 var held: Grip? = none
 
-var hovered = Thing.grass
+var hovered = TouchPick.grass
 pub live cursor = cursor_for(tools.tool, @hovered)
 
-table cursor_for(chosen: Tool, thing: Thing) -> Literal {
+table cursor_for(chosen: Tool, pick: TouchPick) -> Literal {
   :touch | :jay(_)   => "pointer"
   :touch | :oak(_)   => "grab"
   :touch | :mound(_) => "pointer"
@@ -30,7 +30,7 @@ table cursor_for(chosen: Tool, thing: Thing) -> Literal {
 
 spec fn holds_mound(held: Grip?) -> Bool { held is some(grip) and may_dig(grip) }
 
-spec fn only_looks(held: Grip?) -> Bool { held is none | some(:picking(_)) }
+spec fn only_looks(held: Grip?) -> Bool { held is none | some(:following(_)) }
 
 fn place_at(x: F64, y: F64) -> Vec2 { session.camera.to_meadow(vec2(F32(x), F32(y))) }
 
@@ -62,10 +62,10 @@ pub fn move(event: PointerEvent) {
     identical(session.world, old session.world) and session.chosen == old session.chosen
   }
 
-  @hovered = picking.thing_at(place_at(event.x, event.y), session.world)
+  @hovered = picking.touch_pick_at(place_at(event.x, event.y), session.world)
   motion = @pointers.move(event) else return
   gripped = grab(@held else return)
-  if gripped is :picking(_) | :touching(:grass | :mound(_)) {
+  if gripped is :following(_) | :touching(:grass | :mound(_)) {
     session.move_camera(motion)
   } else {
     from = place_at(motion.x - motion.dx, motion.y - motion.dy)

@@ -32,7 +32,7 @@ test "a tap picks the jay that the finger landed on, even if it has flown on" {
   landed_at = viewer.twin.flock.jays[5].body()
   viewer.finger_down(1, landed_at)
   viewer.pass(6s)
-  expect viewer.twin.flock.jay_near(landed_at) != 5 and viewer.tab.count(css(".mind")) == 0
+  expect picking.jay_near(landed_at, viewer.twin) != 5 and viewer.tab.count(css(".mind")) == 0
   viewer.tab.finger_up()
   expect viewer.tab.has_text(css(".mind h2"), "Juniper")
 }

@@ -8,18 +8,18 @@ test "an acorn is found from 4 paces away, and no further" {
   var world = World()
   run_for(edit world, 6s)
   acorn = world.hoard.acorns.held[:fallen(Spot { x: 25, y: 39 })]
-  expect find_at(vec2(25, 43), world) == :acorn(acorn)
-  expect find_at(vec2(25, 43.1), world) == :grass
+  expect follow_pick_at(vec2(25, 43), world) == :acorn(acorn)
+  expect follow_pick_at(vec2(25, 43.1), world) == :grass
 }
 
 test "one of the first oaks is found by its foot or its crown, and never by a hanging acorn" {
   world = World()
   oak = world.wood.oaks[2]
   for at in [oak.root + vec2(0, 4), oak.crown(), oak.bough(3)] {
-    expect find_at(at, world) == :first_oak(2)
+    expect follow_pick_at(at, world) == :first_oak(2)
   }
 
-  expect find_at(world.flock.jays[5].body(), world) == :empty_beak
+  expect follow_pick_at(world.flock.jays[5].body(), world) == :empty_beak
 }
 
 test "each mound, carrier and seedling gives its own acorn, however close the others are" (
@@ -31,19 +31,19 @@ test "each mound, carrier and seedling gives its own acorn, however close the ot
   run_for(edit world, 110s)
   for place, acorn in world.hoard.acorns.held {
     if place is :carried(jay) {
-      expect find_at(world.flock.jays[jay].body(), world) == :acorn(acorn)
+      expect follow_pick_at(world.flock.jays[jay].body(), world) == :acorn(acorn)
     }
 
     // An acorn may lie right on a mound, and then only one of the two can be picked.
     if place is :buried(spot) and not world.hoard.acorns.has(:fallen(spot)) {
-      expect find_at(center_of(spot), world) == :acorn(acorn)
+      expect follow_pick_at(center_of(spot), world) == :acorn(acorn)
     }
   }
 
   for oak in world.wood.oaks {
     is_alone = candidates(world).count(other => other.at == oak.root) == 1
     if is_alone and oak.origin is some(origin) {
-      expect find_at(oak.root, world) == :acorn(origin.acorn)
+      expect follow_pick_at(oak.root, world) == :acorn(origin.acorn)
     }
   }
 }
@@ -56,7 +56,7 @@ test "a young oak's crown gives the acorn that it grew from" {
     is_clear and world.wood.oak_under(oak.crown()) == oak.id
   }) else panic("no crown is clear")
 
-  expect oak.origin is some(origin) and find_at(oak.crown(), world) == :acorn(origin.acorn)
+  expect oak.origin is some(origin) and follow_pick_at(oak.crown(), world) == :acorn(origin.acorn)
 }
 
 // ## Touch
@@ -90,7 +90,7 @@ test "an oak that has faded out of the picture hides no mound" {
   run_for(edit world, 752.75s)
   for spot in [Spot { x: 164, y: 39 }, Spot { x: 164, y: 42 }, Spot { x: 176, y: 34 }] {
     expect world.wood.oak_under(center_of(spot)) is not none
-    expect thing_at(center_of(spot), world) == :mound(spot)
+    expect touch_pick_at(center_of(spot), world) == :mound(spot)
   }
 }
 
@@ -130,8 +130,8 @@ fn cover_at(at: Vec2, world: World) -> Cover {
   covers.max_by(cover => Int(cover)) else :clear
 }
 
-fn by_the_wide_targets(at: Vec2, world: World) -> Thing {
-  match (world.flock.jay_near(at), world.wood.oak_under(at), mound_near(at, world)) {
+fn by_the_wide_targets(at: Vec2, world: World) -> TouchPick {
+  match (jay_near(at, world), world.wood.oak_under(at), mound_near(at, world)) {
     (some(jay), _, _) => :jay(jay)
     (_, some(oak), _) => :oak(oak)
     (_, _, some(spot)) => :mound(spot)
@@ -149,7 +149,7 @@ test "a mound that shows comes first within 1.5 paces, and otherwise a jay or an
       for away in [F32(0), 0.8, 1.45, 1.55, 2.5] {
         at = center_of(mound) + direction(F32(index) + away) * away
         nearest = mounds.min_by(spot => distance(center_of(spot), at)) else mound
-        (found, usual) = (thing_at(at, world), by_the_wide_targets(at, world))
+        (found, usual) = (touch_pick_at(at, world), by_the_wide_targets(at, world))
         if distance(center_of(nearest), at) > 1.5 {
           expect found == usual
           continue

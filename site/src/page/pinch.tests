@@ -102,10 +102,10 @@ test "a pinch zooms in, and a drag on the grass then moves the view" {
   land(viewer.tab, 2, vec2(700, 500))
   slide(viewer.tab, 2, vec2(800, 500))
   lift_both(viewer.tab)
-  viewer.camera.follow(Motion { x: 600, y: 500, scale: 2 })
+  viewer.camera.pan_and_zoom(Motion { x: 600, y: 500, scale: 2 })
 
   viewer.drag(viewer.camera.to_meadow(vec2(600, 500)), viewer.camera.to_meadow(vec2(700, 460)))
-  viewer.camera.follow(Motion { x: 700, y: 460, dx: 100, dy: -40 })
+  viewer.camera.pan_and_zoom(Motion { x: 700, y: 460, dx: 100, dy: -40 })
   viewer.pass(1s)
   viewer.look()
   expect shows_hedge(viewer, on_hedge)
@@ -137,7 +137,7 @@ test "a second finger ends a stroke, and the hedge that was drawn before it stan
   slide(tab, 1, vec2(250, 600))
   lift_both(tab)
 
-  viewer.camera.follow(Motion { x: 290, y: 650, dx: 30 })
+  viewer.camera.pan_and_zoom(Motion { x: 290, y: 650, dx: 30 })
   viewer.look()
   expect (end.x - start.x).round() == 18
   for paces in 0..=18 by 3 { expect shows_hedge(viewer, start + vec2(F32(paces), 0)) }
@@ -157,7 +157,7 @@ test "the last of three fingers still only moves the view, and a tap after it cu
   slide(tab, 2, vec2(260, 600))
   tab.finger_up(finger: 2)
 
-  viewer.camera.follow(Motion { x: 260, y: 600, dx: 60 })
+  viewer.camera.pan_and_zoom(Motion { x: 260, y: 600, dx: 60 })
   viewer.look()
   expect not shows_hedge(viewer, viewer.camera.to_meadow(vec2(60, 600)))
   for twelfths in 0..12 {
@@ -242,7 +242,7 @@ test "a pinch with one finger on the cards zooms in, and leaves the hedge that i
   expect tab.is_visible("Drag over a hedge to cut it down.")
   expect tab.has_text(css(".mind h2"), "Bramble")
 
-  viewer.camera.follow(Motion { x: 200, y: 340, scale: 440.0 / 180.0 })
+  viewer.camera.pan_and_zoom(Motion { x: 200, y: 340, scale: 440.0 / 180.0 })
   tab.press("escape")
   viewer.camera.leave_target()
   viewer.look()

@@ -39,7 +39,7 @@ pub fn resize(window: Vec2, clear: Band) {
 pub fn move_camera(motion: Motion) {
   claim identical(@world, old @world)
 
-  @camera.follow(motion)
+  @camera.pan_and_zoom(motion)
 }
 
 // Every jay, acorn or oak is chosen by this, whether from the meadow, a card or a key.
@@ -90,15 +90,15 @@ pub fn shake_fullest() {
   shake(fullest.id, 1)
 }
 
-// A mound can go between a press and its release, and then there's nothing to dig.
-pub fn dig_up(spot: Spot) {
+// The viewer digs up the acorn at this spot, if it's still there.
+pub fn turn_out(spot: Spot) {
   claim match old @chosen {
     :acorn(before) => @chosen is :acorn(after) and after.acorn == before.acorn
     else => @chosen == old @chosen
   }
 
   target = @chosen.target(@world)
-  if not @world.dig_up(spot) { return }
+  if not @world.turn_out(spot) { return }
   tools.note_use(:touch)
 
   // During a pause, no step will come to bring these up to date.

@@ -99,7 +99,7 @@ test "the view goes to a chosen jay, whichever way it's chosen" {
   viewer.pass(12s)
   viewer.pause()
   for _ in 0..8 { viewer.tab.scroll_by(css("canvas"), 0.0, -100.0) }
-  viewer.camera.follow(Motion { x: 480, y: 300, scale: 4 })
+  viewer.camera.pan_and_zoom(Motion { x: 480, y: 300, scale: 4 })
 
   middle = viewer.camera.to_meadow(vec2(480, 300))
   bodies = viewer.twin.flock.jays.map(jay => jay.body()).sorted_by(at => (at - middle).length())

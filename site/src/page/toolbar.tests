@@ -106,9 +106,9 @@ test "the keys zoom in on the key pointer, which pushes the view along at the wi
   is_held = each(false, true)
   strike(viewer, "+", 4, is_held)
   strike(viewer, "-", 2, is_held)
-  viewer.camera.follow(Motion { x: 480, y: 300, scale: 1.25 * 1.25 })
+  viewer.camera.pan_and_zoom(Motion { x: 480, y: 300, scale: 1.25 * 1.25 })
   strike(viewer, "left", 39, is_held)
-  viewer.camera.follow(Motion { x: 16, y: 300, dx: 160 })
+  viewer.camera.pan_and_zoom(Motion { x: 16, y: 300, dx: 160 })
   expect viewer.key_pointer_pixel() == vec2(16, 300)
 
   viewer.look()

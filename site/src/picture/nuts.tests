@@ -12,7 +12,7 @@ test "a falling acorn goes from its twig to its spot, and never below the ground
 test "the viewer's hole stays open for six seconds, and has faded in nine" {
   var world = World(), opacities = List<F32>()
   run_for(edit world, 90s)
-  expect world.dig_up(Spot { x: 111, y: 13 })
+  expect world.turn_out(Spot { x: 111, y: 13 })
   for delay in [0s, 6s, 1.5s, 1.5s] {
     run_for(edit world, delay)
     var figures = List<Figure>()
