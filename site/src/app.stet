@@ -14,7 +14,7 @@ import ./page/mind_panel { MindPanel }
 import ./page/session
 import ./page/toolbar { Toolbar }
 import ./page/tools
-import ./page/trail_panel { Panel, TrailPanel }
+import ./page/trail_panel { FirstOakPanel, TrailPanel }
 import ./picture/scene
 import ./rules/hoard { Hoard }
 
@@ -92,7 +92,7 @@ view Page() {
     match session.chosen {
       :jay(id) => <MindPanel id={id}/>
       :acorn(trail) => <TrailPanel trail={trail}/>
-      :first_oak(_) => <Panel title="This oak was here before the jays."></Panel>
+      :first_oak(_) => <FirstOakPanel/>
       :nothing => {
         <Masthead/>
         <Gossip/>

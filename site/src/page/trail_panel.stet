@@ -30,29 +30,36 @@ pub view TrailPanel(trail: Trail) {
   </Panel>
 }
 
+// A browser rounds a box's heights to whole pixels, but not how far it's scrolled, so the true end
+// can be a pixel either side of where they put it. A scroll that's this close counts as at the end.
+const rounding_slack = 2.0
+
+// Scrolling this much too far is sure to reach the true end, where the browser stops it.
+const overshoot = 1.0
+
 // The `follow` attribute won't do here, as it takes the scroll that a turned phone causes for the
 // viewer's. So a scroll counts as theirs only if nothing has changed size.
 view Story(trail: Trail) {
   var is_at_end = true
   var last_sizes = (0, 0, 0)
 
-  fn keep_up(box: Element) {
+  fn stay_at_end(box: Element) {
     sizes = (box.client_width, box.client_height, box.scroll_height)
     end = F64(box.scroll_height - box.client_height)
     if sizes == @last_sizes {
-      @is_at_end = box.scroll_top > end - 2.0
+      @is_at_end = box.scroll_top > end - rounding_slack
     } else if @is_at_end {
-      box.scroll_top = end + 1.0
+      box.scroll_top = end + overshoot
     }
 
     @last_sizes = sizes
   }
 
   fn watch(box: Element) {
-    observer = ResizeObserver(_ => keep_up(box))
+    observer = ResizeObserver(_ => stay_at_end(box))
     observer.observe(box)
     observer.observe(box.first_element_child else panic("the lines are in a box of their own"))
-    box.on_scroll(_ => keep_up(box))
+    box.on_scroll(_ => stay_at_end(box))
   }
 
   // While this has the focus, the arrows scroll it and leave the key pointer alone.
@@ -76,7 +83,9 @@ view Story(trail: Trail) {
   </div>
 }
 
-pub view Panel(title: Str, children: view()) {
+pub view FirstOakPanel() { <Panel title={wording.first_oak}></Panel> }
+
+view Panel(title: Str, children: view()) {
   <section class="paper trail" aria-label="What you're following">
     <header>
       <h2>{title}</h2>

@@ -56,6 +56,9 @@ pub fn date(when: Date) -> Text { "{when.season.title}, year {when.year}" }
 
 // ## An acorn that's being followed
 
+// One of the first oaks grew from no acorn, so its panel has this title and nothing else.
+pub const first_oak = "This oak was here before the jays."
+
 pub fn whereabouts(found: Whereabouts) -> Text {
   match found {
     :at(:hanging(_)) => panic("an acorn has no story until it falls")

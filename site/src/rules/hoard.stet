@@ -18,6 +18,11 @@ data PastBurial { burial: Burial, acorn: AcornId, time: Int }
 pub type Dig = found | empty | refused
 
 // `history` has every burial that ever happened. It's only for the proofs, and takes no memory.
+//
+// There are two clocks, in whole seconds, which differ only during the step that begins a second.
+// `stories.now` dates a story's lines, and moves on before the jays act, so that a line has the
+// date that the page shows. Memories go by `now`, which moves on after they act. Moving it sooner
+// would change what the jays remember, and so all that they do.
 pub type Hoard {
   pub readonly acorns: Acorns,
   pub readonly minds: List<Mind>,
@@ -391,6 +396,7 @@ pub fn Hoard.tick(edit self) {
 
 // ## Stories
 
+// This sets the stories' clock alone, and `tick` moves the memories'.
 pub fn Hoard.date_stories(edit self, time: Int) {
   claim identical(self, Hoard { ..old self, stories: @stories })
   claim @stories.now == time and identical(@stories.told, old @stories.told)

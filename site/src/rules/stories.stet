@@ -21,7 +21,8 @@ pub type Happening =
 // `time` is in whole seconds since the world began.
 pub data Line { time: Int, happening: Happening }
 
-// A story's oldest line is first, and new lines are dated `now`.
+// A story's oldest line is first, and new lines are dated `now`. `Hoard` says why that's a clock of
+// its own.
 pub type Stories { pub readonly told: Map<AcornId, List<Line>> = Map(), pub readonly now: Int = 0 }
 
 pub fn Stories.new() -> Stories { Stories {} }
