@@ -11,7 +11,7 @@ import ../rules/acorns { AcornId, JayId }
 // One of the first oaks grew from no acorn, so it's chosen for itself.
 pub type Choice = nothing | jay(JayId) | acorn(Trail) | first_oak(Int)
 
-// What a card, a name or a line of gossip stands for.
+// What a card, a name or a line of gossip stands for, or the acorn that Follow has picked.
 pub type Offer = jay(JayId) | acorn(AcornId)
 
 // An offer that's ready to be chosen. An acorn's has its story, which the world may then let go.

@@ -13,8 +13,7 @@ import ./tools { Tool }
 
 var pointers = gestures.Pointers.new()
 
-// What the latest press reached for, or none once a second pointer or a pinch has ended that
-// gesture.
+// What the latest press reached for, or none once a second pointer or a pinch has ended its work.
 var held: Grip? = none
 
 var hovered = TouchPick.grass

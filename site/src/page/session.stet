@@ -66,6 +66,8 @@ pub fn leave() {
 
 // The view follows its target step by step, so during a pause it has to jump.
 fn aim_camera() {
+  claim identical(@world, old @world) and @chosen == old @chosen
+
   match @chosen.target(@world) {
     none => @camera.lose_target()
     some(at) if @pace == :paused => @camera.jump_to(at)
@@ -92,10 +94,7 @@ pub fn shake_fullest() {
 
 // The viewer digs up the acorn at this spot, if it's still there.
 pub fn turn_out(spot: Spot) {
-  claim match old @chosen {
-    :acorn(before) => @chosen is :acorn(after) and after.acorn == before.acorn
-    else => @chosen == old @chosen
-  }
+  claim is_same_choice(old @chosen, @chosen)
 
   target = @chosen.target(@world)
   if not @world.turn_out(spot) { return }
@@ -107,8 +106,18 @@ pub fn turn_out(spot: Spot) {
 }
 
 fn keep_up_stories() {
+  claim is_same_choice(old @chosen, @chosen)
+
   if edit @chosen is :acorn(trail) { trail.keep_up(@world) }
   chooser.keep_up()
+}
+
+// An acorn's story may have grown.
+spec fn is_same_choice(before: Choice, after: Choice) -> Bool {
+  match before {
+    :acorn(trail) => after is :acorn(later) and later.acorn == trail.acorn
+    else => after == before
+  }
 }
 
 pub fn plant_hedge(from: Vec2, to: Vec2) {
