@@ -1,5 +1,5 @@
 import shading { Vec2 }
-import test_tabs { css, open_tab }
+import test_tabs { becomes_true, css, open_tab }
 import ./life/crop
 import ./life/jay { Jay, Mood }
 import ./life/meadow { center_of }
@@ -12,7 +12,8 @@ import ./picture/trees
 import ./picture/weather { Weather }
 import ./rules/acorns { Twig }
 import ./viewer {
-  Viewer, is_blue, is_brown, is_golden, is_green, is_holly, is_in_the_open, is_red, is_white,
+  Viewer, hidden, is_blue, is_brown, is_golden, is_green, is_holly, is_in_the_open, is_red,
+  is_white, story,
 }
 
 with test_tabs
@@ -22,6 +23,34 @@ const top_of_sky: F32 = -28
 
 test "a browser with no GPU is told what it needs" {
   expect open_tab("/").is_visible("This page needs WebGPU.")
+}
+
+test "the first visit in README.md goes as shown" {
+  set_time_limit(8m)
+  var viewer = Viewer()
+  tab = viewer.tab
+  viewer.pass(each(1s, 8s))
+  viewer.click_at(viewer.twin.wood.oaks[0].root - vec2(0, 3))
+  expect tab.count(css(".hint, .mind")) == 0
+  viewer.pass(15s)
+  expect hidden(tab) != "0 hidden"
+
+  viewer.pause()
+  for _ in 0..12 {
+    if tab.count(css(".memory")) == 0 { tab.click("Next jay") }
+  }
+
+  expect tab.texts(css(".memory b")) == tab.texts(css(".pin-number"))
+  expect tab.texts(css(".memory small")).has("It's still there.")
+  tab.click(css(".mind li:first-child button"))
+  lines = story(tab)
+  expect lines[1] == "Fell from one of the first oaks." and lines[2].ends_with(" picked it up.")
+  expect lines[3].contains(" hid it, ")
+
+  tab.click("Pause")
+  expect becomes_true(2m, () => story(tab).size > lines.size)
+  tab.press("escape")
+  expect tab.count(css(".trail")) == 0
 }
 
 test "the meadow has a sky and a pond, is white in winter and is green in spring" {
